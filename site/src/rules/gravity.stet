@@ -1,0 +1,60 @@
+// Gravity pulls upward here. Every change to the wide layout ends in `settle`.
+import ./area { Area }
+import ./promises {
+  are_alike, are_apart, cannot_rise, gaps_are_closed, have_same_metrics, locked_tiles_stay,
+  none_overlap,
+}
+import ./tile { Tiles, reading_order }
+
+pub fn is_free(area: Area, tiles: Tiles) -> Bool {
+  not tiles.any((_, tile) => tile.area.overlaps(area))
+}
+
+// Slides an area down until it's clear of all the tiles.
+pub fn sink(area: Area, tiles: Tiles) -> Area {
+  claim result == Area { ..area, y: result.y }
+  claim every _, tile in tiles { are_apart(result, tile.area) }
+
+  var place = area
+  while not is_free(place, tiles) { place.y += 1 }
+  place
+}
+
+// Lifts a free area until it meets a tile or the top.
+fn rise(area: Area, tiles: Tiles) -> Area {
+  proved require every _, tile in tiles { are_apart(area, tile.area) }
+  claim result == Area { ..area, y: result.y }
+  claim every _, tile in tiles { are_apart(result, tile.area) }
+  claim cannot_rise(result, tiles)
+
+  var place = area
+  while place.y > 0 and is_free(Area { ..place, y: place.y - 1 }, tiles) { place.y -= 1 }
+  place
+}
+
+// Turns any wish into a sound arrangement. The locked tiles are put down first. Each of the others
+// keeps its columns, gets clear of those before it, and then rises as far as it can.
+pub fn settle(wanted: Tiles) -> Tiles {
+  proved require every one, a in wanted {
+    every other, b in wanted {
+      if one != other and a.is_locked and b.is_locked { are_apart(a.area, b.area) }
+    }
+  }
+
+  claim none_overlap(result)
+  claim gaps_are_closed(result)
+  claim locked_tiles_stay(wanted, result)
+  claim have_same_metrics(wanted, result)
+  claim every metric, tile in result {
+    are_alike(tile, wanted[metric]) and tile.area.x == wanted[metric].area.x
+  }
+
+  var placed = wanted.filter((_, tile) => tile.is_locked)
+  for metric in reading_order(wanted) {
+    if placed.has(metric) { continue }
+    tile = wanted[metric]
+    placed[metric] = tile.in_row(rise(sink(tile.area, placed), placed).y)
+  }
+
+  placed
+}

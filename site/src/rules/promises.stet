@@ -1,0 +1,50 @@
+// The brief's rules, in the words that the claims use. They share no helper with the code that they
+// judge, so that one slip can't change both.
+import ./area { Area }
+import ./tile { Tile, Tiles }
+
+pub spec fn are_apart(a: Area, b: Area) -> Bool {
+  a.x + a.width <= b.x or b.x + b.width <= a.x or a.y + a.height <= b.y or b.y + b.height <= a.y
+}
+
+pub spec fn none_overlap(tiles: Tiles) -> Bool {
+  every one, a in tiles {
+    every other, b in tiles { one == other or are_apart(a.area, b.area) }
+  }
+}
+
+// Whether `upper` has a cell directly above one of `lower`'s.
+pub spec fn is_just_above(upper: Area, lower: Area) -> Bool {
+  upper.y + upper.height == lower.y
+    and upper.x < lower.x + lower.width
+    and lower.x < upper.x + upper.width
+}
+
+pub spec fn cannot_rise(area: Area, tiles: Tiles) -> Bool {
+  area.y == 0 or any _, other in tiles { is_just_above(other.area, area) }
+}
+
+// No unlocked tile has free room directly above its whole width.
+pub spec fn gaps_are_closed(tiles: Tiles) -> Bool {
+  every _, tile in tiles { tile.is_locked or cannot_rise(tile.area, tiles) }
+}
+
+pub spec fn locked_tiles_stay(before: Tiles, after: Tiles) -> Bool {
+  every metric, tile in before {
+    if tile.is_locked { after.get(metric) == tile }
+  }
+}
+
+// Whether two tiles differ in nothing but where they are.
+pub spec fn are_alike(a: Tile, b: Tile) -> Bool {
+  a.area.width == b.area.width
+    and a.area.height == b.area.height
+    and a.min_width == b.min_width
+    and a.min_height == b.min_height
+    and a.is_locked == b.is_locked
+}
+
+pub spec fn have_same_metrics(before: Tiles, after: Tiles) -> Bool {
+  (every metric, _ in before { after.has(metric) })
+    and (every metric, _ in after { before.has(metric) })
+}

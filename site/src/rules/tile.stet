@@ -1,0 +1,28 @@
+import ./area { Area }
+import ./catalog { Metric }
+
+pub const wide_columns = 12
+pub const max_height = 12
+
+// Nothing can be read in less than two cells, and the widest narrow layout has eight columns.
+pub type Minimum = Int where 2 <= it <= 8
+
+pub data Tile { area: Area, min_width: Minimum, min_height: Minimum, is_locked: Bool = false }
+
+pub type Tiles = Map<Metric, Tile>
+
+// Whether the tile is between the sides of a grid, at a size that it's allowed to have.
+pub fn Tile.fits(self, columns: Int) -> Bool {
+  @area.right() <= columns
+    and @min_width <= @area.width
+    and @min_height <= @area.height <= max_height
+}
+
+pub fn Tile.in_row(self, y: Size) -> Tile { Tile { ..self, area: Area { ..@area, y } } }
+
+// Tiles are read by their top left corners, from the top down and then from left to right.
+pub fn reading_order(tiles: Tiles) -> List<Metric> {
+  claim is_permutation(result, tiles.keys())
+
+  tiles.keys().sorted_by(metric => (tiles[metric].area.y, tiles[metric].area.x))
+}
