@@ -1,4 +1,4 @@
-// Gravity pulls upward here. Every change to the wide layout ends in `settle`.
+// Gravity pulls upward here, and never moves a locked tile.
 import ./area { Area }
 import ./promises {
   are_alike, are_apart, cannot_rise, gaps_are_closed, have_same_metrics, locked_tiles_stay,
@@ -14,6 +14,7 @@ pub fn is_free(area: Area, tiles: Tiles) -> Bool {
 pub fn sink(area: Area, tiles: Tiles) -> Area {
   claim result == Area { ..area, y: result.y }
   claim every _, tile in tiles { are_apart(result, tile.area) }
+  claim result == area or cannot_rise(result, tiles)
 
   var place = area
   while not is_free(place, tiles) { place.y += 1 }

@@ -2,6 +2,7 @@
 // capital is a locked tile, and a dot is a free cell.
 import ./area { Area }
 import ./catalog { Metric }
+import ./layout { Layout }
 import ./tile { Tile, Tiles }
 
 pub fn named(letter: u8) -> Metric { Metric.all[Int(letter | 32) - 'a'] }
@@ -35,4 +36,8 @@ pub fn picture(tiles: Tiles) -> List<Text> {
   }
 
   rows.map(row => row.utf8_lossy())
+}
+
+pub fn layout_of(rows: [Str]) -> Layout {
+  Layout.settled(tiles_in(rows)) else panic("the picture isn't a sound layout")
 }

@@ -13,6 +13,18 @@ pub spec fn none_overlap(tiles: Tiles) -> Bool {
   }
 }
 
+pub spec fn are_between_sides(tiles: Tiles, columns: Int) -> Bool {
+  every _, tile in tiles {
+    0 <= tile.area.x and tile.area.x + tile.area.width <= columns
+  }
+}
+
+pub spec fn are_big_enough(tiles: Tiles) -> Bool {
+  every _, tile in tiles {
+    tile.area.width >= tile.min_width and tile.area.height >= tile.min_height
+  }
+}
+
 // Whether `upper` has a cell directly above one of `lower`'s.
 pub spec fn is_just_above(upper: Area, lower: Area) -> Bool {
   upper.y + upper.height == lower.y

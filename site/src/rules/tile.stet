@@ -11,6 +11,13 @@ pub data Tile { area: Area, min_width: Minimum, min_height: Minimum, is_locked: 
 
 pub type Tiles = Map<Metric, Tile>
 
+// A new tile for the metric, in the grid's top left corner.
+pub fn Tile.new(metric: Metric) -> Tile {
+  (width, height) = metric.size
+  (min_width, min_height) = metric.minimum
+  Tile { area: Area(0, 0, width, height), min_width, min_height }
+}
+
 // Whether the tile is between the sides of a grid, at a size that it's allowed to have.
 pub fn Tile.fits(self, columns: Int) -> Bool {
   @area.right() <= columns
@@ -25,4 +32,8 @@ pub fn reading_order(tiles: Tiles) -> List<Metric> {
   claim is_permutation(result, tiles.keys())
 
   tiles.keys().sorted_by(metric => (tiles[metric].area.y, tiles[metric].area.x))
+}
+
+pub fn without(tiles: Tiles, metric: Metric) -> Tiles {
+  tiles.filter((other, _) => other != metric)
 }

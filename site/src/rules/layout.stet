@@ -1,0 +1,104 @@
+// The wide layout, which is the one that people arrange.
+import ./area { Area }
+import ./catalog { Metric }
+import ./gravity { is_free, settle, sink }
+import ./promises {
+  are_alike, are_apart, are_between_sides, are_big_enough, cannot_rise, gaps_are_closed,
+  have_same_metrics, locked_tiles_stay, none_overlap,
+}
+import ./tile { Minimum, Tile, Tiles, max_height, wide_columns, without }
+
+// Tiles can leapfrog down the page by way of locks, so something has to limit its length.
+pub const lockable_rows = 500
+
+// Other files can't write `tiles`, so every layout that the page shows keeps these rules.
+pub type Layout { pub readonly tiles: Tiles }
+  claim none_overlap(@tiles)
+  claim are_between_sides(@tiles, 12)
+  claim are_big_enough(@tiles)
+  claim gaps_are_closed(@tiles)
+  claim every _, tile in @tiles { tile.area.height <= max_height }
+
+pub fn Layout.new() -> Layout { Layout { tiles: Map() } }
+
+// Makes a layout by closing any gaps. It's none if tiles overlap, or if one doesn't fit.
+pub fn Layout.settled(tiles: Tiles) -> Layout? {
+  claim if result is some(layout) {
+    have_same_metrics(tiles, layout.tiles) and locked_tiles_stay(tiles, layout.tiles)
+  }
+
+  is_sound = tiles.all(
+    (metric, tile) => tile.fits(wide_columns) and is_free(tile.area, without(tiles, metric))
+  )
+  if is_sound { Layout { tiles: settle(tiles) } } else { none }
+}
+
+// Puts a new tile in the first free place, if the metric doesn't have one yet.
+pub fn Layout.add(edit self, metric: Metric) {
+  claim every other: Metric {
+    @tiles.has(other) == (other == metric or (old @tiles).has(other))
+  }
+
+  claim every other, tile in old @tiles { @tiles.get(other) == tile }
+
+  if @tiles.has(metric) { return }
+  tile = Tile(metric)
+  @tiles[metric] = Tile { ..tile, area: first_free_place(tile.area, @tiles) }
+}
+
+fn first_free_place(corner: Area, tiles: Tiles) -> Area {
+  proved require corner.y == 0 and corner.right() <= wide_columns
+  claim result.has_size_of(corner) and result.right() <= wide_columns
+  claim every _, tile in tiles { are_apart(result, tile.area) }
+  claim cannot_rise(result, tiles)
+
+  var best = sink(corner, tiles)
+  for x in 1..=wide_columns - corner.width {
+    place = sink(Area { ..corner, x }, tiles)
+    if place.y < best.y { best = place }
+  }
+
+  best
+}
+
+// A locked tile can't be removed.
+pub fn Layout.remove(edit self, metric: Metric) {
+  claim locked_tiles_stay(old @tiles, @tiles)
+  claim every other, tile in old @tiles { @tiles.has(other) == (other != metric or tile.is_locked) }
+
+  if @can_move(metric) { @tiles = settle(without(@tiles, metric)) }
+}
+
+pub fn Layout.can_move(self, metric: Metric) -> Bool {
+  @tiles.get(metric) is some(tile) and not tile.is_locked
+}
+
+pub fn Layout.lock(edit self, metric: Metric) {
+  claim locked_tiles_stay(old @tiles, @tiles)
+  claim every other, tile in old @tiles { @tiles.get(other)?.area == tile.area }
+
+  tile = @tiles.get(metric) else return
+  if tile.area.y < lockable_rows { @tiles[metric] = Tile { ..tile, is_locked: true } }
+}
+
+// The tile rises at once if it was hanging below a gap.
+pub fn Layout.unlock(edit self, metric: Metric) {
+  claim have_same_metrics(old @tiles, @tiles)
+  claim every other, tile in old @tiles {
+    if other != metric and tile.is_locked { @tiles.get(other) == tile }
+  }
+
+  tile = @tiles.get(metric) else return
+  var wanted = @tiles
+  wanted[metric] = Tile { ..tile, is_locked: false }
+  @tiles = settle(wanted)
+}
+
+// It does nothing if the tile is smaller than that now.
+pub fn Layout.set_minimum(edit self, metric: Metric, min_width: Minimum, min_height: Minimum) {
+  claim every other, tile in old @tiles { @tiles.get(other)?.area == tile.area }
+
+  tile = @tiles.get(metric) else return
+  changed = Tile { ..tile, min_width, min_height }
+  if changed.fits(wide_columns) { @tiles[metric] = changed }
+}
