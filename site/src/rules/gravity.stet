@@ -4,7 +4,7 @@ import ./promises {
   are_alike, are_apart, cannot_rise, gaps_are_closed, have_same_metrics, locked_tiles_stay,
   none_overlap,
 }
-import ./tile { Tiles, reading_order }
+import ./tile { Tiles, locked_among, reading_order }
 
 pub fn is_free(area: Area, tiles: Tiles) -> Bool {
   not tiles.any((_, tile) => tile.area.overlaps(area))
@@ -22,7 +22,7 @@ pub fn sink(area: Area, tiles: Tiles) -> Area {
 }
 
 // Lifts a free area until it meets a tile or the top.
-fn rise(area: Area, tiles: Tiles) -> Area {
+pub fn rise(area: Area, tiles: Tiles) -> Area {
   proved require every _, tile in tiles { are_apart(area, tile.area) }
   claim result == Area { ..area, y: result.y }
   claim every _, tile in tiles { are_apart(result, tile.area) }
@@ -50,7 +50,7 @@ pub fn settle(wanted: Tiles) -> Tiles {
     are_alike(tile, wanted[metric]) and tile.area.x == wanted[metric].area.x
   }
 
-  var placed = wanted.filter((_, tile) => tile.is_locked)
+  var placed = locked_among(wanted)
   for metric in reading_order(wanted) {
     if placed.has(metric) { continue }
     tile = wanted[metric]

@@ -6,6 +6,7 @@ import ./promises {
   are_alike, are_apart, are_between_sides, are_big_enough, cannot_rise, gaps_are_closed,
   have_same_metrics, locked_tiles_stay, none_overlap,
 }
+import ./push
 import ./tile { Minimum, Tile, Tiles, max_height, wide_columns, without }
 
 // Tiles can leapfrog down the page by way of locks, so something has to limit its length.
@@ -31,6 +32,65 @@ pub fn Layout.settled(tiles: Tiles) -> Layout? {
     (metric, tile) => tile.fits(wide_columns) and is_free(tile.area, without(tiles, metric))
   )
   if is_sound { Layout { tiles: settle(tiles) } } else { none }
+}
+
+// Moves or resizes a tile, and the others make room. It lands in the target's columns with the
+// target's size, but gravity and locked tiles decide its row.
+pub fn Layout.place(edit self, metric: Metric, target: Area) {
+  claim locked_tiles_stay(old @tiles, @tiles)
+  claim have_same_metrics(old @tiles, @tiles)
+  claim every other, tile in old @tiles { other == metric or are_alike(@tiles[other], tile) }
+  claim if (old self).can_place(metric, target) {
+    @tiles[metric].area.x == target.x
+      and are_alike(@tiles[metric], Tile { ..(old @tiles)[metric], area: target })
+  } else {
+    identical(self, old self)
+  }
+
+  claim if (old @tiles).get(metric)?.area == target { identical(self, old self) }
+
+  if not @can_place(metric, target) or @tiles[metric].area == target { return }
+  proposal = push.make_room(@tiles, metric, target)
+  var wanted = @tiles
+  wanted[metric].area = target
+  @tiles = settle(following(wanted, proposal, metric))
+}
+
+pub fn Layout.can_place(self, metric: Metric, target: Area) -> Bool {
+  claim result
+    == (@tiles.get(metric) is some(it)
+      and not it.is_locked
+      and target.x + target.width <= 12
+      and it.min_width <= target.width
+      and it.min_height <= target.height <= max_height)
+
+  tile = @tiles.get(metric) else return false
+  not tile.is_locked and Tile { ..tile, area: target }.fits(wide_columns)
+}
+
+// Takes from a proposal only what it may decide: a row for the held tile, and a place between the
+// sides for each other tile that's unlocked.
+fn following(tiles: Tiles, proposal: Tiles, held: Metric) -> Tiles {
+  proved require are_between_sides(tiles, wide_columns)
+  claim have_same_metrics(tiles, result) and locked_tiles_stay(tiles, result)
+  claim are_between_sides(result, wide_columns)
+  claim every metric, tile in result {
+    are_alike(tile, tiles[metric]) and (metric != held or tile.area.x == tiles[metric].area.x)
+  }
+
+  var moved: Tiles = Map()
+  for metric, tile in tiles {
+    proposed = proposal[metric].area
+    x = if metric == held { tile.area.x } else { proposed.x }
+    area = Area { ..tile.area, x, y: proposed.y }
+    moved[metric] = if tile.is_locked or area.right() > wide_columns {
+      tile
+    } else {
+      Tile { ..tile, area }
+    }
+  }
+
+  moved
 }
 
 // Puts a new tile in the first free place, if the metric doesn't have one yet.

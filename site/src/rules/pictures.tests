@@ -7,7 +7,7 @@ import ./tile { Tile, Tiles }
 
 pub fn named(letter: u8) -> Metric { Metric.all[Int(letter | 32) - 'a'] }
 
-pub fn tiles_in(rows: [Str]) -> Tiles {
+pub fn tiles_in(rows: [Text]) -> Tiles {
   var tiles: Tiles = Map()
   for y, row in rows {
     for x, letter in row.bytes {
@@ -38,6 +38,19 @@ pub fn picture(tiles: Tiles) -> List<Text> {
   rows.map(row => row.utf8_lossy())
 }
 
-pub fn layout_of(rows: [Str]) -> Layout {
+pub fn layout_of(rows: [Text]) -> Layout {
   Layout.settled(tiles_in(rows)) else panic("the picture isn't a sound layout")
+}
+
+// Checks the brief's rules by looking at cells, with none of the code's own geometry.
+pub fn expect_sound(tiles: Tiles, columns: Int) {
+  rows = picture(tiles)
+  expect rows.all(row => row.size <= columns)
+  for _, tile in tiles {
+    Area { x, y, width, height } = tile.area
+    expect width >= tile.min_width and height >= tile.min_height
+    if tile.is_locked or y == 0 { continue }
+    row_above = rows[y - 1].pad_end(columns, fill: '.')
+    expect row_above.bytes[x..x + width].any(cell => cell != '.')
+  }
 }

@@ -37,3 +37,5 @@ pub fn reading_order(tiles: Tiles) -> List<Metric> {
 pub fn without(tiles: Tiles, metric: Metric) -> Tiles {
   tiles.filter((other, _) => other != metric)
 }
+
+pub fn locked_among(tiles: Tiles) -> Tiles { tiles.filter((_, tile) => tile.is_locked) }

@@ -1,0 +1,120 @@
+// How tiles make room for one that's moved or resized. This is all a matter of taste, and only
+// proposes places. `Layout.place` is what keeps the rules, whatever is proposed here.
+import ./area { Area }
+import ./catalog { Metric }
+import ./gravity { is_free, rise, sink }
+import ./layout { Layout }
+import ./tile { Tile, Tiles, locked_among, reading_order, wide_columns, without }
+
+// Proposes a place for every tile, given that one of them should be as near as it can to `target`.
+pub fn make_room(tiles: Tiles, metric: Metric, target: Area) -> Tiles {
+  origin = tiles[metric].area
+  is_move = target.has_size_of(origin)
+  var others = without(tiles, metric)
+  var place = nearest_free_row(target, locked_among(others))
+
+  if is_move and twin_at(place, others) is some(twin) {
+    place = replace(edit others[twin].area, origin)
+  }
+
+  step_aside(edit others, origin, place)
+  if is_move and not is_free(place, others) {
+    // The hole that the tile left closes first, which is how it trades places with one beneath it.
+    closed = Layout.settled(others) else panic("tiles only step aside into free room")
+    others = closed.tiles
+    place = below_passed_tiles(place, others)
+  }
+
+  // Rising first saves pushing tiles away from cells that the held one won't stay in.
+  place = rise(place, others.filter((_, tile) => tile.area.bottom() <= place.y))
+  slide_down(others, metric, Tile { ..tiles[metric], area: place })
+}
+
+fn nearest_free_row(target: Area, obstacles: Tiles) -> Area {
+  below = sink(target, obstacles)
+  for distance in 1..min(below.y - target.y, target.y + 1) {
+    above = Area { ..target, y: target.y - distance }
+    if is_free(above, obstacles) { return above }
+  }
+
+  below
+}
+
+// Finds a tile of the same size, in the same columns, that's more than half covered.
+fn twin_at(place: Area, tiles: Tiles) -> Metric? {
+  tiles.keys().first_where(metric => {
+    area = tiles[metric].area
+    area.has_size_of(place) and area.x == place.x and is_level_with(area, place)
+  })
+}
+
+// Whether two areas share more than half the rows of the shorter one.
+fn is_level_with(a: Area, b: Area) -> Bool {
+  shared_rows = min(a.bottom(), b.bottom()) - max(a.y, b.y)
+  shared_rows * 2 > min(a.height, b.height)
+}
+
+// Moves each tile that's hit from the side into free room in its own rows, if there is any.
+fn step_aside(edit tiles: Tiles, origin: Area, place: Area) {
+  for metric in reading_order(tiles) {
+    area = tiles[metric].area
+    is_hit_from_side =
+      area.overlaps(place) and is_level_with(area, place) and not area.shares_columns(origin)
+    if not is_hit_from_side { continue }
+    if free_place_beside(area, origin, place, without(tiles, metric)) is some(beside) {
+      tiles[metric].area = beside
+    }
+  }
+}
+
+// A tile would rather take over the room at `origin` than be pushed along.
+fn free_place_beside(area: Area, origin: Area, place: Area, others: Tiles) -> Area? {
+  (left, right) = (place.x - area.width, place.right())
+  traded = area.x + origin.x - place.x
+  choices = if origin.x < area.x {
+    [area.x - origin.width, left, traded, right]
+  } else {
+    [area.x + origin.width, right, traded, left]
+  }
+
+  for x in choices {
+    if not 0 <= x <= wide_columns - area.width { continue }
+    beside = Area { ..area, x }
+    if not beside.overlaps(place) and is_free(beside, others) { return beside }
+  }
+
+  none
+}
+
+// Once a tile's top edge is past the middle of another, it belongs beneath that one.
+fn below_passed_tiles(place: Area, tiles: Tiles) -> Area {
+  var y = place.y
+  for _, tile in tiles {
+    is_passed = tile.area.overlaps(place) and (place.y - tile.area.y) * 2 >= tile.area.height
+    if is_passed { y = max(y, tile.area.bottom()) }
+  }
+
+  sink(Area { ..place, y }, locked_among(tiles))
+}
+
+// Slides tiles down out of the held one's way. Each stays beneath the unlocked tiles that were
+// above it, and hops over any locked tile that it runs into.
+fn slide_down(others: Tiles, held: Metric, held_tile: Tile) -> Tiles {
+  var placed = locked_among(others)
+  placed[held] = held_tile
+  var slid = List<Area>()
+  for metric in reading_order(others) {
+    tile = others[metric]
+    if tile.is_locked { continue }
+    var y = tile.area.y
+    for above in slid {
+      if above.shares_columns(tile.area) { y = max(y, above.bottom()) }
+    }
+
+    area = sink(Area { ..tile.area, y }, placed)
+    placed[metric] = Tile { ..tile, area }
+    slid.push(area)
+  }
+
+  placed
+}

@@ -1,0 +1,66 @@
+import ./pictures { layout_of, named, picture }
+
+fn moved(rows: [Text], letter: u8, x: Size, y: Size) -> List<Text> {
+  var layout = layout_of(rows)
+  layout.place(named(letter), Area { ..layout.tiles[named(letter)].area, x, y })
+  picture(layout.tiles)
+}
+
+fn resized(rows: [Text], letter: u8, width: Size, height: Size) -> List<Text> {
+  var layout = layout_of(rows)
+  layout.place(named(letter), Area { ..layout.tiles[named(letter)].area, width, height })
+  picture(layout.tiles)
+}
+
+// A tile is at least two rows high, so most pictures here draw each pair of rows once.
+fn doubled(rows: [Text]) -> List<Text> { rows.flat_map(row => [row, row]) }
+
+test "tiles of one size swap, however far apart they are" {
+  before = doubled(["aaabbbcccddd", "eeeeeeeeefff"])
+  expect moved(before, 'a', 6, 0) == doubled(["cccbbbaaaddd", "eeeeeeeeefff"])
+  expect moved(before, 'a', 9, 2) == doubled(["fffbbbcccddd", "eeeeeeeeeaaa"])
+}
+
+test "neighbors of different widths trade places, and keep their own order" {
+  expect moved(doubled(["aaaaaaaabbbb"]), 'a', 4, 0) == doubled(["bbbbaaaaaaaa"])
+  expect moved(doubled(["aaaaaaaabbbb"]), 'b', 0, 0) == doubled(["bbbbaaaaaaaa"])
+  expect moved(doubled(["aaaaaabbbccc"]), 'a', 6, 0) == doubled(["bbbcccaaaaaa"])
+  expect moved(doubled(["bbbcccaaaaaa"]), 'a', 0, 0) == doubled(["aaaaaabbbccc"])
+}
+
+test "a neighbor is pushed aside if there's room, and down if there isn't" {
+  expect moved(doubled(["aaabbb"]), 'a', 1, 0) == doubled([".aaabbb"])
+  expect moved(doubled(["aaabbbccc"]), 'a', 1, 0) == doubled([".aaa..ccc", "...bbb"])
+}
+
+test "a tile goes beneath another once it's past that one's middle" {
+  before = doubled(["aaa", "bbbb", "bbbb", "cc"])
+  expect moved(before, 'a', 0, 1) == before
+  expect moved(before, 'a', 0, 2) == doubled(["bbbb", "bbbb", "aaa", "cc"])
+  expect moved(before, 'a', 0, 40) == doubled(["bbbb", "bbbb", "cc", "aaa"])
+  expect moved(before, 'c', 0, 4) == before
+  expect moved(before, 'c', 0, 3) == doubled(["aaa", "cc", "bbbb", "bbbb"])
+}
+
+test "a tile that's held over a locked one lands on its nearer side" {
+  before = doubled(["....aa", "BBB", "BBB"])
+  expect moved(before, 'a', 0, 2) == doubled(["aa", "BBB", "BBB"])
+  expect moved(before, 'a', 0, 4) == doubled(["", "BBB", "BBB", "aa"])
+}
+
+test "a pushed tile hops over a locked one, but only if it has to" {
+  expect moved(doubled(["bbbbbbbbbbbb", "CC", "aa"]), 'a', 0, 0)
+    == doubled(["aa", "CC", "bbbbbbbbbbbb"])
+  before = doubled(["aa", "bbb", "bbb", "CC"])
+  expect moved(before, 'a', 0, 1) == before
+}
+
+test "a growing tile pushes its neighbors aside, and a stack down in order" {
+  expect resized(doubled(["aabb"]), 'a', 4, 2) == doubled(["aaaabb"])
+  expect resized(doubled(["aa", "bbbb", "..cc"]), 'a', 2, 6)
+    == doubled(["aa", "aa", "aa", "bbbb", "..cc"])
+}
+
+test "tiles rise into the room that a shrinking one gives up" {
+  expect resized(doubled(["aaaa", "aaaa", "bbcc"]), 'a', 2, 2) == doubled(["aacc", "bb"])
+}
