@@ -4,10 +4,10 @@ import ./catalog { Metric }
 import ./gravity { is_free, settle, sink }
 import ./promises {
   are_alike, are_apart, are_between_sides, are_big_enough, cannot_rise, gaps_are_closed,
-  have_same_metrics, locked_tiles_stay, none_overlap,
+  have_same_metrics, is_read_before, locked_tiles_stay, none_overlap,
 }
 import ./push
-import ./tile { Minimum, Tile, Tiles, max_height, wide_columns, without }
+import ./tile { Minimum, Tile, Tiles, max_height, reading_order, wide_columns, without }
 
 // Tiles can leapfrog down the page by way of locks, so something has to limit its length.
 pub const lockable_rows = 500
@@ -32,6 +32,17 @@ pub fn Layout.settled(tiles: Tiles) -> Layout? {
     (metric, tile) => tile.fits(wide_columns) and is_free(tile.area, without(tiles, metric))
   )
   if is_sound { Layout { tiles: settle(tiles) } } else { none }
+}
+
+pub fn Layout.reading_order(self) -> List<Metric> {
+  claim every metric: Metric { result.has(metric) == @tiles.has(metric) }
+  claim every later in 0..result.size {
+    every earlier in 0..later {
+      is_read_before(@tiles[result[earlier]].area, @tiles[result[later]].area)
+    }
+  }
+
+  reading_order(@tiles)
 }
 
 // Moves or resizes a tile, and the others make room. It lands in the target's columns with the

@@ -54,3 +54,6 @@ pub fn expect_sound(tiles: Tiles, columns: Int) {
     expect row_above.bytes[x..x + width].any(cell => cell != '.')
   }
 }
+
+// A tile is at least two rows high, so most pictures draw each pair of rows once.
+pub fn doubled(rows: [Text]) -> List<Text> { rows.flat_map(row => [row, row]) }

@@ -60,3 +60,19 @@ pub spec fn have_same_metrics(before: Tiles, after: Tiles) -> Bool {
   (every metric, _ in before { after.has(metric) })
     and (every metric, _ in after { before.has(metric) })
 }
+
+pub spec fn is_read_before(a: Area, b: Area) -> Bool { a.y < b.y or (a.y == b.y and a.x < b.x) }
+
+pub spec fn read_in_same_order(wide: Tiles, narrow: Tiles) -> Bool {
+  every one, a in narrow {
+    every other, b in narrow {
+      is_read_before(a.area, b.area) == is_read_before(wide[one].area, wide[other].area)
+    }
+  }
+}
+
+pub spec fn keep_their_minimums(wide: Tiles, narrow: Tiles) -> Bool {
+  every metric, tile in narrow {
+    tile.area.width >= wide[metric].min_width and tile.area.height >= wide[metric].min_height
+  }
+}

@@ -1,4 +1,4 @@
-import ./pictures { layout_of, named, picture }
+import ./pictures { doubled, layout_of, named, picture }
 
 fn moved(rows: [Text], letter: u8, x: Size, y: Size) -> List<Text> {
   var layout = layout_of(rows)
@@ -11,9 +11,6 @@ fn resized(rows: [Text], letter: u8, width: Size, height: Size) -> List<Text> {
   layout.place(named(letter), Area { ..layout.tiles[named(letter)].area, width, height })
   picture(layout.tiles)
 }
-
-// A tile is at least two rows high, so most pictures here draw each pair of rows once.
-fn doubled(rows: [Text]) -> List<Text> { rows.flat_map(row => [row, row]) }
 
 test "tiles of one size swap, however far apart they are" {
   before = doubled(["aaabbbcccddd", "eeeeeeeeefff"])

@@ -25,6 +25,10 @@ pub fn Tile.fits(self, columns: Int) -> Bool {
     and @min_height <= @area.height <= max_height
 }
 
+pub fn Tile.can_shrink_to(self, width: Int, height: Int) -> Bool {
+  @min_width <= width and @min_height <= height
+}
+
 pub fn Tile.in_row(self, y: Size) -> Tile { Tile { ..self, area: Area { ..@area, y } } }
 
 // Tiles are read by their top left corners, from the top down and then from left to right.

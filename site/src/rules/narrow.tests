@@ -1,0 +1,50 @@
+import ./edits { Edit, layout_after }
+import ./pictures { doubled, expect_sound, layout_of, picture }
+
+fn narrowed(rows: [Text], columns: Int) -> List<Text> {
+  layout = layout_of(rows)
+  if layout.tiles.any((_, tile) => tile.min_width > columns) { panic("too few columns") }
+  picture(reflow(layout, columns))
+}
+
+test "tiles keep their share of the width where they can, and wrap where they can't" {
+  wide = doubled(["aaaaaaaaabbb", "ccccccdddddd"])
+  expect narrowed(wide, 8) == doubled(["aaaaaabb", "ccccdddd"])
+  expect narrowed(wide, 4) == doubled(["aaaa", "bbcc", "dddd"])
+}
+
+test "four counters wrap as two and two" {
+  expect narrowed(doubled(["dddcccbbbaaa"]), 6) == doubled(["dddccc", "bbbaaa"])
+}
+
+test "a short tile is stretched to its neighbor's height, but not to twice its own" {
+  expect narrowed(["aabb", "aabb", "aa"], 4) == ["aabb", "aabb", "aabb"]
+  expect narrowed(doubled(["aabb", "aacc"]), 4) == doubled(["aaaa", "aaaa", "bbcc"])
+}
+
+test "a locked tile takes its turn in the reading order, and leaves no gap" {
+  expect narrowed(doubled(["....bb", "", "AA"]), 2) == doubled(["bb", "aa"])
+}
+
+expect narrowed([], 2).is_empty()
+
+// The letters in the order that an eye would meet them.
+fn letters_as_read(tiles: Tiles) -> List<u8> {
+  var letters = List<u8>()
+  for letter in picture(tiles).join("").lower_ascii().bytes {
+    if letter != '.' and not letters.has(letter) { letters.push(letter) }
+  }
+
+  letters
+}
+
+test "a narrow layout reads as the wide one does, and has no empty cell" (changes: List<Edit>) {
+  wide = layout_after(changes)
+  for columns in 2..=8 {
+    if wide.tiles.any((_, tile) => tile.min_width > columns) { continue }
+    narrow = reflow(wide, columns)
+    expect_sound(narrow, columns)
+    expect letters_as_read(narrow) == letters_as_read(wide.tiles)
+    expect picture(narrow).all(row => row.size == columns and not row.has('.'))
+  }
+}
