@@ -43,3 +43,7 @@ pub fn without(tiles: Tiles, metric: Metric) -> Tiles {
 }
 
 pub fn locked_among(tiles: Tiles) -> Tiles { tiles.filter((_, tile) => tile.is_locked) }
+
+pub fn row_count(tiles: Tiles) -> Int {
+  tiles.values().map(tile => tile.area.bottom()).max() else 0
+}

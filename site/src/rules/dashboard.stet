@@ -1,0 +1,32 @@
+// What a person makes, saves and undoes: a wide layout, and the columns of its narrow version.
+import ./catalog { Metric }
+import ./layout { Layout }
+import ./narrow
+import ./tile { Tiles }
+
+pub const fewest_columns = 2
+pub const most_columns = 8
+
+pub type NarrowColumns = Int where fewest_columns <= it <= most_columns
+
+pub type Dashboard { pub readonly wide: Layout, pub readonly narrow_columns: NarrowColumns }
+  // Otherwise a tile would have to go below its minimum, or past the narrow grid's side.
+  claim every _, tile in @wide.tiles { tile.min_width <= @narrow_columns }
+
+// It has more columns than were asked for only if a tile needs them.
+pub fn Dashboard.new(take wide: Layout, columns: NarrowColumns) -> Dashboard {
+  claim identical(result.wide, wide) and result.narrow_columns >= columns
+  claim result.narrow_columns == columns
+    or any _, tile in wide.tiles { tile.min_width == result.narrow_columns }
+
+  var narrow_columns = columns
+  for _, tile in wide.tiles { narrow_columns = max(narrow_columns, tile.min_width) }
+  Dashboard { wide, narrow_columns }
+}
+
+pub fn Dashboard.narrow(self) -> Tiles { narrow.reflow(@wide, @narrow_columns) }
+
+// The tiles that couldn't be shown in so few columns, in reading order.
+pub fn Dashboard.too_wide_for(self, columns: Int) -> List<Metric> {
+  @wide.reading_order().filter(metric => @wide.tiles[metric].min_width > columns)
+}
