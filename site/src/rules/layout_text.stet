@@ -1,0 +1,164 @@
+// A dashboard as text that people can read and edit. Places count from 1, as they do on the page.
+//
+//     wide 12 columns
+//       orders      at 4,1    size 3x2    min 2x2  locked
+//     narrow 4 columns
+//       orders      at 1,1    size 4x2
+import ./area { Area }
+import ./catalog { Metric }
+import ./dashboard { Dashboard, NarrowColumns, fewest_columns, most_columns }
+import ./layout { Layout, lockable_rows }
+import ./tile { Minimum, Tile, Tiles, max_height, wide_columns }
+
+pub fn write(dashboard: Dashboard) -> Text {
+  order = dashboard.wide.reading_order()
+  var text = "# A place is column,row. A size is columns x rows.\nwide {wide_columns} columns\n"
+  for metric in order {
+    tile = dashboard.wide.tiles[metric]
+    lock = if tile.is_locked { "  locked" } else { "" }
+    text.add(
+      "{placement(metric, tile.area).pad_end(35)} min {tile.min_width}x{tile.min_height}{lock}\n"
+    )
+  }
+
+  text.add("\n# Loading keeps this number of columns, and works out the places again.\n")
+  text.add("narrow {dashboard.narrow_columns} columns\n")
+  narrow = dashboard.narrow()
+  for metric in order { text.add("{placement(metric, narrow[metric].area)}\n") }
+  text
+}
+
+fn placement(metric: Metric, area: Area) -> Text {
+  place = "{area.x + 1},{area.y + 1}"
+  "  {metric.name.pad_end(11)} at {place.pad_end(6)} size {area.width}x{area.height}"
+}
+
+// `line` counts from 1, and is none if the fault isn't in any one line.
+pub data Mistake { message: Text, line: Size? = none }
+
+// Besides the dashboard, this says where it differs from what the text described.
+pub data Reading { dashboard: Dashboard, closed_gaps: Bool, redid_narrow: Bool }
+
+type Section = top | wide | narrow(columns: NarrowColumns)
+
+type Draft { section: Section = :top, wide: Tiles = Map(), narrow: Map<Metric, Area> = Map() }
+
+pub fn read(text: Str) -> Reading {
+  var draft = Draft {}
+
+  // Some editors begin a file with a byte order mark.
+  for index, line in (text.strip_prefix("\u{feff}") else text).lines() {
+    content = line.cut('#').0.lower_ascii()
+    draft.read_line(content.words().list()) catch mistake {
+      fail Mistake { ..mistake, line: index + 1 }
+    }
+  }
+
+  match draft.section {
+    :top => refuse("There's no layout here. Paste one, or open a file.")
+    :wide => refuse("The text stops before a line such as “narrow 4 columns”. It may be cut off.")
+    :narrow(columns) => draft.finish(columns)
+  }
+}
+
+fn refuse(message: Str) -> never { fail Mistake { message } }
+
+fn Draft.finish(self, columns: NarrowColumns) -> Reading {
+  wide = Layout.settled(@wide) else panic("each tile was checked as it was read")
+  dashboard = Dashboard(wide, columns)
+  narrow = dashboard.narrow()
+  redid_narrow = @narrow.any((metric, area) => narrow.get(metric)?.area != area)
+  Reading { closed_gaps: dashboard.wide.tiles != @wide, redid_narrow, dashboard }
+}
+
+fn Draft.read_line(edit self, words: [Str]) {
+  if words.is_empty() { return }
+  match (@section, words) {
+    (:top, ["wide", "12", "columns"]) => @section = :wide
+    (:top, _) => refuse("A layout begins with “wide 12 columns”.")
+    (:wide, ["narrow", count, "columns"]) => @begin_narrow(count)
+    (
+      :wide,
+      [name, "at", place, "size", size, "min", minimum]
+        | [name, "at", place, "size", size, "min", minimum, "locked"],
+    ) => {
+      (min_width, min_height) = read_minimum(minimum)
+      is_locked = words.last() == "locked"
+      @add_wide(read_metric(name), Tile {
+        area: read_area(place, size),
+        min_width,
+        min_height,
+        is_locked,
+      })
+    }
+    (:wide, _) => refuse("A wide tile is written as “orders at 1,1 size 3x2 min 2x2”.")
+    (:narrow(_), [name, "at", place, "size", size]) =>
+      @narrow[read_metric(name)] = read_area(place, size)
+    (:narrow(_), _) => refuse("A narrow tile is written as “orders at 1,1 size 2x2”.")
+  }
+}
+
+fn Draft.add_wide(edit self, metric: Metric, tile: Tile) {
+  (name, area) = ("“{metric.name}”", tile.area)
+  if @wide.has(metric) { refuse("{name} is listed twice.") }
+  if area.right() > wide_columns { refuse("{name} runs past column {wide_columns}.") }
+  if area.height > max_height { refuse("{name} is more than {max_height} rows high.") }
+  if not tile.can_shrink_to(area.width, area.height) {
+    refuse("{name} is smaller than its minimum.")
+  }
+
+  if tile.is_locked and area.y >= lockable_rows {
+    refuse("{name} can't be locked below row {lockable_rows}.")
+  }
+
+  for other, earlier in @wide {
+    if earlier.area.overlaps(area) { refuse("{name} overlaps “{other.name}”.") }
+  }
+
+  @wide[metric] = tile
+}
+
+fn Draft.begin_narrow(edit self, count: Str) {
+  columns = NarrowColumns.of(count.to_int() else 0)
+    else refuse("The narrow layout has from {fewest_columns} to {most_columns} columns.")
+  for metric, tile in @wide {
+    if tile.min_width > columns {
+      refuse("“{metric.name}” needs at least {tile.min_width} columns.")
+    }
+  }
+
+  @section = :narrow(columns)
+}
+
+fn read_metric(name: Str) -> Metric {
+  Metric.from_name(name) else {
+    known = Metric.all.map(metric => metric.name).join(", ")
+    refuse("There's no tile called “{name.first_bytes(30)}”. The tiles are {known}.")
+  }
+}
+
+fn read_area(place: Str, size: Str) -> Area {
+  (column, row) = read_pair(place, ',')
+    else refuse("A place is two whole numbers from 1 to 9999, as in “at 4,1”.")
+  (width, height) =
+    read_pair(size, 'x') else refuse("A size is two whole numbers, as in “size 3x2”.")
+  Area(column - 1, row - 1, width, height)
+}
+
+fn read_minimum(text: Str) -> (Minimum, Minimum) {
+  if read_pair(text, 'x') is some((columns, rows))
+      and Minimum.of(columns) is some(width)
+      and Minimum.of(rows) is some(height) {
+    return (width, height)
+  }
+
+  refuse("A minimum is from 2x2 to 8x8.")
+}
+
+// This is far past the last row that a layout can reach, and keeps the arithmetic small.
+type Number = Int where 1 <= it <= 9999
+
+fn read_pair(text: Str, separator: u8) -> (Number, Number)? {
+  (first, some(second)) = text.cut(separator) else return none
+  (try Number.of(try first.to_int()), try Number.of(try second.to_int()))
+}

@@ -1,0 +1,65 @@
+import ./edits { Edit, layout_after }
+import ./pictures { doubled, layout_of, picture }
+
+test "the text has both layouts, in reading order" {
+  lines = write(Dashboard(layout_of(doubled(["bbbAAAAAAAAA"])), 4)).lines().map(line => copy line)
+  expect lines.filter(line => not line.starts_with("#")) == [
+    "wide 12 columns",
+    "  on_time     at 1,1    size 3x2    min 2x2",
+    "  orders      at 4,1    size 9x2    min 2x2  locked",
+    "",
+    "narrow 4 columns",
+    "  on_time     at 1,1    size 4x2",
+    "  orders      at 1,3    size 4x2",
+  ]
+}
+
+test "any dashboard reads back exactly" (changes: List<Edit>, columns: NarrowColumns) {
+  dashboard = Dashboard(layout_after(changes), columns)
+  expect read(write(dashboard)) == Reading { dashboard, closed_gaps: false, redid_narrow: false }
+}
+
+test "text that's written by hand has its gaps closed, and says so" {
+  reading = read(
+    "\u{feff}Wide 12 columns\r\n\torders at 2,9999 size 2x2 min 2x2 # mine\r\nnarrow 3 columns\r\norders at 1,1 size 2x2"
+  )
+  expect picture(reading.dashboard.wide.tiles) == [".aa", ".aa"]
+  expect reading.closed_gaps and reading.redid_narrow
+}
+
+test "a tile can't be locked so far down that its text wouldn't load" {
+  text = "wide 12 columns\norders at 1,500 size 2x2 min 2x2 locked\nstaff at 1,502 size 2x2 min 2x2\nnarrow 2 columns"
+  var wide = read(text).dashboard.wide
+  wide.lock(:staff)
+  expect read(write(Dashboard(wide, 2))).dashboard.wide == wide
+}
+
+fn complaint(text: Str) -> Text {
+  _ = read(text) catch mistake { return "{mistake.line else 0}: {mistake.message}" }
+  "none"
+}
+
+// The line becomes the third of a layout that's otherwise sound.
+fn about(line: Str) -> Text {
+  complaint("wide 12 columns\norders at 1,1 size 3x2 min 2x2\n{line}\nnarrow 3 columns")
+}
+
+expect about("staff at 4,1 size 9x12 min 3x8") == "none"
+expect about("staff at 3,2 size 2x2 min 2x2") == "3: “staff” overlaps “orders”."
+expect about("staff at 12,1 size 2x2 min 2x2") == "3: “staff” runs past column 12."
+expect about("staff at 4,1 size 2x13 min 2x2") == "3: “staff” is more than 12 rows high."
+expect about("staff at 4,1 size 3x2 min 2x3") == "3: “staff” is smaller than its minimum."
+expect about("staff at 4,1 size 3x2 min 1x2") == "3: A minimum is from 2x2 to 8x8."
+expect about("staff at 4,1 size 4x2 min 4x2") == "4: “staff” needs at least 4 columns."
+expect about("orders at 4,1 size 2x2 min 2x2") == "3: “orders” is listed twice."
+expect about("narrow 9 columns") == "3: The narrow layout has from 2 to 8 columns."
+expect about("staff at 1,501 size 2x2 min 2x2 locked").contains("can't be locked below row 500")
+expect about("weather at 4,1 size 2x2 min 2x2").starts_with("3: There's no tile called “weather”.")
+
+expect about("staff at {each("0,1", "4.5,1", "4,-1", "4,99999999999999999999")} size 2x2 min 2x2")
+  .starts_with("3: A place")
+
+expect about("staff at 4,1 size 2x2 min 2x2 lockd").starts_with("3: A wide tile is written as")
+expect complaint("").starts_with("0: There's no layout here.")
+expect complaint("\n[1, 2]").starts_with("2: A layout begins with")
+expect complaint("wide 12 columns\norders at 1,1 size 3x2 min 2x2").ends_with("It may be cut off.")
