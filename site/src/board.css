@@ -1,0 +1,21 @@
+.pane-heading { padding-inline: 5px }
+
+.ruler {
+  display: flex;
+  margin-block: 0.25rem 0.125rem;
+  color: var(--muted-foreground);
+  font-size: 0.6875rem;
+  line-height: 1.125rem;
+  text-align: center;
+
+  span { flex: 1; margin-inline: 0.55%; border-radius: 1rem }
+}
+
+/* The desk's color is painted in lines over the cells' color, which leaves the cells. */
+.cells {
+  --lines: var(--desk) var(--gutter), transparent 0 calc(100% - var(--gutter)), var(--desk) 0;
+  background:
+    linear-gradient(90deg, var(--lines)) 0 0 / calc(100% / var(--columns)) 100%,
+    linear-gradient(var(--lines)) 0 0 / 100% var(--row),
+    var(--cell);
+}

@@ -1,0 +1,66 @@
+// The narrow layout, which follows the wide one.
+import ./card { Card }
+import ./grid { Frame, Grid, Slot }
+import ./rules/dashboard { NarrowColumns, fewest_columns, most_columns }
+import ./rules/tile { row_count }
+import ./session
+import ./wording
+
+pub view Preview() {
+  <section id="narrow" aria-label="Narrow layout">
+    <div class="pane-heading">
+      <h2>"Narrow " <small>"columns"</small></h2>
+      <div class="segmented" role="group" aria-label="Narrow columns">
+        for columns in fewest_columns..=most_columns { <ColumnChoice columns={columns}/> }
+      </div>
+    </div>
+    <p id="narrow-note">{note()}</p>
+    <div class="device">
+      <div class="screen" tabindex="0" role="group" aria-label="Narrow preview">
+        if session.narrow_tiles.is_empty() {
+          <p class="nothing">"Tiles that you add will show up here too."</p>
+        }
+        <Grid columns={session.shown.narrow_columns} rows={row_count(session.narrow_tiles)}>
+          for metric in session.reading_order {
+            tile = session.narrow_tiles.get(metric) else continue
+            <Slot
+              frame={Frame(tile.area)}
+              class="tile"
+              id="narrow-{metric.name}"
+              role="group"
+              aria-label={wording.tile_label(metric, tile)}
+            >
+              <Card metric={metric}/>
+            </Slot>
+          }
+        </Grid>
+      </div>
+    </div>
+  </section>
+}
+
+view ColumnChoice(columns: NarrowColumns) {
+  <button
+    aria-label="{columns} columns"
+    aria-pressed={columns == session.shown.narrow_columns}
+    disabled={not session.shown.too_wide_for(columns).is_empty()}
+    on.click={session.set_narrow_columns(columns)}
+  >
+    {columns}
+  </button>
+}
+
+// Says why the smallest choices are off, if any are.
+fn note() -> Text {
+  for columns in reverse fewest_columns..most_columns {
+    too_wide = session.shown.too_wide_for(columns)
+    match too_wide {
+      [] => continue
+      [only] => return "“{only.title}” needs {columns + 1} columns."
+      [first, ..] =>
+        return "“{first.title}” and {too_wide.size - 1} more need {columns + 1} columns."
+    }
+  }
+
+  "It keeps the wide layout's reading order."
+}
