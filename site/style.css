@@ -12,7 +12,7 @@
   --bar-height: 3.5rem;
 }
 
-body { background: var(--desk) }
+html, body { background: var(--desk) }
 
 /* A tile that's scrolled into view stays clear of the top bar and the dock. */
 html { scroll-padding-block: 5rem 7rem; scrollbar-gutter: stable }

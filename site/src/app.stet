@@ -1,8 +1,9 @@
 import ./board { Board }
 import ./preview { Preview }
+import ./session
 
 view Page() {
-  <div>
+  <div on.keydown={if event.key == "Escape" { session.cancel() }}>
     <header>
       <img src="/icon.svg" alt="" width="28" height="28"/>
       <h1>"Tile Arranger"</h1>

@@ -9,13 +9,28 @@
   text-align: center;
 
   span { flex: 1; margin-inline: 0.55%; border-radius: 1rem }
+  .covered { background: var(--primary); color: var(--primary-foreground) }
 }
 
 /* The desk's color is painted in lines over the cells' color, which leaves the cells. */
 .cells {
-  --lines: var(--desk) var(--gutter), transparent 0 calc(100% - var(--gutter)), var(--desk) 0;
+  --lines: var(--desk) 0.6em, transparent 0 calc(100% - 0.6em), var(--desk) 0;
+  isolation: isolate;
   background:
     linear-gradient(90deg, var(--lines)) 0 0 / calc(100% / var(--columns)) 100%,
     linear-gradient(var(--lines)) 0 0 / 100% var(--row),
     var(--cell);
+}
+
+#first-cell { visibility: hidden }
+
+#landing { --slide-time: 120ms; z-index: -1 }
+
+#landing::before {
+  content: "";
+  display: block;
+  height: 100%;
+  border: 2px dashed var(--ring);
+  border-radius: 0.8em;
+  background: color-mix(in srgb, var(--ring) 16%, transparent);
 }

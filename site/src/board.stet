@@ -1,17 +1,21 @@
 // The wide layout, where tiles are arranged.
-import ./card { Card }
 import ./grid { Frame, Grid, Slot }
+import ./pointer
+import ./rules/area { Area }
 import ./rules/catalog { Metric }
 import ./rules/tile { row_count, wide_columns }
 import ./session
-import ./wording
+import ./wide_tile { WideTile }
 
 const fewest_rows = 10
 const spare_rows = 2
 
 pub view Board() {
   live tiles = session.shown.wide.tiles
-  live rows = max(fewest_rows, row_count(@tiles) + spare_rows)
+
+  // The grid never gets shorter during a drag, or the page would scroll under the pointer.
+  live used_rows = max(row_count(@tiles), row_count(session.editor.dashboard.wide.tiles))
+  live rows = max(fewest_rows, @used_rows + spare_rows)
 
   <section id="wide" aria-label="Wide layout">
     <div class="pane-heading">
@@ -20,26 +24,30 @@ pub view Board() {
       </h2>
     </div>
     <Ruler/>
-    <Grid class="cells" columns={wide_columns} rows={@rows}>
+    <Grid
+      class="cells"
+      columns={wide_columns}
+      rows={@rows}
+      on.touchmove={if pointer.is_dragging { event.prevent_default() }}
+    >
       // The order never changes, since moving an element would interrupt its slide and its focus.
       for metric in Metric.all {
         tile = @tiles.get(metric) else continue
-        <Slot
-          frame={Frame(tile.area)}
-          class="tile"
-          id="tile-{metric.name}"
-          role="group"
-          aria-label={wording.tile_label(metric, tile)}
-        >
-          <Card metric={metric}/>
-        </Slot>
+        <WideTile metric={metric} tile={tile}/>
       }
+      if session.editor.hold is some(hold) { <Slot id="landing" frame={Frame(hold.landing())}/> }
+      <Slot id="first-cell" frame={Frame(Area(0, 0, 1, 1))}/>
     </Grid>
   </section>
 }
 
 view Ruler() {
+  live landing = session.editor.hold?.landing()
+
   <div class="ruler" aria-hidden="true">
-    for column in 0..wide_columns { <span>{column + 1}</span> }
+    for column in 0..wide_columns {
+      is_covered = @landing is some(area) and area.x <= column < area.right()
+      <span class.covered={is_covered}>{column + 1}</span>
+    }
   </div>
 }

@@ -6,7 +6,7 @@
   --gutter: 0.36em;
   position: relative;
   height: calc(var(--rows) * var(--row));
-  font-size: min(1rem, 100cqw / var(--columns) / 5.3);
+  font-size: min(var(--largest-text, 1rem), 100cqw / var(--columns) / 5.3);
   user-select: none;
 }
 

@@ -1,4 +1,4 @@
-section { display: flex; flex-direction: column }
+section { --largest-text: clamp(0.8125rem, 1vw, 1rem); display: flex; flex-direction: column }
 
 .segmented button { min-width: 0; width: 1.75rem; padding-inline: 0 }
 .segmented button[aria-pressed="true"] { background: var(--primary); color: var(--primary-foreground) }

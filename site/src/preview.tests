@@ -1,5 +1,5 @@
 import test_tabs { css, open_tab, wait }
-import ./looking { briefing, labels }
+import ./steps { briefing, labels }
 
 with test_tabs
 

@@ -12,6 +12,9 @@ import ./tile { Tile }
 // Each preview is made afresh from `start`, so tiles go back as soon as the held one has passed.
 pub data Hold { metric: Metric, grip: Grip, start: Layout, target: Area, preview: Layout }
 
+// Where the tile would end up if it were dropped now.
+pub fn Hold.landing(self) -> Area { @preview.tiles[@metric].area }
+
 pub type Editor {
   pub readonly dashboard: Dashboard,
   pub readonly hold: Hold? = none,

@@ -1,0 +1,93 @@
+// Follows a mouse or a finger that's dragging a tile, and tells the session how far, in cells.
+import browser
+import page
+import extra/sortable/dragging
+import ./grid { Frame }
+import ./rules/catalog { Metric }
+import ./rules/editor { Hold }
+import ./rules/grip { Grip }
+import ./rules/tile { row_count, wide_columns }
+import ./session
+
+data Cells { across: F64 = 0.0, down: F64 = 0.0 }
+
+// How far a tile may stray from where the grid would have it, in cells.
+const give = 0.5
+
+var pressed_at = Cells {}
+var pulled = Cells {}
+
+live drag = dragging.drag<(Metric, Grip)>(
+  on.lift: lift(value.0, value.1),
+  on.follow: follow(),
+  on.drop: session.drop(),
+  on.cancel: session.cancel(),
+)
+
+// A canceled drag is over, though its button may still be down.
+pub live is_dragging = @drag.is_lifted and session.editor.hold is not none
+
+pub fn press(metric: Metric, grip: Grip, event: PointerEvent) {
+  if not @drag.begin((metric, grip), event.handle, on_handle: grip != :body) { return }
+
+  // The keys may be holding a tile.
+  session.drop()
+  @pressed_at = in_cells(event.client_x, event.client_y)
+}
+
+// The grid is measured each time, since the page can scroll or be resized during a drag.
+fn in_cells(x: F64, y: F64) -> Cells {
+  cell = page.rect("#first-cell") else panic("the board is always drawn")
+  Cells { across: (x - cell.x) / cell.width, down: (y - cell.y) / cell.height }
+}
+
+fn lift(metric: Metric, grip: Grip) {
+  session.grab(metric, grip)
+  follow()
+}
+
+fn follow() {
+  now = in_cells(@drag.pointer.x, @drag.pointer.y)
+  @pulled = Cells { across: now.across - @pressed_at.across, down: now.down - @pressed_at.down }
+  session.drag(whole(@pulled.across), whole(@pulled.down))
+}
+
+fn whole(cells: F64) -> Int { cells.round().to_int_clamped(-10_000, 10_000) }
+
+task scroll_near_edges {
+  run while @is_dragging
+
+  var last_frame = await Window.next_frame()
+  loop {
+    now = await Window.next_frame()
+    @drag.scroll_near_edges(document.body, now - last_frame)
+    last_frame = now
+    follow()
+  }
+}
+
+// Where to draw the held tile. It glides with a pointer, and steps with the keys.
+pub fn frame_of(hold: Hold) -> Frame {
+  target = Frame(hold.target)
+  if not @is_dragging { return target }
+
+  origin = Frame(hold.start.tiles[hold.metric].area)
+  if hold.grip == :body {
+    x = (origin.x + @pulled.across).clamp(0.0, F64(wide_columns) - origin.width)
+    y = (origin.y + @pulled.down).clamp(-give, F64(row_count(hold.start.tiles)))
+    return Frame { ..origin, x, y }
+  }
+
+  right = origin.x + origin.width
+  widest = if hold.grip.widens < 0 { right } else { F64(wide_columns) - origin.x }
+  width = min(near(target.width, origin.width + @pulled.across * F64(hold.grip.widens)), widest)
+  height = near(target.height, origin.height + @pulled.down * F64(hold.grip.lengthens))
+  Frame {
+    x: if hold.grip.widens < 0 { right - width } else { origin.x },
+    y: origin.y,
+    width,
+    height,
+  }
+}
+
+fn near(allowed: F64, wanted: F64) -> F64 { wanted.clamp(allowed - give, allowed + give) }

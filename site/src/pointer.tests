@@ -1,0 +1,76 @@
+import test_tabs { css, open_blank_tab, open_tab, wait }
+import ./steps { briefing, labels, place_of, pull, tile_named }
+
+with test_tabs
+
+fn edge(name: Str, grip: Str) -> Text { css("#tile-{name} [data-grip={grip}]") }
+
+test "dragging one counter onto another swaps them, in both layouts" {
+  tab = open_tab("/")
+  pull(tab, tile_named("orders"), 5.7, 0.2)
+  expect tab.texts(css(".ruler .covered")) == ["7", "8", "9"]
+  expect place_of(tab, "backlog") == "column 1, row 1, 3 × 2"
+  wait(1s)
+  landing = tab.bounding_box(css("#landing"))
+  expect tab.bounding_box(tile_named("orders")).x < landing.x - 10.0
+
+  tab.pointer_up()
+  wait(1s)
+  expect tab.bounding_box(tile_named("orders")) == landing
+  expect place_of(tab, "orders") == "column 7, row 1, 3 × 2"
+  expect tab.texts(css("#narrow h3"))[..3] == ["Backlog", "On time", "Orders today"]
+}
+
+test "tiles slide down around a locked one, and Escape puts them all back" {
+  tab = open_tab("/")
+  narrow = labels(tab, "narrow")
+  pull(tab, tile_named("throughput"), 0.0, -2.0)
+  expect place_of(tab, "orders") == "column 1, row 5, 3 × 2"
+  expect place_of(tab, "backlog") == "column 7, row 7, 3 × 2"
+  expect place_of(tab, "incidents") == "column 8, row 3, 5 × 4, locked"
+
+  tab.press("escape")
+  expect labels(tab, "wide") == briefing
+  tab.point_at(css("#wide .grid"), 300.0, 20.0)
+  tab.pointer_up()
+  expect labels(tab, "wide") == briefing and labels(tab, "narrow") == narrow
+}
+
+test "a locked tile can't be dragged, and has no edges to pull" {
+  tab = open_tab("/")
+  steps.drag(tab, tile_named("incidents"), -4.0, -2.0)
+  expect labels(tab, "wide") == briefing
+  expect tab.count(edge("incidents", "right")) == 0 and tab.count(edge("orders", "right")) == 1
+}
+
+test "edges resize a tile, as far as its minimum or a locked tile" {
+  tab = open_tab("/")
+  steps.drag(tab, edge("throughput", "bottom_right"), -6.0, -3.0)
+  expect place_of(tab, "throughput") == "column 1, row 3, 3 × 3"
+  expect place_of(tab, "carriers") == "column 1, row 6, 4 × 4"
+  steps.drag(tab, edge("throughput", "right"), 8.0, 2.0)
+  expect place_of(tab, "throughput") == "column 1, row 3, 7 × 3"
+  steps.drag(tab, edge("throughput", "left"), 2.0, 0.0)
+  expect place_of(tab, "throughput") == "column 3, row 3, 5 × 3"
+}
+
+test "a finger rests on a tile to lift it, and an interrupted touch is a cancel" {
+  tab = open_blank_tab()
+  tab.add_touch_screen()
+  tab.visit("/")
+  tab.finger_down(tile_named("orders"), 60.0, 60.0)
+  wait(1s)
+  tab.finger_move(css("#wide .grid"), 270.0, 60.0)
+  expect place_of(tab, "orders") == "column 4, row 1, 3 × 2"
+  tab.cancel_touch()
+  expect labels(tab, "wide") == briefing
+}
+
+test "holding a tile at the window's edge scrolls the page, and takes the tile along" {
+  tab = open_tab("/")
+  tab.resize(1280, 420)
+  pull(tab, tile_named("orders"), 0.0, 4.2)
+  wait(3s)
+  tab.pointer_up()
+  expect place_of(tab, "orders") == "column 1, row 11, 3 × 2"
+}

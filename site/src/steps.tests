@@ -1,0 +1,45 @@
+// How page tests work the page, and read the two layouts back.
+import test_tabs { BrowserTab, css, wait }
+
+pub const briefing: List<Text> = [
+  "Orders today: column 1, row 1, 3 × 2",
+  "On time: column 4, row 1, 3 × 2",
+  "Backlog: column 7, row 1, 3 × 2",
+  "Pick time: column 10, row 1, 3 × 2",
+  "Parcels per hour: column 1, row 3, 7 × 4",
+  "Daily orders: column 5, row 7, 4 × 4",
+  "Carriers: column 1, row 7, 4 × 4",
+  "Dock traffic: column 9, row 7, 4 × 4",
+  "Open incidents: column 8, row 3, 5 × 4, locked",
+]
+
+pub fn tile_named(name: Str) -> Text { css("#tile-{name}") }
+
+// `pane` is "wide" or "narrow".
+pub fn labels(tab: BrowserTab, pane: Str) -> List<Text> {
+  List.filled_by(
+    tab.count(css("#{pane} .tile")),
+    i => tab.name_of(css("#{pane} .tile:nth-child({i + 1})")),
+  )
+}
+
+pub fn place_of(tab: BrowserTab, name: Str) -> Text {
+  tab.name_of(tile_named(name)).cut_text(": ").1 else ""
+}
+
+// Presses the middle of `target`, and moves the pointer by so many cells without letting go.
+pub fn pull(tab: BrowserTab, target: Str, across: F64, down: F64) {
+  wait(400ms)
+  tab.hover(target)
+  (box, grid) = (tab.bounding_box(target), tab.bounding_box(css("#wide .grid")))
+  column = grid.width / 12.0
+  row = column * 4.1 / 5.3
+  (x, y) = (box.x + box.width / 2.0 - grid.x, box.y + box.height / 2.0 - grid.y)
+  tab.pointer_down()
+  tab.point_at(css("#wide .grid"), x + across * column, y + down * row)
+}
+
+pub fn drag(tab: BrowserTab, target: Str, across: F64, down: F64) {
+  pull(tab, target, across, down)
+  tab.pointer_up()
+}

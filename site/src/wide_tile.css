@@ -1,0 +1,38 @@
+.body { height: 100%; border-radius: 0.8em; cursor: grab; -webkit-touch-callout: none }
+
+.tile:hover { --face-shadow: 0 3px 10px #1b1e3c1f }
+
+.tile.held {
+  --face-edge: var(--ring);
+  --face-shadow: 0 0 0 1px var(--ring), 0 18px 40px -8px #14163a66;
+  z-index: 2;
+
+  .body { cursor: grabbing; opacity: 0.92 }
+}
+
+.gliding { --slide-time: 0s }
+
+.locked .body { cursor: default }
+
+.grip { --reach: max(0.9em, 9px); position: absolute; touch-action: none }
+
+[data-grip="left"], [data-grip="right"] { inset-block: 1em; width: var(--reach); cursor: ew-resize }
+[data-grip="bottom"] { inset-inline: 1em; bottom: 0; height: var(--reach); cursor: ns-resize }
+[data-grip^="bottom_"] { bottom: 0; width: 24px; height: 24px; cursor: nwse-resize }
+[data-grip="bottom_left"] { scale: -1 1; cursor: nesw-resize }
+[data-grip$="left"] { left: 0 }
+[data-grip$="right"] { right: 0 }
+
+[data-grip^="bottom_"]::after {
+  content: "";
+  position: absolute;
+  inset: auto calc(var(--gutter) + 3px) calc(var(--gutter) + 3px) auto;
+  width: 9px;
+  height: 9px;
+  border: solid var(--corner, transparent);
+  border-width: 0 2px 2px 0;
+  border-bottom-right-radius: 0.55em;
+}
+
+[data-grip="bottom_right"] { --corner: color-mix(in srgb, var(--input) 55%, transparent) }
+.tile:is(:hover, .held) .grip { --corner: var(--ring) }

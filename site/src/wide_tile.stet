@@ -1,0 +1,41 @@
+// A tile in the wide layout, with the edges that resize it.
+import ./card { Card }
+import ./grid { Frame, Slot }
+import ./pointer
+import ./rules/catalog { Metric }
+import ./rules/grip { Grip }
+import ./rules/tile { Tile }
+import ./session
+import ./wording
+
+pub view WideTile(metric: Metric, tile: Tile) {
+  live is_held = session.editor.hold?.metric == metric
+  live frame = if @is_held and session.editor.hold is some(hold) {
+    pointer.frame_of(hold)
+  } else {
+    Frame(tile.area)
+  }
+
+  <Slot
+    frame={@frame}
+    id="tile-{metric.name}"
+    class="tile"
+    class.held={@is_held}
+    class.gliding={@is_held and pointer.is_dragging}
+    class.locked={tile.is_locked}
+    role="group"
+    aria-label={wording.tile_label(metric, tile)}
+  >
+    <div class="body" on.pointerdown={pointer.press(metric, :body, event)}>
+      <Card metric={metric}/>
+    </div>
+    for grip in Grip.all {
+      if grip == :body or tile.is_locked { continue }
+      <div
+        class="grip"
+        data-grip={grip.name}
+        on.pointerdown={pointer.press(metric, grip, event)}
+      ></div>
+    }
+  </Slot>
+}
