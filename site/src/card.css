@@ -38,3 +38,5 @@ h3 {
   font-size: 0.78em;
   font-weight: 600;
 }
+
+.content { flex: 1; min-height: 0 }

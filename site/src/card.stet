@@ -1,4 +1,5 @@
 // The face of a tile, which is the same in both layouts.
+import ./content/content { Content }
 import ./rules/catalog { Metric }
 import ./session
 
@@ -12,5 +13,6 @@ pub view Card(metric: Metric, children: view()) {
       <h3>{metric.title}</h3>
       children()
     </div>
+    <div class="content"><Content metric={metric}/></div>
   </div>
 }
