@@ -4,7 +4,7 @@ import ./rules/catalog { Metric }
 import ./session
 
 // `children` go at the end of the heading.
-pub view Card(metric: Metric, children: view()) {
+pub view Card(metric: Metric, rows: Int, children: view()) {
   <div class="face">
     <div class="heading">
       if session.reading_order.find(metric) is some(position) {
@@ -13,6 +13,6 @@ pub view Card(metric: Metric, children: view()) {
       <h3>{metric.title}</h3>
       children()
     </div>
-    <div class="content"><Content metric={metric}/></div>
+    <div class="content"><Content metric={metric} rows={rows}/></div>
   </div>
 }

@@ -30,7 +30,7 @@ pub view Preview() {
               role="group"
               aria-label={wording.tile_label(metric, tile)}
             >
-              <Card metric={metric}/>
+              <Card metric={metric} rows={tile.area.height}/>
             </Slot>
           }
         </Grid>

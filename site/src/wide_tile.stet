@@ -27,7 +27,7 @@ pub view WideTile(metric: Metric, tile: Tile) {
     aria-label={wording.tile_label(metric, tile)}
   >
     <div class="body" on.pointerdown={pointer.press(metric, :body, event)}>
-      <Card metric={metric}/>
+      <Card metric={metric} rows={tile.area.height}/>
     </div>
     for grip in Grip.all {
       if grip == :body or tile.is_locked { continue }

@@ -23,3 +23,40 @@ test "the line chart draws each day against its axes" {
     expect (tab.attribute(css("#tile-throughput polyline.{day}"), "points") else "").contains(peak)
   }
 }
+
+test "the ring's arcs and its legend give each carrier's share" {
+  tab = open_tab("/")
+  expect tab.name_of(css("#tile-carriers .ring svg")) == "12,840 parcels"
+  expect tab.texts(css("#tile-carriers li"))
+    == ["Swiftpost 42%", "Redline 27%", "Tern Air 19%", "Own vans 12%"]
+  third = css("#tile-carriers circle.series-2")
+  expect tab.attribute(third, "stroke-dasharray") == "19.0 100"
+  expect tab.attribute(third, "stroke-dashoffset") == "-69.0"
+}
+
+test "the columns are as high as their figures" {
+  tab = open_tab("/")
+  expect tab.texts(css("#tile-volume li"))
+    == ["7.4k Sat", "6.2k Sun", "14.0k Mon", "12.3k Tue", "11.3k Wed", "11.9k Thu", "12.8k Fri"]
+  bars = tab.bounding_boxes(css("#tile-volume .bar"))
+  expect bars.map(bar => (bar.height * 100.0 / bars[2].height).to_fixed(0)).join(" ")
+    == "53 44 100 88 81 85 92"
+}
+
+test "the heat map has a row for each dock" {
+  expect open_tab("/").texts(css("#tile-docks .heat")) == [
+    "Dock 1 2 6 7 4 9 5 Dock 2 1 4 8 5 8 6 Dock 3 3 5 4 2 7 9 Dock 4 0 2 5 3 6 3 Hour 6 8 10 12 14 16",
+  ]
+}
+
+test "a table shows the entries that fit, and counts the rest" {
+  tab = open_tab("/")
+  expect tab.texts(css("#tile-incidents tbody tr")) == [
+    "Sorter 2 belt jam High 12m",
+    "Chiller too warm High 40m",
+    "Dock 3 door stuck Mid 2h",
+    "Late Redline trailer Mid 3h",
+    "Label printer down Low 5h",
+  ]
+  expect tab.texts(css("#tile-incidents .report > p")) == ["and 2 more"]
+}
