@@ -1,3 +1,5 @@
+.page { --preview-width: clamp(22.5rem, 26vw, 28rem); --preview-room: calc(var(--preview-width) + 2rem) }
+
 header {
   position: sticky;
   top: 0;
@@ -16,7 +18,7 @@ header {
 
 main {
   display: grid;
-  grid-template-columns: minmax(0, 1fr) clamp(22.5rem, 26vw, 28rem);
+  grid-template-columns: minmax(0, 1fr) var(--preview-width);
   align-items: start;
   gap: 1.5rem;
   max-width: 110rem;

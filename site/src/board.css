@@ -22,11 +22,11 @@
     var(--cell);
 }
 
-#first-cell { visibility: hidden }
+.first-cell { visibility: hidden }
 
-#landing { --slide-time: 120ms; z-index: -1 }
+.landing { --slide-time: 120ms; z-index: -1 }
 
-#landing::before {
+.landing::before {
   content: "";
   display: block;
   height: 100%;

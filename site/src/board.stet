@@ -35,8 +35,9 @@ pub view Board() {
         tile = @tiles.get(metric) else continue
         <WideTile metric={metric} tile={tile}/>
       }
-      if session.editor.hold is some(hold) { <Slot id="landing" frame={Frame(hold.landing())}/> }
-      <Slot id="first-cell" frame={Frame(Area(0, 0, 1, 1))}/>
+      if session.editor.hold is some(hold) { <Slot class="landing" frame={Frame(hold.landing())}/> }
+      // This one is never seen. The pointer measures it.
+      <Slot class="first-cell" frame={Frame(Area(0, 0, 1, 1))}/>
     </Grid>
   </section>
 }

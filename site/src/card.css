@@ -8,7 +8,7 @@
   overflow: hidden;
   border: 1px solid var(--face-edge, var(--tile-edge));
   border-radius: 0.8em;
-  background: var(--tile);
+  background: var(--face-band, none) top / 100% 2.7em no-repeat var(--tile);
   box-shadow: var(--face-shadow, 0 1px 2px #1b1e3c0f);
   line-height: 1.25;
   transition: box-shadow 150ms, border-color 150ms;

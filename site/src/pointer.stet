@@ -37,7 +37,7 @@ pub fn press(metric: Metric, grip: Grip, event: PointerEvent) {
 
 // The grid is measured each time, since the page can scroll or be resized during a drag.
 fn in_cells(x: F64, y: F64) -> Cells {
-  cell = page.rect("#first-cell") else panic("the board is always drawn")
+  cell = page.rect(".first-cell") else panic("the board is always drawn")
   Cells { across: (x - cell.x) / cell.width, down: (y - cell.y) / cell.height }
 }
 

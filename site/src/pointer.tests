@@ -11,7 +11,7 @@ test "dragging one counter onto another swaps them, in both layouts" {
   expect tab.texts(css(".ruler .covered")) == ["7", "8", "9"]
   expect place_of(tab, "backlog") == "column 1, row 1, 3 × 2"
   wait(1s)
-  landing = tab.bounding_box(css("#landing"))
+  landing = tab.bounding_box(css(".landing"))
   expect tab.bounding_box(tile_named("orders")).x < landing.x - 10.0
 
   tab.pointer_up()
@@ -73,4 +73,10 @@ test "holding a tile at the window's edge scrolls the page, and takes the tile a
   wait(3s)
   tab.pointer_up()
   expect place_of(tab, "orders") == "column 1, row 11, 3 × 2"
+}
+
+test "the first tile can be picked up by its top left corner" {
+  tab = open_tab("/")
+  steps.drag(tab, css("#tile-orders .order"), 3.0, 0.0)
+  expect place_of(tab, "orders") == "column 4, row 1, 3 × 2"
 }

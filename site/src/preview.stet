@@ -27,6 +27,7 @@ pub view Preview() {
               frame={Frame(tile.area)}
               class="tile"
               id="narrow-{metric.name}"
+              class.selected={session.selected == metric}
               role="group"
               aria-label={wording.tile_label(metric, tile)}
             >

@@ -1,12 +1,17 @@
 // The page's state. Every change to the dashboard goes through here.
+import widgets/toasts
+import ./rules/area { Area }
 import ./rules/catalog { Metric }
 import ./rules/dashboard { Dashboard, NarrowColumns }
 import ./rules/editor { Editor }
 import ./rules/grip { Grip }
+import ./rules/layout { Layout, lockable_rows }
 import ./rules/presets { Preset }
+import ./rules/tile { Minimum }
 import ./wording
 
 pub var editor = Editor(Preset.briefing.dashboard())
+pub var selected: Metric? = none
 
 // What has just happened, for a screen reader.
 pub var news = ""
@@ -20,7 +25,53 @@ pub fn set_narrow_columns(columns: NarrowColumns) {
   @editor.set(Dashboard(@editor.dashboard.wide, columns))
 }
 
-pub fn grab(metric: Metric, grip: Grip) { @editor.grab(metric, grip) }
+fn change_wide(change: fn(edit Layout)) {
+  var wide = @editor.dashboard.wide
+  change(edit wide)
+  columns = @editor.dashboard.narrow_columns
+  @editor.set(Dashboard(wide, columns))
+  if @editor.dashboard.narrow_columns > columns {
+    toasts.show(
+      "The narrow layout now has {@editor.dashboard.narrow_columns} columns, so that this tile fits."
+    )
+  }
+}
+
+pub fn select(metric: Metric?) { @selected = metric }
+
+pub fn toggle_lock(metric: Metric) {
+  tile = @editor.dashboard.wide.tiles.get(metric) else return
+  if tile.is_locked {
+    change_wide(wide => wide.unlock(metric))
+    @news = "Unlocked {metric.title}."
+  } else if tile.area.y < lockable_rows {
+    change_wide(wide => wide.lock(metric))
+    @news = "Locked {metric.title}."
+  } else {
+    toasts.show("A tile can't be locked below row {lockable_rows}.")
+  }
+}
+
+pub fn explain_lock(metric: Metric) { toasts.show("“{metric.title}” is locked. Unlock it first.") }
+
+pub fn remove(metric: Metric) {
+  if not @editor.dashboard.wide.can_move(metric) { return explain_lock(metric) }
+  change_wide(wide => wide.remove(metric))
+  @selected = none
+  @news = "Removed {metric.title}."
+}
+
+pub fn resize(metric: Metric, area: Area) { change_wide(wide => wide.place(metric, area)) }
+
+pub fn set_minimum(metric: Metric, width: Minimum, height: Minimum) {
+  change_wide(wide => wide.set_minimum(metric, width, height))
+}
+
+pub fn grab(metric: Metric, grip: Grip) {
+  if not @editor.dashboard.wide.can_move(metric) { return explain_lock(metric) }
+  @editor.grab(metric, grip)
+  @selected = metric
+}
 
 pub fn drag(across: Int, down: Int) { @editor.drag(across, down) }
 

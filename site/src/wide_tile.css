@@ -2,6 +2,8 @@
 
 .tile:hover { --face-shadow: 0 3px 10px #1b1e3c1f }
 
+.tile.selected { --face-edge: var(--ring); --face-shadow: 0 0 0 1px var(--ring) }
+
 .tile.held {
   --face-edge: var(--ring);
   --face-shadow: 0 0 0 1px var(--ring), 0 18px 40px -8px #14163a66;
@@ -12,7 +14,36 @@
 
 .gliding { --slide-time: 0s }
 
-.locked .body { cursor: default }
+.locked {
+  --face-edge: color-mix(in srgb, var(--lock) 45%, var(--tile));
+  --face-band: repeating-linear-gradient(-45deg, var(--lock-soft) 0 0.45em, transparent 0 0.9em);
+
+  .body { cursor: default }
+}
+
+.lock {
+  display: grid;
+  flex: none;
+  place-content: center;
+  width: 1.9em;
+  height: 1.9em;
+  min-height: 0;
+  margin-inline: -0.4em;
+  padding: 0;
+  border-radius: 0.5em;
+  color: var(--input);
+  font-size: 1em;
+
+  &:hover { background: var(--secondary) }
+  &[aria-pressed="true"] { background: var(--lock); color: var(--tile) }
+}
+
+.lock :global(svg) { width: 1.05em; height: 1.05em }
+
+/* The thinnest tiles need the room for their titles. */
+@container tile (width < 11em) {
+  .tile:not(:hover, .locked) .lock { display: none }
+}
 
 .grip { --reach: max(0.9em, 9px); position: absolute; touch-action: none }
 
@@ -35,4 +66,4 @@
 }
 
 [data-grip="bottom_right"] { --corner: color-mix(in srgb, var(--input) 55%, transparent) }
-.tile:is(:hover, .held) .grip { --corner: var(--ring) }
+.tile:is(:hover, .selected) .grip { --corner: var(--ring) }

@@ -1,4 +1,5 @@
 // A tile in the wide layout, with the edges that resize it.
+import icons { Icon }
 import ./card { Card }
 import ./grid { Frame, Slot }
 import ./pointer
@@ -22,12 +23,28 @@ pub view WideTile(metric: Metric, tile: Tile) {
     class="tile"
     class.held={@is_held}
     class.gliding={@is_held and pointer.is_dragging}
+    class.selected={session.selected == metric}
     class.locked={tile.is_locked}
     role="group"
     aria-label={wording.tile_label(metric, tile)}
   >
-    <div class="body" on.pointerdown={pointer.press(metric, :body, event)}>
-      <Card metric={metric} rows={tile.area.height}/>
+    <div
+      class="body"
+      on.pointerdown={pointer.press(metric, :body, event)}
+      on.click={session.select(metric)}
+    >
+      <Card metric={metric} rows={tile.area.height}>
+        <button
+          class="plain lock"
+          tabindex="-1"
+          aria-label="Lock {metric.title}"
+          aria-pressed={tile.is_locked}
+          data-tip={if tile.is_locked { "Unlock" } else { "Lock in place" }}
+          on.click={session.toggle_lock(metric)}
+        >
+          <Icon name={if tile.is_locked { icons.lock } else { icons.lock_open }}/>
+        </button>
+      </Card>
     </div>
     for grip in Grip.all {
       if grip == :body or tile.is_locked { continue }

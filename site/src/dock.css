@@ -1,0 +1,58 @@
+.dock {
+  position: fixed;
+  inset: auto var(--preview-room, 0.5rem) 1rem 0.5rem;
+  z-index: 5;
+  display: flex;
+  align-items: center;
+  gap: 0.25rem;
+  width: fit-content;
+  margin: 0 auto;
+  padding: 0.5rem 0.625rem 0.5rem 1.125rem;
+  border: 1px solid var(--tile-edge);
+  border-radius: 1rem;
+  background: var(--popover);
+  box-shadow: 0 12px 36px -6px #14163a59;
+  white-space: nowrap;
+}
+
+.progress {
+  flex-wrap: wrap;
+  justify-content: center;
+  gap: 0 0.375rem;
+  padding-inline: 1.125rem;
+  pointer-events: none;
+
+  .keys { margin-inline-start: 0.75rem; color: var(--muted-foreground) }
+}
+
+.steppers { display: flex; gap: 1rem; margin-inline: 0.75rem 0.375rem; padding-inline: 1rem; border-inline: 1px solid var(--tile-edge) }
+
+.stepper {
+  --button: 1.625rem;
+  display: grid;
+  grid-template-columns: auto 1.5rem auto;
+  place-items: center;
+  row-gap: 0.125rem;
+
+  small { grid-column: 1 / -1; color: var(--muted-foreground); font-size: 0.6875rem }
+  output { font-weight: 600 }
+  button { width: var(--button); min-width: 0; height: var(--button); min-height: 0; padding: 0 }
+}
+
+/* Its word changes, and the buttons beside it shouldn't shift when it does. */
+.lock { width: 6rem }
+
+@media (width < 75rem) {
+  .dock { right: 0.5rem }
+}
+
+@media (width < 48rem) {
+  #dock { flex-wrap: wrap; bottom: 0.5rem; width: auto; max-width: 28rem; padding-inline: 0.625rem }
+  #dock strong { flex: 1 }
+  .steppers { order: 1; flex-wrap: wrap; justify-content: space-between; gap: 0.25rem; width: 100%; margin: 0; padding: 0; border: 0 }
+  .stepper { --button: 1.75rem }
+}
+
+@media (hover: none) {
+  .keys { display: none }
+}

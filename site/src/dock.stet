@@ -1,0 +1,117 @@
+// The bar at the bottom of the window, with the selected tile's controls.
+import icons { Icon }
+import ./rules/catalog { Metric }
+import ./rules/editor { Hold }
+import ./rules/grip { grown_by }
+import ./rules/tile { Minimum, Tile, wide_columns }
+import ./session
+import ./wording
+
+pub view Dock() {
+  if session.editor.hold is some(hold) {
+    <Progress hold={hold}/>
+  } else if session.selected is some(metric)
+      and session.shown.wide.tiles.get(metric) is some(tile) {
+    <Controls metric={metric} tile={tile}/>
+  }
+}
+
+view Progress(hold: Hold) {
+  <p class="dock progress">
+    <strong>{hold.metric.title}</strong>
+    <span>"lands at {wording.place_and_size(hold.landing())}"</span>
+    <span class="keys"><kbd>"Esc"</kbd>" cancels"</span>
+  </p>
+}
+
+view Controls(metric: Metric, tile: Tile) {
+  <div id="dock" class="dock" role="group" aria-label="Selected tile" tabindex="-1">
+    <strong>{metric.title}</strong>
+    <div class="steppers">
+      for measure in Measure.all {
+        <Stepper metric={metric} tile={tile} measure={measure}/>
+      }
+    </div>
+    <button class="ghost lock" on.click={session.toggle_lock(metric)}>
+      <Icon name={if tile.is_locked { icons.lock_open } else { icons.lock }}/>
+      if tile.is_locked { "Unlock" } else { "Lock" }
+    </button>
+    <button
+      class="ghost icon"
+      aria-label="Remove"
+      data-tip="Remove"
+      disabled={tile.is_locked}
+      on.click={session.remove(metric)}
+    >
+      <Icon name={icons.trash}/>
+    </button>
+    <button class="ghost icon" aria-label="Done" data-tip="Done" on.click={close()}>
+      <Icon name={icons.x}/>
+    </button>
+  </div>
+}
+
+pub fn close() { session.select(none) }
+
+table Measure | label: Str {
+  width       | "Width"
+  height      | "Height"
+  min_width   | "Min width"
+  min_height  | "Min height"
+}
+
+fn Measure.of(self, tile: Tile) -> Int {
+  match self {
+    :width => tile.area.width
+    :height => tile.area.height
+    :min_width => tile.min_width
+    :min_height => tile.min_height
+  }
+}
+
+// The tile with this measure changed by `step`, or none if it can't be.
+fn Measure.stepped(self, tile: Tile, step: Int) -> Tile? {
+  tiles = session.shown.wide.tiles
+  changed = match self {
+    :width | :height if tile.is_locked => return none
+    :width => Tile { ..tile, area: grown_by(tile, step, 0, tiles) }
+    :height => Tile { ..tile, area: grown_by(tile, 0, step, tiles) }
+    :min_width => Tile { ..tile, min_width: try Minimum.of(tile.min_width + step) }
+    :min_height => Tile { ..tile, min_height: try Minimum.of(tile.min_height + step) }
+  }
+
+  if changed != tile and changed.fits(wide_columns) { changed } else { none }
+}
+
+view Stepper(metric: Metric, tile: Tile, measure: Measure) {
+  fn take_step(step: Int) {
+    changed = measure.stepped(tile, step) else return
+    match measure {
+      :width | :height => session.resize(metric, changed.area)
+      :min_width | :min_height => session.set_minimum(metric, changed.min_width, changed.min_height)
+    }
+  }
+
+  name = measure.label.lower_ascii()
+
+  <div class="stepper">
+    <small>{measure.label}</small>
+    <button
+      class="icon"
+      aria-label="Decrease {name}"
+      disabled={measure.stepped(tile, -1) is none}
+      on.click={take_step(-1)}
+    >
+      <Icon name={icons.minus}/>
+    </button>
+    <output aria-label={measure.label}>{measure.of(tile)}</output>
+    <button
+      class="icon"
+      aria-label="Increase {name}"
+      disabled={measure.stepped(tile, 1) is none}
+      on.click={take_step(1)}
+    >
+      <Icon name={icons.plus}/>
+    </button>
+  </div>
+}
