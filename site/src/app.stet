@@ -2,15 +2,18 @@ import widgets/toasts
 import widgets/tooltips
 import ./board { Board }
 import ./dock { Dock }
+import ./keys
 import ./preview { Preview }
 import ./session
+import ./toolbar { Toolbar }
 
 view Page() {
-  <div class="page" on.keydown={if event.key == "Escape" { session.cancel() }}>
+  <div class="page" on.keydown={keys.press_on_page(event)}>
     <header>
       <img src="/icon.svg" alt="" width="28" height="28"/>
       <h1>"Tile Arranger"</h1>
       <p>"Parcel operations, with made-up figures"</p>
+      <Toolbar/>
     </header>
     <main>
       <div>
@@ -19,6 +22,8 @@ view Page() {
       </div>
       <Preview/>
     </main>
+    <p id="news" class="sr-only" role="status">{session.news}</p>
+    <keys.Help/>
     <toasts.ToastList/>
     <tooltips.Tooltips/>
   </div>

@@ -1,5 +1,5 @@
 // The wide layout, where tiles are arranged.
-import ./grid { Frame, Grid, Slot }
+import ./grid { Frame, Grid, Slot, slide_time }
 import ./pointer
 import ./rules/area { Area }
 import ./rules/catalog { Metric }
@@ -17,17 +17,31 @@ pub view Board() {
   live used_rows = max(row_count(@tiles), row_count(session.editor.dashboard.wide.tiles))
   live rows = max(fewest_rows, @used_rows + spare_rows)
 
+  // The page scrolls after a tile that the keys take out of view, once it has finished sliding.
+  task follow_held_tile {
+    run while not pointer.is_dragging
+    restart on session.editor.hold?.target
+
+    metric = session.editor.hold?.metric else return
+    await sleep(slide_time)
+    Window.scroll_into_view("tile-{metric.name}")
+  }
+
   <section id="wide" aria-label="Wide layout">
     <div class="pane-heading">
       <h2>
         "Wide " <small>"{wide_columns} columns, {@tiles.size.with_noun("tile", "tiles")}"</small>
       </h2>
+      <p id="hint">
+        "Drag a tile or pull its corner." <span class="wide-only">" Arrow keys work too."</span>
+      </p>
     </div>
     <Ruler/>
     <Grid
       class="cells"
       columns={wide_columns}
       rows={@rows}
+      on.pointerdown={if event.target_is_self { session.select(none) }}
       on.touchmove={if pointer.is_dragging { event.prevent_default() }}
     >
       // The order never changes, since moving an element would interrupt its slide and its focus.

@@ -1,5 +1,7 @@
 // The bar at the bottom of the window, with the selected tile's controls.
 import icons { Icon }
+import page
+import ./pointer
 import ./rules/catalog { Metric }
 import ./rules/editor { Hold }
 import ./rules/grip { grown_by }
@@ -20,6 +22,7 @@ view Progress(hold: Hold) {
   <p class="dock progress">
     <strong>{hold.metric.title}</strong>
     <span>"lands at {wording.place_and_size(hold.landing())}"</span>
+    if not pointer.is_dragging { <span class="keys"><kbd>"Enter"</kbd>" drops"</span> }
     <span class="keys"><kbd>"Esc"</kbd>" cancels"</span>
   </p>
 }
@@ -51,7 +54,16 @@ view Controls(metric: Metric, tile: Tile) {
   </div>
 }
 
-pub fn close() { session.select(none) }
+pub fn enter(metric: Metric) {
+  session.select(metric)
+  Window.focus("dock")
+}
+
+pub fn close() {
+  metric = session.selected else return
+  if page.exists("#dock:focus-within") { Window.focus("tile-{metric.name}") }
+  session.select(none)
+}
 
 table Measure | label: Str {
   width       | "Width"

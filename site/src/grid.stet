@@ -1,6 +1,9 @@
 // The grid that both layouts are drawn on.
 import ./rules/area { Area }
 
+// How long a tile takes to reach its place. grid.css has the same figure.
+pub const slide_time = 240ms
+
 // An area in cells that needn't be whole, since a held tile follows the pointer.
 pub data Frame { x: F64, y: F64, width: F64, height: F64 }
 

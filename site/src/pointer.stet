@@ -24,6 +24,8 @@ live drag = dragging.drag<(Metric, Grip)>(
   on.cancel: session.cancel(),
 )
 
+pub live is_pressed = @drag.is_pressed
+
 // A canceled drag is over, though its button may still be down.
 pub live is_dragging = @drag.is_lifted and session.editor.hold is not none
 

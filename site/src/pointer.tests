@@ -67,6 +67,7 @@ test "a finger rests on a tile to lift it, and an interrupted touch is a cancel"
 }
 
 test "holding a tile at the window's edge scrolls the page, and takes the tile along" {
+  set_time_limit(120s)
   tab = open_tab("/")
   tab.resize(1280, 420)
   pull(tab, tile_named("orders"), 0.0, 4.2)

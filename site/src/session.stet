@@ -75,6 +75,14 @@ pub fn grab(metric: Metric, grip: Grip) {
 
 pub fn drag(across: Int, down: Int) { @editor.drag(across, down) }
 
+// An arrow key picks the tile up if it has to, and pulls it by one cell.
+pub fn nudge(metric: Metric, grip: Grip, across: Int, down: Int) {
+  if @editor.hold?.metric != metric or @editor.hold?.grip != grip { grab(metric, grip) }
+  @editor.nudge(across, down)
+  hold = @editor.hold else return
+  @news = "{metric.title} lands at {wording.place_and_size(hold.landing())}. Enter drops it."
+}
+
 pub fn drop() {
   hold = @editor.hold else return
   landing = wording.place_and_size(hold.landing())
@@ -87,3 +95,7 @@ pub fn cancel() {
   @editor.cancel()
   @news = "Canceled. Every tile is back where it was."
 }
+
+pub fn undo() { @editor.undo() }
+
+pub fn redo() { @editor.redo() }

@@ -2,6 +2,7 @@
 import icons { Icon }
 import ./card { Card }
 import ./grid { Frame, Slot }
+import ./keys
 import ./pointer
 import ./rules/catalog { Metric }
 import ./rules/grip { Grip }
@@ -27,6 +28,10 @@ pub view WideTile(metric: Metric, tile: Tile) {
     class.locked={tile.is_locked}
     role="group"
     aria-label={wording.tile_label(metric, tile)}
+    aria-describedby="hint"
+    tabindex="0"
+    on.keydown={keys.press_on_tile(metric, event)}
+    on.focusout={if not pointer.is_dragging { session.drop() }}
   >
     <div
       class="body"

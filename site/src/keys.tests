@@ -1,0 +1,81 @@
+import test_tabs { css, open_tab, wait }
+import ./steps { briefing, labels, place_of, tile_named }
+
+with test_tabs
+
+test "arrows move a tile and Enter drops it, as one step to undo and redo" {
+  tab = open_tab("/")
+  tab.click(tile_named("orders"))
+  for key in ["right", "right", "right", "enter"] { tab.press(key) }
+  expect tab.texts(css("#news")) == ["Dropped Orders today at column 4, row 1, 3 × 2."]
+  expect place_of(tab, "on_time") == "column 1, row 1, 3 × 2"
+
+  tab.press("ctrl+z")
+  expect labels(tab, "wide") == briefing and tab.is_disabled("Undo")
+  tab.click("Redo")
+  expect place_of(tab, "orders") == "column 4, row 1, 3 × 2" and tab.is_disabled("Redo")
+}
+
+test "Escape takes back a move and a resize together" {
+  tab = open_tab("/")
+  tab.focus(tile_named("orders"))
+  for key in ["right", "shift+down", "shift+right"] { tab.press(key) }
+  expect place_of(tab, "orders") == "column 2, row 1, 4 × 3"
+  tab.press("escape")
+  expect labels(tab, "wide") == briefing and tab.is_disabled("Undo")
+}
+
+test "leaving a held tile drops it, whether by Tab or by dragging another" {
+  tab = open_tab("/")
+  tab.press_in(tile_named("orders"), "shift+left")
+  tab.press("tab")
+  tab.press("shift+left")
+  steps.pull(tab, tile_named("backlog"), 3.0, 0.0)
+  tab.press("escape")
+  expect labels(tab, "wide")[..3]
+    == ["Orders today: column 1, row 1, 2 × 2", "On time: column 4, row 1, 2 × 2", briefing[2]]
+}
+
+test "a tile that's locked by its key can't be moved or removed by the others" {
+  tab = open_tab("/")
+  tab.focus(tile_named("orders"))
+  for key in ["l", "right", "shift+down", "delete"] { tab.press(key) }
+  expect place_of(tab, "orders") == "column 1, row 1, 3 × 2, locked"
+  for key in ["l", "delete"] { tab.press(key) }
+  expect tab.count(tile_named("orders")) == 0
+}
+
+test "a tile's keys do nothing during a drag, and Undo cancels it" {
+  tab = open_tab("/")
+  steps.pull(tab, tile_named("orders"), 3.0, 0.0)
+  for key in ["l", "delete", "right", "ctrl+z", "right"] { tab.press(key) }
+  tab.pointer_up()
+  expect labels(tab, "wide") == briefing and tab.is_disabled("Undo")
+}
+
+test "Enter goes to a tile's controls, and Escape comes back" {
+  tab = open_tab("/")
+  tab.press_in(tile_named("backlog"), "enter")
+  tab.press("tab")
+  expect tab.is_focused("Decrease width")
+  tab.press("escape")
+  expect tab.is_focused(tile_named("backlog")) and tab.count(css("#dock")) == 0
+}
+
+test "the page scrolls after a tile that the keys move" {
+  tab = open_tab("/")
+  tab.resize(1280, 500)
+  tab.focus(tile_named("orders"))
+  for _ in 0..10 { tab.press("down") }
+  wait(2s)
+  box = tab.bounding_box(tile_named("orders"))
+  expect box.y > 0.0 and box.y + box.height <= 500.0
+}
+
+test "? shows the keys" {
+  tab = open_tab("/")
+  tab.press("?")
+  expect tab.is_visible("Lock or unlock")
+  tab.click("Close")
+  expect not tab.is_visible("Lock or unlock")
+}
