@@ -34,3 +34,19 @@
   border-radius: 0.8em;
   background: color-mix(in srgb, var(--ring) 16%, transparent);
 }
+
+.invitation {
+  position: absolute;
+  inset: 18% 0 auto;
+  width: min(20rem, 90%);
+  margin-inline: auto;
+  padding: 1.5rem;
+  border: 1px solid var(--tile-edge);
+  border-radius: 1rem;
+  background: var(--tile);
+  font-size: 0.875rem;
+  text-align: center;
+
+  h3 { margin: 0 }
+  p { margin-block: 0.5rem 1rem; color: var(--muted-foreground) }
+}

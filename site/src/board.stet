@@ -1,4 +1,5 @@
 // The wide layout, where tiles are arranged.
+import widgets/menus
 import ./grid { Frame, Grid, Slot, slide_time }
 import ./pointer
 import ./rules/area { Area }
@@ -52,8 +53,17 @@ pub view Board() {
       if session.editor.hold is some(hold) { <Slot class="landing" frame={Frame(hold.landing())}/> }
       // This one is never seen. The pointer measures it.
       <Slot class="first-cell" frame={Frame(Area(0, 0, 1, 1))}/>
+      if @tiles.is_empty() { <Invitation/> }
     </Grid>
   </section>
+}
+
+view Invitation() {
+  <div class="invitation">
+    <h3>"The grid is empty"</h3>
+    <p>"Add counters, charts and tables, and then drag them where you like."</p>
+    <button class="primary" on.click={menus.open_menu("add-tile")}>"Add the first tile"</button>
+  </div>
 }
 
 view Ruler() {

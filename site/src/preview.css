@@ -33,3 +33,7 @@ section { --largest-text: clamp(0.8125rem, 1vw, 1rem); display: flex; flex-direc
 @media (width < 60rem) {
   section { width: min(100%, 26rem); margin-inline: auto }
 }
+
+@media (prefers-reduced-motion: no-preference) {
+  .screen { scroll-behavior: smooth }
+}

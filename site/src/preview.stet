@@ -1,12 +1,22 @@
 // The narrow layout, which follows the wide one.
+import browser
+import page
 import ./card { Card }
-import ./grid { Frame, Grid, Slot }
+import ./grid { Frame, Grid, Slot, slide_time }
 import ./rules/dashboard { NarrowColumns, fewest_columns, most_columns }
 import ./rules/tile { row_count }
 import ./session
 import ./wording
 
 pub view Preview() {
+  task follow_selected_tile {
+    restart on session.selected, session.narrow_tiles
+
+    metric = session.selected else return
+    await sleep(slide_time)
+    reveal_on_screen("#narrow-{metric.name}")
+  }
+
   <section id="narrow" aria-label="Narrow layout">
     <div class="pane-heading">
       <h2>"Narrow " <small>"columns"</small></h2>
@@ -16,7 +26,7 @@ pub view Preview() {
     </div>
     <p id="narrow-note">{note()}</p>
     <div class="device">
-      <div class="screen" tabindex="0" role="group" aria-label="Narrow preview">
+      <div id="screen" class="screen" tabindex="0" role="group" aria-label="Narrow preview">
         if session.narrow_tiles.is_empty() {
           <p class="nothing">"Tiles that you add will show up here too."</p>
         }
@@ -38,6 +48,15 @@ pub view Preview() {
       </div>
     </div>
   </section>
+}
+
+// This scrolls only the preview's own box. Scrolling the page too would disturb a drag.
+fn reveal_on_screen(selector: Str) {
+  tile = page.rect(selector) else return
+  screen = document.get_element_by_id("screen") else return
+  box = screen.get_bounding_client_rect()
+  hidden_below = max(0.0, tile.y + tile.height - box.bottom)
+  screen.scroll_top += min(tile.y - box.top, hidden_below)
 }
 
 view ColumnChoice(columns: NarrowColumns) {

@@ -25,6 +25,11 @@ pub fn set_narrow_columns(columns: NarrowColumns) {
   @editor.set(Dashboard(@editor.dashboard.wide, columns))
 }
 
+pub fn load(dashboard: Dashboard) {
+  @editor.set(dashboard)
+  @selected = none
+}
+
 fn change_wide(change: fn(edit Layout)) {
   var wide = @editor.dashboard.wide
   change(edit wide)
@@ -53,6 +58,12 @@ pub fn toggle_lock(metric: Metric) {
 }
 
 pub fn explain_lock(metric: Metric) { toasts.show("“{metric.title}” is locked. Unlock it first.") }
+
+pub fn add(metric: Metric) {
+  change_wide(wide => wide.add(metric))
+  @selected = metric
+  @news = "Added {wording.tile_label(metric, @editor.dashboard.wide.tiles[metric])}."
+}
 
 pub fn remove(metric: Metric) {
   if not @editor.dashboard.wide.can_move(metric) { return explain_lock(metric) }

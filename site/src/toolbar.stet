@@ -1,5 +1,9 @@
 import icons { Icon }
+import widgets/menus
+import widgets/toasts
 import ./keys
+import ./rules/catalog { Kind, Metric }
+import ./rules/presets { Preset }
 import ./session
 
 pub view Toolbar() {
@@ -30,5 +34,57 @@ pub view Toolbar() {
     >
       <Icon name={icons.circle_question_mark}/>
     </button>
+    <PresetMenu/>
+    <AddMenu/>
   </div>
+}
+
+view PresetMenu() {
+  <menus.Menu aria-label="Start from">
+    view label() {
+      <Icon name={icons.layout_dashboard}/><span class="word">"Start from"</span>
+    }
+    for preset in Preset.all {
+      <menus.MenuItem aria-label={preset.title} on.click={start_from(preset)}>
+        <span class="preset">{preset.title}<small>{preset.summary}</small></span>
+      </menus.MenuItem>
+    }
+  </menus.Menu>
+}
+
+fn start_from(preset: Preset) {
+  dashboard = preset.dashboard()
+  if dashboard == session.editor.dashboard { return }
+  session.load(dashboard)
+  toasts.show("Started from “{preset.title}”. Undo brings back what you had.")
+}
+
+view AddMenu() {
+  live unused = Metric.all.filter(metric => not session.editor.dashboard.wide.tiles.has(metric))
+
+  <menus.Menu id="add-tile" aria-label="Add tile">
+    view label() {
+      <Icon name={icons.plus}/><span class="word">"Add tile"</span>
+    }
+    for metric in @unused {
+      <menus.MenuItem aria-label="Add {metric.title}" on.click={add(metric)}>
+        match metric.kind {
+          :counter => <Icon name={icons.hash}/>
+          :chart => <Icon name={icons.chart_column}/>
+          :table => <Icon name={icons.table}/>
+        }
+        {metric.title}
+        <small class="size">"{metric.size.0} × {metric.size.1} {metric.kind.name}"</small>
+      </menus.MenuItem>
+    }
+    if @unused.is_empty() {
+      <menus.MenuItem disabled>"Every tile is on the grid"</menus.MenuItem>
+    }
+  </menus.Menu>
+}
+
+fn add(metric: Metric) {
+  session.add(metric)
+  Window.focus("tile-{metric.name}")
+  Window.scroll_into_view("tile-{metric.name}")
 }

@@ -60,3 +60,22 @@ test "a table shows the entries that fit, and counts the rest" {
   ]
   expect tab.texts(css("#tile-incidents .report > p")) == ["and 2 more"]
 }
+
+test "the tiles that aren't there at first show their own figures" {
+  tab = open_tab("/")
+  tab.click("Start from")
+  tab.click("Control room")
+  expect tab.texts(css(":is(#tile-returns, #tile-staff) .counter:not(.worse)"))
+    == ["173 ▼ 11.7% vs Thu", "86 ▲ 4.9% vs Thu"]
+  expect tab.texts(css("#tile-capacity li"))
+    == ["Ambient 51%", "Chilled 20%", "Bulky 12%", "Empty 17%"]
+  expect tab.texts(css(":is(#tile-depots, #tile-stock) tbody tr:first-child"))
+    == ["Northgate Good 4,120", "Small cartons Now 180"]
+  expect tab.count(css("#tile-incidents tbody tr")) == 7
+    and tab.count(css("#tile-incidents .report > p")) == 0
+
+  expect tab.texts(css("#tile-delays b")).join(" ") == "164 118 87 59 34"
+  bars = tab.bounding_boxes(css("#tile-delays .bar"))
+  expect bars.map(bar => (bar.width * 100.0 / bars[0].width).to_fixed(0)).join(" ")
+    == "100 72 53 36 21"
+}

@@ -1,11 +1,7 @@
 // Everything that a dashboard can show. Each metric has at most one tile, so it also names that
 // tile.
 
-pub table Kind | plural: Str {
-  counter      | "Counters"
-  chart        | "Charts"
-  table        | "Tables"
-}
+pub type Kind = counter | chart | table
 
 // The sizes are a new tile's, as (columns, rows).
 pub table Metric | title: Str         | kind: Kind | size: (Int, Int) | minimum: (Int, Int) {

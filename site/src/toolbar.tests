@@ -1,0 +1,51 @@
+import test_tabs { css, open_tab, role, wait }
+import ./steps { briefing, labels, tile_named }
+
+with test_tabs
+
+test "a dashboard can be built from nothing, and undone back to the one before" {
+  tab = open_tab("/")
+  tab.click("Start from")
+  tab.click("Blank grid")
+  expect tab.is_visible("The grid is empty") and tab.is_enabled("2 columns")
+  tab.click("Add the first tile")
+  tab.click("Add Depots")
+  tab.click("Add tile")
+  tab.click("Add Returns")
+  expect labels(tab, "wide")
+    == ["Returns: column 6, row 1, 3 × 2", "Depots: column 1, row 1, 5 × 4"]
+  expect not tab.is_visible("The grid is empty")
+
+  for _ in 0..3 { tab.click("Undo") }
+  expect labels(tab, "wide") == briefing
+}
+
+test "only the tiles that aren't on the grid are offered" {
+  tab = open_tab("/")
+  tab.click("Add tile")
+  expect tab.texts(role(:menuitem)) == [
+    "Returns 3 × 2 counter",
+    "On shift 3 × 2 counter",
+    "Storage 3 × 4 chart",
+    "Causes of delay 4 × 4 chart",
+    "Depots 5 × 4 table",
+    "Low stock 5 × 4 table",
+  ]
+  tab.press("escape")
+  tab.click("Start from")
+  tab.click("Control room")
+  tab.click("Add tile")
+  expect tab.texts(role(:menuitem)) == ["Every tile is on the grid"]
+}
+
+test "a new tile takes the focus, and is scrolled into view in both layouts" {
+  tab = open_tab("/")
+  tab.set_reduced_motion(true)
+  tab.click("Add tile")
+  tab.click("Add Depots")
+  wait(1s)
+  expect tab.is_focused(tile_named("depots"))
+  for box in tab.bounding_boxes(css("#tile-depots, #narrow-depots")) {
+    expect box.y + box.height <= 800.0
+  }
+}
