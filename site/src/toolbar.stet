@@ -5,8 +5,13 @@ import ./keys
 import ./rules/catalog { Kind, Metric }
 import ./rules/presets { Preset }
 import ./session
+import ./text_dialogs { LoadDialog, SaveDialog }
+
+type TextDialog = save | load
 
 pub view Toolbar() {
+  var open_dialog: TextDialog? = none
+
   <div class="toolbar">
     <button
       class="ghost icon"
@@ -36,7 +41,15 @@ pub view Toolbar() {
     </button>
     <PresetMenu/>
     <AddMenu/>
+    <button aria-label="Load" on.click={@open_dialog = :load}>
+      <Icon name={icons.folder_open}/><span class="word">"Load"</span>
+    </button>
+    <button class="primary" aria-label="Save" on.click={@open_dialog = :save}>
+      <Icon name={icons.save}/><span class="word">"Save"</span>
+    </button>
   </div>
+  if @open_dialog == :save { <SaveDialog on.close={@open_dialog = none}/> }
+  if @open_dialog == :load { <LoadDialog on.close={@open_dialog = none}/> }
 }
 
 view PresetMenu() {

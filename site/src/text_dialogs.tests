@@ -1,0 +1,60 @@
+import test_tabs { css, open_tab, role }
+import ./steps { briefing, labels, tile_named }
+
+with test_tabs
+
+const one_tile = "wide 12 columns\nstaff at 3,5 size 4x2 min 2x2\nnarrow 2 columns"
+
+test "a downloaded file brings both layouts to another browser" {
+  tab = open_tab("/")
+  tab.focus(tile_named("orders"))
+  for key in ["right", "shift+down", "l"] { tab.press(key) }
+  tab.click("7 columns")
+  (wide, narrow) = (labels(tab, "wide"), labels(tab, "narrow"))
+  expect wide[0] == "Orders today: column 2, row 1, 3 × 3, locked"
+  tab.click("Save")
+  tab.click("Download")
+  file = tab.downloads()[0]
+
+  other = open_tab("/", browser: "colleague")
+  other.add_file(file.name, "text/plain", file.body)
+  other.click("Load")
+  other.drop_files(css(".drop-zone"), ["dashboard.txt"])
+  expect other.is_visible("Loaded 9 tiles.")
+  expect labels(other, "wide") == wide and labels(other, "narrow") == narrow
+}
+
+test "typed text is loaded with its gaps closed, and can be undone" {
+  tab = open_tab("/")
+  tab.click("Load")
+  tab.type("Layout text", one_tile)
+  tab.click("Load text")
+  expect tab.is_visible("Loaded 1 tile. Gaps were closed.")
+  expect labels(tab, "wide") == ["On shift: column 3, row 1, 4 × 2"]
+  expect labels(tab, "narrow") == ["On shift: column 1, row 1, 2 × 2"]
+  tab.click("Undo")
+  expect labels(tab, "wide") == briefing
+}
+
+test "a mistake is named with its line, keeps the text, and changes nothing" {
+  tab = open_tab("/")
+  tab.click("Load")
+  wrong = one_tile.replace("3,5", "10,1")
+  tab.type("Layout text", wrong)
+  tab.click("Load text")
+  expect tab.texts(css("dialog .alert")) == ["Line 2: “staff” runs past column 12."]
+  expect tab.value("Layout text") == wrong
+
+  tab.type("Layout text", one_tile)
+  expect tab.count(css("dialog .alert")) == 0
+  tab.click("Cancel")
+  expect labels(tab, "wide") == briefing and tab.is_disabled("Undo")
+}
+
+test "a file that isn't text is refused" {
+  tab = open_tab("/")
+  tab.add_file("photo.jpg", "image/jpeg", [0xff, 0xd8, 0xff])
+  tab.click("Load")
+  tab.type(css("input[type=file]"), "photo.jpg")
+  expect tab.texts(css("dialog .alert")) == ["“photo.jpg” isn't a saved layout."]
+}
