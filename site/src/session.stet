@@ -1,4 +1,5 @@
 // The page's state. Every change to the dashboard goes through here.
+import storage
 import widgets/toasts
 import ./rules/area { Area }
 import ./rules/catalog { Metric }
@@ -6,11 +7,22 @@ import ./rules/dashboard { Dashboard, NarrowColumns }
 import ./rules/editor { Editor }
 import ./rules/grip { Grip }
 import ./rules/layout { Layout, lockable_rows }
+import ./rules/layout_text
 import ./rules/presets { Preset }
 import ./rules/tile { Minimum }
 import ./wording
 
-pub var editor = Editor(Preset.briefing.dashboard())
+// The browser keeps the same text that Save gives. When another tab changes it, the history starts
+// over, since Undo would otherwise erase that tab's work.
+live kept = storage.slot<Text>(
+  "dashboard",
+  Preset.briefing.text(),
+  from_text: if_readable,
+  to_text: as_is,
+  on.outside_change: take_kept(),
+)
+
+pub var editor = Editor(dashboard_in(@kept.value))
 pub var selected: Metric? = none
 
 // What has just happened, for a screen reader.
@@ -20,6 +32,36 @@ pub var news = ""
 pub live shown = Dashboard(@editor.shown(), @editor.dashboard.narrow_columns)
 pub live narrow_tiles = @shown.narrow()
 pub live reading_order = @shown.wide.reading_order()
+
+fn if_readable(text: Str) -> Text? {
+  _ = layout_text.read(text) catch _ { return none }
+  text
+}
+
+fn as_is(text: Text) -> Text { text }
+
+fn dashboard_in(text: Str) -> Dashboard {
+  layout_text.read(text).dashboard catch _ { panic("the slot only gives readable text") }
+}
+
+fn take_kept() { @editor = Editor(dashboard_in(@kept.value)) }
+
+task keep_in_browser {
+  restart on @editor.dashboard
+
+  if @editor.dashboard != dashboard_in(@kept.value) {
+    @kept.set(layout_text.write(@editor.dashboard))
+  }
+}
+
+task warn_if_unreadable {
+  run while @kept.is_unreadable
+
+  toasts.show(
+    "The dashboard that this browser kept couldn't be read, so this is a new one.",
+    kind: :warning,
+  )
+}
 
 pub fn set_narrow_columns(columns: NarrowColumns) {
   @editor.set(Dashboard(@editor.dashboard.wide, columns))

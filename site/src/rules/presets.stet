@@ -13,7 +13,7 @@ pub table Preset | title: Str         | summary: Str {
   blank          | "Blank grid"       | "No tiles at all"
 }
 
-table Preset.text(self) -> Str {
+pub table Preset.text(self) -> Str {
   :briefing     => briefing_text
   :control_room => control_room_text
   :glance       => glance_text

@@ -1,0 +1,38 @@
+import test_tabs { open_blank_tab, open_tab }
+import ./steps { briefing, labels, place_of, tile_named }
+
+with test_tabs
+
+test "a reload keeps what was dropped, and forgets what was still held" {
+  tab = open_tab("/")
+  tab.click("6 columns")
+  tab.focus(tile_named("orders"))
+  for key in ["right", "enter"] { tab.press(key) }
+  (wide, narrow) = (labels(tab, "wide"), labels(tab, "narrow"))
+  expect wide != briefing
+  tab.press("right")
+  tab.reload()
+  expect labels(tab, "wide") == wide and labels(tab, "narrow") == narrow
+}
+
+test "another tab's change arrives, and ends this one's drag and history" {
+  (first, second) = (open_tab("/"), open_tab("/"))
+  first.click("6 columns")
+  first.press_in(tile_named("orders"), "right")
+  second.press_in(tile_named("orders"), "delete")
+  expect first.count(tile_named("orders")) == 0 and first.is_disabled("Undo")
+  expect labels(first, "wide") == briefing[1..]
+  expect labels(first, "narrow") == labels(second, "narrow")
+}
+
+test "kept text that can't be read is reported, and set aside at the next change" {
+  tab = open_blank_tab()
+  tab.store(:local, "dashboard", "wide 12 col")
+  tab.visit("/")
+  expect tab.is_visible(
+    "The dashboard that this browser kept couldn't be read, so this is a new one."
+  )
+  expect labels(tab, "wide") == briefing
+  tab.click("6 columns")
+  expect tab.stored(:local, "dashboard.unread") == "wide 12 col"
+}
