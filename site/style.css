@@ -1,6 +1,6 @@
 @import "stet/look";
 
-@palette { color: #4f52d9; gray: cool }
+@palette { color: #4f52d9 }
 
 :root {
   --desk: light-dark(#f1f2f7, #101116);
@@ -15,7 +15,10 @@
 html, body { background: var(--desk) }
 
 /* A tile that's scrolled into view stays clear of the top bar and the dock. */
-html { scroll-padding-block: 5rem 7rem; scrollbar-gutter: stable }
+html { scroll-padding-block: 5rem 7rem }
+
+/* A scroll bar that came and went would resize the grid in the middle of a drag. */
+html { overflow-y: scroll }
 
 .pane-heading {
   display: flex;

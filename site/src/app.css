@@ -31,3 +31,7 @@ main {
   header p { display: none }
   main { grid-template-columns: minmax(0, 1fr); padding-inline: 0.5rem }
 }
+
+@media (width < 32rem) {
+  header h1 { position: absolute; clip-path: inset(50%) }
+}

@@ -50,7 +50,7 @@
   #dock { flex-wrap: wrap; bottom: 0.5rem; width: auto; max-width: 28rem; padding-inline: 0.625rem }
   #dock strong { flex: 1 }
   .steppers { order: 1; flex-wrap: wrap; justify-content: space-between; gap: 0.25rem; width: 100%; margin: 0; padding: 0; border: 0 }
-  .stepper { --button: 1.75rem }
+  .stepper { grid-template-columns: auto 1.25rem auto }
 }
 
 @media (hover: none) {

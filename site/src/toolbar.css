@@ -7,5 +7,6 @@ small { color: var(--muted-foreground) }
 @media (width < 44rem) {
   .toolbar { gap: 0.125rem }
   .toolbar > :global(button) { width: 2.25rem; min-width: 0; padding-inline: 0 }
+  .toolbar > :global(button > svg) { margin: 0 }
   .word { display: none }
 }

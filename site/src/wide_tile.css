@@ -2,14 +2,16 @@
 
 .tile:hover { --face-shadow: 0 3px 10px #1b1e3c1f }
 
-.tile.selected { --face-edge: var(--ring); --face-shadow: 0 0 0 1px var(--ring) }
+.tile.selected { --face-edge: var(--ring); --face-shadow: 0 0 0 1px var(--ring); z-index: 1 }
+
+.tile:focus-visible { border-radius: 1.1em; outline-offset: -1px }
 
 .tile.held {
   --face-edge: var(--ring);
   --face-shadow: 0 0 0 1px var(--ring), 0 18px 40px -8px #14163a66;
   z-index: 2;
 
-  .body { cursor: grabbing; opacity: 0.92 }
+  .body { cursor: grabbing; opacity: 0.96 }
 }
 
 .gliding { --slide-time: 0s }
@@ -67,3 +69,14 @@
 
 [data-grip="bottom_right"] { --corner: color-mix(in srgb, var(--input) 55%, transparent) }
 .tile:is(:hover, .selected) .grip { --corner: var(--ring) }
+
+/* A finger that's only scrolling shouldn't catch a grip, so a tile has to be tapped first. */
+@media (hover: none) {
+  .tile:not(.selected) .grip { display: none }
+}
+
+/* On a phone the lock is too small to press, and the dock has one. */
+@media (width < 36rem) {
+  .lock { pointer-events: none }
+  .lock[aria-pressed="false"] { display: none }
+}

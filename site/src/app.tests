@@ -1,0 +1,23 @@
+import test_tabs { css, open_blank_tab, open_tab, wait }
+import ./steps { place_of, tile_named }
+
+with test_tabs
+
+test "the page fits a phone, where a tapped tile can be resized by its corner" {
+  tab = open_blank_tab()
+  tab.add_touch_screen()
+  tab.resize(360, 740)
+  tab.visit("/")
+  tab.tap(tile_named("carriers"))
+  expect not tab.overflows_horizontally(css("html, header, #dock"))
+
+  tab.finger_down(css("#tile-carriers [data-grip=bottom_right]"), 18.0, 18.0)
+  tab.finger_move(css("#tile-carriers"), 80.0, 82.0)
+  tab.finger_up()
+  expect place_of(tab, "carriers") == "column 1, row 7, 3 × 4"
+}
+
+test "nothing that's pressed at random breaks the page" {
+  set_time_limit(180s)
+  open_tab("/").run_random_steps(40)
+}
