@@ -55,6 +55,14 @@ pub view LoadDialog(on.close) {
     load()
   }
 
+  // The text starts out selected, so that a paste replaces it.
+  task select_text {
+    await next_draw()
+    if document.get_element_by_id("layout-text")?.as<HTMLTextAreaElement>() is some(field) {
+      field.select()
+    }
+  }
+
   // A stray click outside doesn't close this one, since that would lose what was typed.
   <dialog.AlertDialog class="text" aria-label="Load from text" on.close={on.close()}>
     <h2>"Load from text"</h2>
@@ -65,6 +73,8 @@ pub view LoadDialog(on.close) {
         value={edit @text}
         marks={marks_for(@mistake, @text)}
         on.input={@mistake = none}
+        id="layout-text"
+        autofocus
       />
     </uploads.DropZone>
     if @mistake is some(mistake) {

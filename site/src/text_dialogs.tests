@@ -58,3 +58,15 @@ test "a file that isn't text is refused" {
   tab.type(css("input[type=file]"), "photo.jpg")
   expect tab.texts(css("dialog .alert")) == ["“photo.jpg” isn't a saved layout."]
 }
+
+test "text that's copied from Save can be pasted straight into Load" {
+  tab = open_tab("/")
+  tab.click("Save")
+  tab.click(css("dialog button", showing: "Copy"))
+  tab.click("Close")
+  tab.press_in(tile_named("orders"), "delete")
+  tab.click("Load")
+  tab.paste("Layout text", tab.copied() else "")
+  tab.click("Load text")
+  expect labels(tab, "wide") == briefing
+}

@@ -76,6 +76,7 @@ fn Draft.read_line(edit self, words: [Str]) {
   match (@section, words) {
     (:top, ["wide", "12", "columns"]) => @section = :wide
     (:top, _) => refuse("A layout begins with “wide 12 columns”.")
+    (_, ["wide", ..]) => refuse("A second layout begins here. Keep just one.")
     (:wide, ["narrow", count, "columns"]) => @begin_narrow(count)
     (
       :wide,

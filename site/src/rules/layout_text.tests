@@ -52,6 +52,7 @@ expect about("staff at 4,1 size 3x2 min 2x3") == "3: “staff” is smaller than
 expect about("staff at 4,1 size 3x2 min 1x2") == "3: A minimum is from 2x2 to 8x8."
 expect about("staff at 4,1 size 4x2 min 4x2") == "4: “staff” needs at least 4 columns."
 expect about("orders at 4,1 size 2x2 min 2x2") == "3: “orders” is listed twice."
+expect about("wide 12 columns") == "3: A second layout begins here. Keep just one."
 expect about("narrow 9 columns") == "3: The narrow layout has from 2 to 8 columns."
 expect about("staff at 1,501 size 2x2 min 2x2 locked").contains("can't be locked below row 500")
 expect about("weather at 4,1 size 2x2 min 2x2").starts_with("3: There's no tile called “weather”.")
