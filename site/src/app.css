@@ -1,4 +1,4 @@
-.page { --preview-width: clamp(22.5rem, 26vw, 28rem); --preview-room: calc(var(--preview-width) + 2rem) }
+.page { --preview-width: clamp(20.5rem, 27vw, 28rem); --preview-room: calc(var(--preview-width) + 2rem) }
 
 header {
   position: sticky;

@@ -70,7 +70,8 @@ test "holding a tile at the window's edge scrolls the page, and takes the tile a
   set_time_limit(120s)
   tab = open_tab("/")
   tab.resize(1280, 420)
-  pull(tab, tile_named("orders"), 0.0, 4.2)
+  pull(tab, tile_named("orders"), 0.0, 1.0)
+  tab.point_at(css("header"), 130.0, 415.0)
   wait(3s)
   tab.pointer_up()
   expect place_of(tab, "orders") == "column 1, row 11, 3 × 2"
@@ -80,4 +81,13 @@ test "the first tile can be picked up by its top left corner" {
   tab = open_tab("/")
   steps.drag(tab, css("#tile-orders .order"), 3.0, 0.0)
   expect place_of(tab, "orders") == "column 4, row 1, 3 × 2"
+}
+
+test "going to another tab in the middle of a drag cancels it" {
+  tab = open_tab("/")
+  pull(tab, tile_named("orders"), 3.0, 0.0)
+  expect labels(tab, "wide") != briefing
+  tab.hide()
+  tab.show()
+  expect labels(tab, "wide") == briefing
 }

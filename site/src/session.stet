@@ -99,7 +99,7 @@ pub fn toggle_lock(metric: Metric) {
   }
 }
 
-pub fn explain_lock(metric: Metric) { toasts.show("“{metric.title}” is locked. Unlock it first.") }
+fn explain_lock(metric: Metric) { toasts.show("“{metric.title}” is locked. Unlock it first.") }
 
 pub fn add(metric: Metric) {
   change_wide(wide => wide.add(metric))

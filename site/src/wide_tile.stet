@@ -35,6 +35,7 @@ pub view WideTile(metric: Metric, tile: Tile) {
   >
     <div
       class="body"
+      role="presentation"
       on.pointerdown={pointer.press(metric, :body, event)}
       on.click={session.select(metric)}
     >

@@ -37,7 +37,20 @@ b { font-weight: 600 }
   .ring ul { gap: 0 }
 }
 
-.heat { display: grid; grid-template: repeat(4, 1fr) auto / auto repeat(var(--periods), 1fr); gap: 0.25em }
+.heat { display: grid; grid-template: repeat(4, 1fr) auto / auto repeat(var(--periods), minmax(0, 1fr)); gap: 0.25em }
 .heat > * { display: grid; place-items: center }
 .heat span { padding-inline: 0.2em }
 .heat b { border-radius: 0.35em; background: color-mix(in srgb, light-dark(#2dbcb2, #0f7d76) var(--heat), var(--desk)) }
+
+/* People can lower a tile's minimum, so each chart gives up its details when it gets very small. */
+@container tile (height < 8em) {
+  .ring ul, .ring text, .heat span { display: none }
+  .heat { grid-template: repeat(4, 1fr) / repeat(var(--periods), 1fr) }
+  .ranking, .heat { font-size: 0.72em }
+}
+
+@container tile (width < 11em) {
+  .days, .heat { font-size: 0.62em }
+  .days li:not(:last-child) b { visibility: hidden }
+  .days b { font-size: 1em }
+}

@@ -27,3 +27,8 @@ line { stroke: var(--tile-edge) }
 polygon { fill: var(--chart-1); opacity: 0.13 }
 polyline { stroke: var(--line); stroke-width: 0.14em; stroke-linejoin: round }
 polyline.today { stroke-width: 0.22em }
+
+@container tile (width < 11em) or (height < 8em) {
+  .chart { gap: 0; padding: 0 }
+  .amounts, .hours, .yesterday { display: none }
+}

@@ -27,3 +27,7 @@
 [data-tone="bad"] { background: var(--destructive-soft); color: var(--destructive) }
 
 p { margin: 0.15em 0 0; color: var(--muted-foreground); font-size: 0.78em }
+
+@container tile (width < 11em) {
+  .report :global(:is(th, td):nth-child(2)) { display: none }
+}

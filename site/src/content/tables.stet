@@ -8,7 +8,7 @@ pub view ReportTable(report: Report, label: Str, tile_rows: Int) {
   live count = min(report.entries.size, entries_that_fit(tile_rows))
   live columns = [
     column("name", report.headings[0], sortable: false),
-    column("state", report.headings[1], sortable: false, cell_class: "state"),
+    column("state", report.headings[1], sortable: false),
     column("figure", report.headings[2], sortable: false, numeric: true),
   ]
   live table = data_table.table(report.entries[..@count], entry => entry.name, @columns)

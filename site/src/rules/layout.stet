@@ -147,6 +147,7 @@ pub fn Layout.can_move(self, metric: Metric) -> Bool {
 pub fn Layout.lock(edit self, metric: Metric) {
   claim locked_tiles_stay(old @tiles, @tiles)
   claim every other, tile in old @tiles { @tiles.get(other)?.area == tile.area }
+  claim if @tiles.get(metric) is some(it) and it.area.y < lockable_rows { it.is_locked }
 
   tile = @tiles.get(metric) else return
   if tile.area.y < lockable_rows { @tiles[metric] = Tile { ..tile, is_locked: true } }

@@ -78,21 +78,10 @@ fn Draft.read_line(edit self, words: [Str]) {
     (:top, _) => refuse("A layout begins with “wide 12 columns”.")
     (_, ["wide", ..]) => refuse("A second layout begins here. Keep just one.")
     (:wide, ["narrow", count, "columns"]) => @begin_narrow(count)
-    (
-      :wide,
-      [name, "at", place, "size", size, "min", minimum]
-        | [name, "at", place, "size", size, "min", minimum, "locked"],
-    ) => {
-      (min_width, min_height) = read_minimum(minimum)
-      is_locked = words.last() == "locked"
-      @add_wide(read_metric(name), Tile {
-        area: read_area(place, size),
-        min_width,
-        min_height,
-        is_locked,
-      })
+    (:wide, _) => {
+      tile = read_wide_tile(words)
+      @add_wide(read_metric(words[0]), tile)
     }
-    (:wide, _) => refuse("A wide tile is written as “orders at 1,1 size 3x2 min 2x2”.")
     (:narrow(_), [name, "at", place, "size", size]) =>
       @narrow[read_metric(name)] = read_area(place, size)
     (:narrow(_), _) => refuse("A narrow tile is written as “orders at 1,1 size 2x2”.")
@@ -129,6 +118,15 @@ fn Draft.begin_narrow(edit self, count: Str) {
   }
 
   @section = :narrow(columns)
+}
+
+fn read_wide_tile(words: [Str]) -> Tile {
+  is_locked = words.last() == "locked"
+  description = if is_locked { words[..words.size - 1] } else { words }
+  [_, "at", place, "size", size, "min", minimum] =
+    description else refuse("A wide tile is written as “orders at 1,1 size 3x2 min 2x2”.")
+  (min_width, min_height) = read_minimum(minimum)
+  Tile { area: read_area(place, size), min_width, min_height, is_locked }
 }
 
 fn read_metric(name: Str) -> Metric {
