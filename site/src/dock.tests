@@ -52,3 +52,13 @@ test "pulling at a locked tile says why it doesn't come" {
   steps.drag(tab, tile_named("incidents"), -2.0, 0.0)
   expect tab.is_visible("“Open incidents” is locked. Unlock it first.")
 }
+
+test "a tile is marked in both layouts until an empty cell is pressed" {
+  tab = open_tab("/")
+  tab.click(tile_named("backlog"))
+  expect tab.texts(css(".tile.selected h3")) == ["Backlog", "Backlog"]
+  tab.point_at(css("#wide .grid"), 20.0, tab.bounding_box(css("#wide .grid")).height - 90.0)
+  tab.pointer_down()
+  tab.pointer_up()
+  expect tab.count(css(".tile.selected, #dock")) == 0
+}

@@ -79,3 +79,11 @@ test "? shows the keys" {
   tab.click("Close")
   expect not tab.is_visible("Lock or unlock")
 }
+
+test "pressing the tile that the keys hold drops it, so the drag that follows is its own step" {
+  tab = open_tab("/")
+  tab.press_in(tile_named("orders"), "shift+left")
+  steps.pull(tab, tile_named("orders"), 1.0, 0.0)
+  tab.press("escape")
+  expect place_of(tab, "orders") == "column 1, row 1, 2 × 2"
+}

@@ -91,3 +91,11 @@ test "going to another tab in the middle of a drag cancels it" {
   tab.show()
   expect labels(tab, "wide") == briefing
 }
+
+test "the outline shows where a tile will rise to, and not where it's held" {
+  tab = open_tab("/")
+  home = tab.bounding_box(tile_named("orders"))
+  pull(tab, tile_named("orders"), 0.0, 2.0)
+  wait(500ms)
+  expect tab.bounding_box(css(".landing")) == home
+}

@@ -58,7 +58,7 @@ test "a table shows the entries that fit, and counts the rest" {
     "Late Redline trailer Mid 3h",
     "Label printer down Low 5h",
   ]
-  expect tab.texts(css("#tile-incidents .report > p")) == ["and 2 more"]
+  expect tab.texts(css(".report > p")) == ["and 2 more", "and 2 more"]
 }
 
 test "the tiles that aren't there at first show their own figures" {
