@@ -2,6 +2,7 @@
 import ./catalog { Metric }
 import ./layout { Layout }
 import ./narrow
+import ./promises { are_between_sides, have_same_metrics, read_in_same_order }
 import ./tile { Tiles }
 
 pub const fewest_columns = 2
@@ -24,7 +25,12 @@ pub fn Dashboard.new(take wide: Layout, columns: NarrowColumns) -> Dashboard {
   Dashboard { wide, narrow_columns }
 }
 
-pub fn Dashboard.narrow(self) -> Tiles { narrow.reflow(@wide, @narrow_columns) }
+pub fn Dashboard.narrow(self) -> Tiles {
+  claim are_between_sides(result, @narrow_columns)
+  claim have_same_metrics(@wide.tiles, result) and read_in_same_order(@wide.tiles, result)
+
+  narrow.reflow(@wide, @narrow_columns)
+}
 
 // The tiles that couldn't be shown in so few columns, in reading order.
 pub fn Dashboard.too_wide_for(self, columns: Int) -> List<Metric> {
