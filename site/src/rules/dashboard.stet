@@ -2,7 +2,10 @@
 import ./catalog { Metric }
 import ./layout { Layout }
 import ./narrow
-import ./promises { are_between_sides, have_same_metrics, read_in_same_order }
+import ./promises {
+  are_between_sides, gaps_are_closed, have_same_metrics, keep_their_minimums, none_overlap,
+  read_in_same_order,
+}
 import ./tile { Tiles }
 
 pub const fewest_columns = 2
@@ -25,14 +28,23 @@ pub fn Dashboard.new(take wide: Layout, columns: NarrowColumns) -> Dashboard {
   Dashboard { wide, narrow_columns }
 }
 
+// The narrow layout that the page draws and Save writes.
 pub fn Dashboard.narrow(self) -> Tiles {
-  claim are_between_sides(result, @narrow_columns)
+  claim none_overlap(result) and are_between_sides(result, @narrow_columns)
+  claim keep_their_minimums(@wide.tiles, result)
   claim have_same_metrics(@wide.tiles, result) and read_in_same_order(@wide.tiles, result)
+
+  // No lock excuses a gap here.
+  claim gaps_are_closed(result) and every _, tile in result { not tile.is_locked }
 
   narrow.reflow(@wide, @narrow_columns)
 }
 
 // The tiles that couldn't be shown in so few columns, in reading order.
 pub fn Dashboard.too_wide_for(self, columns: Int) -> List<Metric> {
+  claim every metric: Metric {
+    result.has(metric) == (@wide.tiles.get(metric) is some(tile) and tile.min_width > columns)
+  }
+
   @wide.reading_order().filter(metric => @wide.tiles[metric].min_width > columns)
 }
