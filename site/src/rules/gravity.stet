@@ -2,7 +2,7 @@
 import ./area { Area }
 import ./promises {
   are_alike, are_apart, cannot_rise, gaps_are_closed, have_same_metrics, locked_tiles_stay,
-  none_overlap,
+  none_overlap, tiles_only_rise,
 }
 import ./tile { Tiles, locked_among, reading_order }
 
@@ -15,6 +15,7 @@ pub fn sink(area: Area, tiles: Tiles) -> Area {
   claim result == Area { ..area, y: result.y }
   claim every _, tile in tiles { are_apart(result, tile.area) }
   claim result == area or cannot_rise(result, tiles)
+  claim if (every _, tile in tiles { are_apart(area, tile.area) }) { result == area }
 
   var place = area
   while not is_free(place, tiles) { place.y += 1 }
@@ -26,7 +27,8 @@ pub fn rise(area: Area, tiles: Tiles) -> Area {
   proved require every _, tile in tiles { are_apart(area, tile.area) }
   claim result == Area { ..area, y: result.y }
   claim every _, tile in tiles { are_apart(result, tile.area) }
-  claim cannot_rise(result, tiles)
+  claim cannot_rise(result, tiles) and result.y <= area.y
+  claim if cannot_rise(area, tiles) { result == area }
 
   var place = area
   while place.y > 0 and is_free(Area { ..place, y: place.y - 1 }, tiles) { place.y -= 1 }
@@ -50,10 +52,54 @@ pub fn settle(wanted: Tiles) -> Tiles {
     are_alike(tile, wanted[metric]) and tile.area.x == wanted[metric].area.x
   }
 
+  // A tile only goes down to get clear of another, and only goes up to close a gap.
+  claim if none_overlap(wanted) { tiles_only_rise(wanted, result) }
+  claim if none_overlap(wanted) and gaps_are_closed(wanted) {
+    every metric, tile in result { wanted.get(metric) == tile }
+  }
+
   var placed = locked_among(wanted)
-  for metric in reading_order(wanted) {
+  order = reading_order(wanted)
+  for i, metric in order {
+    invariant every earlier in 0..i { placed.has(order[earlier]) }
+    invariant every done, tile in placed {
+      wanted.has(done)
+        and (tile.is_locked
+          or every later in i..order.size { wanted[done].area.y <= wanted[order[later]].area.y })
+    }
+
+    invariant every done, tile in placed {
+      if tile.is_locked { wanted.get(done) == tile }
+    }
+
+    invariant locked_tiles_stay(wanted, placed)
+    invariant none_overlap(placed)
+    invariant gaps_are_closed(placed)
+    invariant every done, tile in placed {
+      are_alike(tile, wanted[done]) and tile.area.x == wanted[done].area.x
+    }
+
+    invariant if none_overlap(wanted) { tiles_only_rise(wanted, placed) }
+    invariant if none_overlap(wanted) and gaps_are_closed(wanted) {
+      every done, tile in placed { wanted.get(done) == tile }
+    }
+
     if placed.has(metric) { continue }
     tile = wanted[metric]
+    prove every done, other in placed { other.is_locked or wanted[done].area.y <= tile.area.y }
+    prove if none_overlap(wanted) {
+      every done, _ in placed { are_apart(tile.area, wanted[done].area) }
+    }
+
+    prove if none_overlap(wanted) {
+      every _, other in placed { are_apart(tile.area, other.area) }
+    }
+
+    prove every above, other in wanted {
+      if other.area.y < tile.area.y { placed.has(above) }
+    }
+
+    prove if none_overlap(wanted) and gaps_are_closed(wanted) { cannot_rise(tile.area, placed) }
     placed[metric] = tile.in_row(rise(sink(tile.area, placed), placed).y)
   }
 

@@ -4,7 +4,8 @@ import ./catalog { Metric }
 import ./gravity { is_free, settle, sink }
 import ./promises {
   are_alike, are_apart, are_between_sides, are_big_enough, cannot_rise, gaps_are_closed,
-  have_same_metrics, is_read_before, locked_tiles_stay, none_overlap,
+  have_same_metrics, is_read_before, locked_tiles_stay, none_overlap, has_only_risen,
+  tiles_only_rise,
 }
 import ./push
 import ./tile { Minimum, Tile, Tiles, max_height, reading_order, wide_columns, without }
@@ -24,9 +25,18 @@ pub fn Layout.new() -> Layout { Layout { tiles: Map() } }
 
 // Makes a layout by closing any gaps. It's none if tiles overlap, or if one doesn't fit.
 pub fn Layout.settled(tiles: Tiles) -> Layout? {
+  claim (result is not none)
+    == (none_overlap(tiles)
+      and are_between_sides(tiles, 12)
+      and are_big_enough(tiles)
+      and every _, tile in tiles { tile.area.height <= 12 })
   claim if result is some(layout) {
-    have_same_metrics(tiles, layout.tiles) and locked_tiles_stay(tiles, layout.tiles)
+    have_same_metrics(tiles, layout.tiles)
+      and locked_tiles_stay(tiles, layout.tiles)
+      and tiles_only_rise(tiles, layout.tiles)
   }
+
+  claim if result is some(layout) and gaps_are_closed(tiles) { layout.tiles == tiles }
 
   is_sound = tiles.all(
     (metric, tile) => tile.fits(wide_columns) and is_free(tile.area, without(tiles, metric))
@@ -64,7 +74,10 @@ pub fn Layout.place(edit self, metric: Metric, target: Area) {
   proposal = push.make_room(@tiles, metric, target)
   var wanted = @tiles
   wanted[metric].area = target
-  @tiles = settle(following(wanted, proposal, metric))
+  moved = following(wanted, proposal, metric)
+  @tiles = settle(moved)
+  prove every other, tile in wanted { moved.has(other) and are_alike(moved[other], tile) }
+  prove every other, tile in wanted { @tiles.has(other) and are_alike(@tiles[other], tile) }
 }
 
 pub fn Layout.can_place(self, metric: Metric, target: Area) -> Bool {
@@ -111,6 +124,12 @@ pub fn Layout.add(edit self, metric: Metric) {
   }
 
   claim every other, tile in old @tiles { @tiles.get(other) == tile }
+  claim if not (old @tiles).has(metric) {
+    @tiles.get(metric) is some(it)
+      and not it.is_locked
+      and (it.area.width, it.area.height) == metric.size
+      and (it.min_width, it.min_height) == metric.minimum
+  }
 
   if @tiles.has(metric) { return }
   tile = Tile(metric)
@@ -136,6 +155,7 @@ fn first_free_place(corner: Area, tiles: Tiles) -> Area {
 pub fn Layout.remove(edit self, metric: Metric) {
   claim locked_tiles_stay(old @tiles, @tiles)
   claim every other, tile in old @tiles { @tiles.has(other) == (other != metric or tile.is_locked) }
+  claim tiles_only_rise(old @tiles, @tiles)
 
   if @can_move(metric) { @tiles = settle(without(@tiles, metric)) }
 }
@@ -146,8 +166,11 @@ pub fn Layout.can_move(self, metric: Metric) -> Bool {
 
 pub fn Layout.lock(edit self, metric: Metric) {
   claim locked_tiles_stay(old @tiles, @tiles)
-  claim every other, tile in old @tiles { @tiles.get(other)?.area == tile.area }
-  claim if @tiles.get(metric) is some(it) and it.area.y < lockable_rows { it.is_locked }
+  claim have_same_metrics(old @tiles, @tiles)
+  claim every other, tile in old @tiles {
+    @tiles.get(other)
+      == if other == metric and tile.area.y < 500 { Tile { ..tile, is_locked: true } } else { tile }
+  }
 
   tile = @tiles.get(metric) else return
   if tile.area.y < lockable_rows { @tiles[metric] = Tile { ..tile, is_locked: true } }
@@ -160,6 +183,10 @@ pub fn Layout.unlock(edit self, metric: Metric) {
     if other != metric and tile.is_locked { @tiles.get(other) == tile }
   }
 
+  claim every other, tile in old @tiles {
+    has_only_risen(Tile { ..tile, is_locked: tile.is_locked and other != metric }, @tiles[other])
+  }
+
   tile = @tiles.get(metric) else return
   var wanted = @tiles
   wanted[metric] = Tile { ..tile, is_locked: false }
@@ -168,7 +195,14 @@ pub fn Layout.unlock(edit self, metric: Metric) {
 
 // It does nothing if the tile is smaller than that now.
 pub fn Layout.set_minimum(edit self, metric: Metric, min_width: Minimum, min_height: Minimum) {
-  claim every other, tile in old @tiles { @tiles.get(other)?.area == tile.area }
+  claim have_same_metrics(old @tiles, @tiles)
+  claim every other, tile in old @tiles {
+    if other == metric and min_width <= tile.area.width and min_height <= tile.area.height {
+      @tiles.get(other) == Tile { ..tile, min_width, min_height }
+    } else {
+      @tiles.get(other) == tile
+    }
+  }
 
   tile = @tiles.get(metric) else return
   changed = Tile { ..tile, min_width, min_height }

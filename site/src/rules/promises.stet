@@ -56,6 +56,16 @@ pub spec fn are_alike(a: Tile, b: Tile) -> Bool {
     and a.is_locked == b.is_locked
 }
 
+// Whether a tile is as it was, or has gone straight up.
+pub spec fn has_only_risen(before: Tile, after: Tile) -> Bool {
+  are_alike(after, before) and after.area.x == before.area.x and after.area.y <= before.area.y
+}
+
+// No tile is new, and none has changed except by going straight up.
+pub spec fn tiles_only_rise(before: Tiles, after: Tiles) -> Bool {
+  every metric, tile in after { before.has(metric) and has_only_risen(before[metric], tile) }
+}
+
 pub spec fn have_same_metrics(before: Tiles, after: Tiles) -> Bool {
   (every metric, _ in before { after.has(metric) })
     and (every metric, _ in after { before.has(metric) })

@@ -34,6 +34,9 @@ pub fn Tile.in_row(self, y: Size) -> Tile { Tile { ..self, area: Area { ..@area,
 // Tiles are read by their top left corners, from the top down and then from left to right.
 pub fn reading_order(tiles: Tiles) -> List<Metric> {
   claim is_permutation(result, tiles.keys())
+  claim every later in 0..result.size {
+    every earlier in 0..later { tiles[result[earlier]].area.y <= tiles[result[later]].area.y }
+  }
 
   tiles.keys().sorted_by(metric => (tiles[metric].area.y, tiles[metric].area.x))
 }
