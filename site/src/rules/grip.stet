@@ -1,6 +1,8 @@
 // Turns a pull on some part of a tile into the area that the tile is wanted in.
 import ./area { Area }
 import ./gravity { is_free }
+import ./promises { may_take }
+import ./pulls { follows_pull, hits_lock, is_resized }
 import ./tile { Tile, Tiles, locked_among, max_height, row_count, wide_columns }
 
 // `widens` and `lengthens` are what a pull of one cell, rightward or downward, adds to the size.
@@ -15,6 +17,10 @@ pub table Grip | widens: Int | lengthens: Int {
 
 // Where `tile` is wanted after a pull of so many cells, in a layout that has `tiles`.
 pub fn Grip.pull(self, tile: Tile, across: Int, down: Int, tiles: Tiles) -> Area {
+  claim if may_take(tile, tile.area) {
+    may_take(tile, result) and follows_pull(result, self, tile, across, down, tiles)
+  }
+
   area = tile.area
   if self == :body {
     x = (area.x + across).clamp(0, wide_columns - area.width)
@@ -24,20 +30,47 @@ pub fn Grip.pull(self, tile: Tile, across: Int, down: Int, tiles: Tiles) -> Area
   widest = if @widens < 0 { area.right() } else { wide_columns - area.x }
   width = (area.width + across * @widens).clamp(tile.min_width, widest)
   height = (area.height + down * @lengthens).clamp(tile.min_height, max_height)
-  @grow_until_blocked(area, width, height, locked_among(tiles))
+  @grow_until_blocked(area, width, height, tiles)
 }
 
-// The largest size on the way to `width` and `height` that's clear of the obstacles.
-fn Grip.grow_until_blocked(self, area: Area, width: Int, height: Int, obstacles: Tiles) -> Area {
+// The largest size on the way to `width` and `height` that's clear of the locked tiles.
+fn Grip.grow_until_blocked(self, area: Area, width: Int, height: Int, tiles: Tiles) -> Area {
+  claim is_resized(result, self, area, width, height, tiles)
+
+  obstacles = locked_among(tiles)
   smallest = @resize(area, min(width, area.width), min(height, area.height))
   var best = smallest
-  for columns in smallest.width..=width {
-    for rows in smallest.height..=height {
+  for columns in smallest.width..width + 1 {
+    invariant smallest.height <= best.height <= height and smallest.width <= best.width <= width
+    invariant best == smallest or not hits_lock(self, area, best.width, best.height, tiles)
+    invariant every narrower in smallest.width..columns {
+      every rows in smallest.height..=height {
+        narrower * rows <= best.width * best.height or hits_lock(self, area, narrower, rows, tiles)
+      }
+    }
+
+    for rows in smallest.height..height + 1 {
+      invariant smallest.height <= best.height <= height and smallest.width <= best.width <= width
+      invariant best == smallest or not hits_lock(self, area, best.width, best.height, tiles)
+      invariant every narrower in smallest.width..columns {
+        every tried in smallest.height..=height {
+          narrower * tried <= best.width * best.height
+            or hits_lock(self, area, narrower, tried, tiles)
+        }
+      }
+
+      invariant every shorter in smallest.height..rows {
+        columns * shorter <= best.width * best.height
+          or hits_lock(self, area, columns, shorter, tiles)
+      }
+
       grown = @resize(area, columns, rows)
+      prove is_free(grown, obstacles) != hits_lock(self, area, columns, rows, tiles)
       if columns * rows > best.width * best.height and is_free(grown, obstacles) { best = grown }
     }
   }
 
+  prove width * height <= best.width * best.height or hits_lock(self, area, width, height, tiles)
   best
 }
 

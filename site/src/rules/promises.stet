@@ -25,6 +25,13 @@ pub spec fn are_big_enough(tiles: Tiles) -> Bool {
   }
 }
 
+// Whether `tile` may have the columns and the size of `area` in the wide layout.
+pub spec fn may_take(tile: Tile, area: Area) -> Bool {
+  area.x + area.width <= 12
+    and tile.min_width <= area.width
+    and tile.min_height <= area.height <= 12
+}
+
 // Whether `upper` has a cell directly above one of `lower`'s.
 pub spec fn is_just_above(upper: Area, lower: Area) -> Bool {
   upper.y + upper.height == lower.y

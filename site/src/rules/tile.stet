@@ -48,5 +48,8 @@ pub fn without(tiles: Tiles, metric: Metric) -> Tiles {
 pub fn locked_among(tiles: Tiles) -> Tiles { tiles.filter((_, tile) => tile.is_locked) }
 
 pub fn row_count(tiles: Tiles) -> Int {
+  claim every _, tile in tiles { tile.area.y + tile.area.height <= result }
+  claim result == 0 or any _, tile in tiles { tile.area.y + tile.area.height == result }
+
   tiles.values().map(tile => tile.area.bottom()).max() else 0
 }
