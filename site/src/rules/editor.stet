@@ -6,11 +6,43 @@ import ./catalog { Metric }
 import ./dashboard { Dashboard }
 import ./grip { Grip }
 import ./layout { Layout }
-import ./promises { have_same_metrics, locked_tiles_stay }
+import ./promises { are_alike, have_same_metrics, locked_tiles_stay, may_take }
+import ./pulls { follows_pull }
 import ./tile { Tile }
 
 // Each preview is made afresh from `start`, so tiles go back as soon as the held one has passed.
-pub data Hold { metric: Metric, grip: Grip, start: Layout, target: Area, preview: Layout }
+pub type Hold {
+  pub readonly metric: Metric,
+  pub readonly grip: Grip,
+  pub readonly start: Layout,
+  pub readonly target: Area,
+  pub readonly preview: Layout,
+}
+  claim @start.tiles.get(@metric) is some(it) and not it.is_locked and may_take(it, @target)
+  // The preview is never out of date.
+  claim identical(@preview, placed(@start, @metric, @target))
+  // It shows the held tile in the target's columns and at its size, and resizes no other.
+  claim have_same_metrics(@start.tiles, @preview.tiles)
+  claim @preview.tiles[@metric].area.x == @target.x
+    and are_alike(@preview.tiles[@metric], Tile { ..@start.tiles[@metric], area: @target })
+  claim every other, tile in @start.tiles {
+    other == @metric or are_alike(@preview.tiles[other], tile)
+  }
+
+fn placed(start: Layout, metric: Metric, target: Area) -> Layout {
+  var layout = start
+  layout.place(metric, target)
+  layout
+}
+
+// Whether a tile is still held as it was, if one was at all.
+spec fn goes_on(before: Hold?, after: Hold?) -> Bool {
+  was = before else return after is none
+  after is some(now)
+    and now.metric == was.metric
+    and now.grip == was.grip
+    and identical(now.start, was.start)
+}
 
 // Where the tile would end up if it were dropped now.
 pub fn Hold.landing(self) -> Area { @preview.tiles[@metric].area }
@@ -26,22 +58,42 @@ pub type Editor {
   }
 
 spec fn is_rearrangement(before: Layout, after: Layout) -> Bool {
-  have_same_metrics(before.tiles, after.tiles) and locked_tiles_stay(before.tiles, after.tiles)
+  have_same_metrics(before.tiles, after.tiles)
+    and locked_tiles_stay(before.tiles, after.tiles)
+    and every metric, tile in before.tiles {
+      after.tiles[metric] == Tile { ..tile, area: after.tiles[metric].area }
+    }
 }
 
 pub fn Editor.new(take dashboard: Dashboard) -> Editor {
+  claim identical(result.dashboard, dashboard) and result.hold is none
+
   Editor { dashboard, history: History<Dashboard>.new() }
 }
 
 // The wide layout to draw.
 pub fn Editor.shown(self) -> Layout {
+  claim identical(result, @hold?.preview else @dashboard.wide)
+
   if @hold is some(hold) { hold.preview } else { @dashboard.wide }
 }
 
 // Picks up an unlocked tile. If one is already held, this goes on from its preview, as when
 // someone moves a tile with the keys and then resizes it.
 pub fn Editor.grab(edit self, metric: Metric, grip: Grip) {
-  claim identical(@dashboard, old @dashboard)
+  claim identical(@dashboard, old @dashboard) and identical(@history, old @history)
+  claim if @dashboard.wide.tiles.get(metric) is some(tile) and not tile.is_locked {
+    @hold is some(hold)
+      and hold.metric == metric
+      and hold.grip == grip
+      and identical(hold.start, (old self).shown())
+      and hold.target == hold.start.tiles[metric].area
+  } else {
+    identical(self, old self)
+  }
+
+  // Picking a tile up moves nothing.
+  claim identical(@shown(), (old self).shown())
 
   start = @shown()
   if not start.can_move(metric) { return }
@@ -50,7 +102,11 @@ pub fn Editor.grab(edit self, metric: Metric, grip: Grip) {
 
 // For a pointer, which gives the whole distance in cells since the grab.
 pub fn Editor.drag(edit self, across: Int, down: Int) {
-  claim identical(@dashboard, old @dashboard)
+  claim identical(@dashboard, old @dashboard) and identical(@history, old @history)
+  claim goes_on(old @hold, @hold)
+  claim if @hold is some(now) {
+    follows_pull(now.target, now.grip, now.start.tiles[now.metric], across, down, now.start.tiles)
+  }
 
   hold = @hold else return
   @aim(hold.grip.pull(hold.start.tiles[hold.metric], across, down, hold.start.tiles))
@@ -58,7 +114,18 @@ pub fn Editor.drag(edit self, across: Int, down: Int) {
 
 // For an arrow key, which gives one more step.
 pub fn Editor.nudge(edit self, across: Int, down: Int) {
-  claim identical(@dashboard, old @dashboard)
+  claim identical(@dashboard, old @dashboard) and identical(@history, old @history)
+  claim goes_on(old @hold, @hold)
+  claim if old @hold is some(was) and @hold is some(now) {
+    follows_pull(
+      now.target,
+      was.grip,
+      Tile { ..was.start.tiles[was.metric], area: was.target },
+      across,
+      down,
+      was.start.tiles,
+    )
+  }
 
   hold = @hold else return
   tile = Tile { ..hold.start.tiles[hold.metric], area: hold.target }
@@ -66,28 +133,34 @@ pub fn Editor.nudge(edit self, across: Int, down: Int) {
 }
 
 fn Editor.aim(edit self, target: Area) {
+  proved require if @hold is some(it) { may_take(it.start.tiles[it.metric], target) }
+  claim identical(self, Editor { ..old self, hold: @hold }) and goes_on(old @hold, @hold)
+  claim if @hold is some(now) { now.target == target }
+
   hold = @hold else return
   if target == hold.target { return }
-  var preview = hold.start
-  preview.place(hold.metric, target)
-  @hold = Hold { ..hold, target, preview }
+  @hold = Hold { ..hold, target, preview: placed(hold.start, hold.metric, target) }
 }
 
 pub fn Editor.drop(edit self) {
   // What's kept is exactly what was shown.
   claim @dashboard.wide == (old self).shown() and @hold is none
+  claim @dashboard.narrow_columns == old @dashboard.narrow_columns
 
   @set(Dashboard(@shown(), @dashboard.narrow_columns))
 }
 
 pub fn Editor.cancel(edit self) {
   claim identical(@dashboard, old @dashboard) and identical(@shown(), @dashboard.wide)
+  claim @hold is none and identical(@history, old @history)
 
   @hold = none
 }
 
 // Makes a step that can be undone, unless nothing has changed. It cancels any drag.
 pub fn Editor.set(edit self, take dashboard: Dashboard) {
+  claim @dashboard == dashboard and @hold is none
+
   @hold = none
   if dashboard != @dashboard { @history.record(replace(edit @dashboard, dashboard)) }
 }
@@ -98,10 +171,18 @@ pub fn Editor.can_redo(self) -> Bool { @history.can_redo() }
 
 // During a drag, this undoes just the drag.
 pub fn Editor.undo(edit self) {
+  claim @hold is none
+  claim if old @hold is not none {
+    identical(@dashboard, old @dashboard) and identical(@history, old @history)
+  }
+
   if @hold.take() is none { @history.undo(edit @dashboard) }
 }
 
 pub fn Editor.redo(edit self) {
+  claim @hold is none
+  claim if not (old self).can_redo() { identical(@dashboard, old @dashboard) }
+
   @hold = none
   @history.redo(edit @dashboard)
 }
