@@ -1,9 +1,10 @@
 // Generated edits, by which tests reach the layouts that a person could.
 import ./area { Area }
 import ./catalog { Metric }
+import ./gravity { sink }
 import ./layout { Layout }
 import ./pictures { expect_sound }
-import ./tile { Minimum }
+import ./tile { Minimum, Tile, Tiles }
 
 pub type Column = Int where 0 <= it < 12
 pub type Row = Int where 0 <= it < 30
@@ -17,6 +18,59 @@ pub type Edit =
   | add(Metric)
   | remove(Metric)
   | limit(Metric, Minimum, Minimum)
+
+// Most tiles start near the top, where they meet. Some start around the last row that can be
+// locked.
+pub type Depth = Int where 0 <= it < 40
+
+pub data Seed {
+  metric: Metric,
+  x: Column,
+  depth: Depth,
+  size: (Extent, Extent),
+  minimum: (Minimum, Minimum),
+  is_locked: Bool,
+}
+
+// Any tiles at any sizes, as loaded text could give, and then some edits.
+pub data Recipe { seeds: List<Seed>, changes: List<Edit> }
+
+fn seeded_layout(seeds: [Seed]) -> Layout {
+  var tiles: Tiles = Map()
+  for seed in seeds {
+    (min_width, min_height) =
+      (min(seed.minimum.0, max(2, seed.size.0)), min(seed.minimum.1, max(2, seed.size.1)))
+    (width, height) = (max(seed.size.0, min_width), max(seed.size.1, min_height))
+    y = if seed.depth < 30 { seed.depth } else { seed.depth + 460 }
+    area = sink(Area(min(seed.x, 12 - width), y, width, height), tiles)
+    tiles[seed.metric] = Tile {
+      area,
+      min_width,
+      min_height,
+      is_locked: seed.is_locked and area.y < 500,
+    }
+  }
+
+  Layout.settled(tiles) else panic("each tile was put in free room")
+}
+
+pub fn Recipe.layout(self) -> Layout {
+  var layout = seeded_layout(@seeds)
+  for change in @changes { apply(edit layout, change) }
+  layout
+}
+
+// Every tile at its largest, in one stack below a lock in the last row that can have one.
+pub fn longest_layout() -> Layout {
+  seeded_layout(Metric.all.map(metric => Seed {
+    metric,
+    x: 0,
+    depth: 39,
+    size: (12, 12),
+    minimum: (8, 8),
+    is_locked: true,
+  }))
+}
 
 fn full_layout() -> Layout {
   var layout = Layout()
@@ -48,8 +102,8 @@ pub fn layout_after(changes: [Edit]) -> Layout {
   layout
 }
 
-test "every edit returns, and keeps the rules cell by cell" (changes: List<Edit>) {
-  var layout = full_layout()
+fn expect_edits_keep_rules(start: Layout, changes: [Edit]) {
+  var layout = copy start
   for change in changes {
     before = copy layout.tiles
     apply(edit layout, change)
@@ -60,4 +114,12 @@ test "every edit returns, and keeps the rules cell by cell" (changes: List<Edit>
       }
     }
   }
+}
+
+test "every edit returns, and keeps the rules cell by cell" (changes: List<Edit>) {
+  expect_edits_keep_rules(full_layout(), changes)
+}
+
+test "edits keep the rules whatever tiles they begin with" (recipe: Recipe) {
+  expect_edits_keep_rules(seeded_layout(recipe.seeds), recipe.changes)
 }

@@ -1,4 +1,4 @@
-import ./edits { Edit, layout_after }
+import ./edits { Edit, Recipe, layout_after, longest_layout }
 import ./pictures { doubled, layout_of, picture }
 
 test "the text has both layouts, in reading order" {
@@ -14,9 +14,26 @@ test "the text has both layouts, in reading order" {
   ]
 }
 
-test "any dashboard reads back exactly" (changes: List<Edit>, columns: NarrowColumns) {
-  dashboard = Dashboard(layout_after(changes), columns)
+fn expect_reads_back(dashboard: Dashboard) {
   expect read(write(dashboard)) == Reading { dashboard, closed_gaps: false, redid_narrow: false }
+}
+
+test "any dashboard reads back exactly" (changes: List<Edit>, columns: NarrowColumns) {
+  expect_reads_back(Dashboard(layout_after(changes), columns))
+}
+
+test "a dashboard of any tiles at any sizes reads back exactly" (
+  recipe: Recipe,
+  columns: NarrowColumns,
+) {
+  expect_reads_back(Dashboard(recipe.layout(), columns))
+}
+
+test "the emptiest and the longest dashboards read back exactly" {
+  expect_reads_back(Dashboard(Layout(), 2))
+  longest = Dashboard(longest_layout(), 8)
+  expect write(longest).contains("  stock       at 1,668  size 12x12  min 8x8\n")
+  expect_reads_back(longest)
 }
 
 test "text that's written by hand has its gaps closed, and says so" {

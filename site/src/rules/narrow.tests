@@ -1,4 +1,4 @@
-import ./edits { Edit, layout_after }
+import ./edits { Edit, Recipe, layout_after }
 import ./pictures { doubled, expect_sound, layout_of, picture }
 
 fn narrowed(rows: [Text], columns: Int) -> List<Text> {
@@ -38,8 +38,7 @@ fn letters_as_read(tiles: Tiles) -> List<u8> {
   letters
 }
 
-test "a narrow layout reads as the wide one does, and has no empty cell" (changes: List<Edit>) {
-  wide = layout_after(changes)
+fn expect_narrows_well(wide: Layout) {
   for columns in 2..=8 {
     if wide.tiles.any((_, tile) => tile.min_width > columns) { continue }
     narrow = reflow(wide, columns)
@@ -47,4 +46,12 @@ test "a narrow layout reads as the wide one does, and has no empty cell" (change
     expect letters_as_read(narrow) == letters_as_read(wide.tiles)
     expect picture(narrow).all(row => row.size == columns and not row.has('.'))
   }
+}
+
+test "a narrow layout reads as the wide one does, and has no empty cell" (changes: List<Edit>) {
+  expect_narrows_well(layout_after(changes))
+}
+
+test "a layout of any tiles at any sizes narrows as well" (recipe: Recipe) {
+  expect_narrows_well(recipe.layout())
 }
