@@ -68,7 +68,8 @@ spec fn is_rearrangement(before: Layout, after: Layout) -> Bool {
 pub fn Editor.new(take dashboard: Dashboard) -> Editor {
   claim identical(result.dashboard, dashboard) and result.hold is none
 
-  Editor { dashboard, history: History<Dashboard>.new() }
+  // A step is at most fifteen tiles, so none has to be forgotten.
+  Editor { dashboard, history: History<Dashboard>.new(max_steps: 1 << 32) }
 }
 
 // The wide layout to draw.

@@ -1,5 +1,7 @@
+import ./dashboard { NarrowColumns }
+import ./edits { Recipe }
 import ./grip { grown_by }
-import ./pictures { doubled, layout_of, named, picture }
+import ./pictures { doubled, expect_sound, layout_of, named, picture }
 
 fn editor_of(rows: [Text]) -> Editor { Editor(Dashboard(layout_of(doubled(rows)), 4)) }
 
@@ -67,4 +69,73 @@ test "undo during a drag takes back only the drag" {
   expect picture(editor.shown().tiles) == doubled(["aa"])
   editor.redo()
   expect picture(editor.shown().tiles) == doubled([".aa"])
+}
+
+test "undo goes back through every change, however many there were" {
+  var editor = editor_of(["aa"])
+  for step in 0..1500 { editor.set(Dashboard(editor.dashboard.wide, 5 + step % 2)) }
+  while editor.can_undo() { editor.undo() }
+  expect editor.dashboard.narrow_columns == 4
+}
+
+type Distance = Int where -14 <= it <= 14
+
+type Step =
+  | drag(which: u8, grip: Grip, across: Distance, down: Distance)
+  | nudge(across: Distance, down: Distance)
+  | drop
+  | cancel
+  | choose(columns: NarrowColumns)
+  | undo
+  | redo
+
+// Every dashboard that there has been, and which of them is the present one.
+type Versions { all: List<Dashboard>, at: Int = 0 }
+
+fn Versions.keep(edit self, dashboard: Dashboard) {
+  if dashboard == @all[@at] { return }
+  @all.truncate(@at + 1)
+  @all.push(dashboard)
+  @at += 1
+}
+
+test "the editor agrees with a plain list of versions" (recipe: Recipe, steps: List<Step>) {
+  var editor = Editor(Dashboard(recipe.layout(), 4))
+  var versions = Versions { all: [editor.dashboard] }
+  metrics = editor.dashboard.wide.tiles.keys()
+  for step in steps {
+    match step {
+      :drag(which, grip, across, down) => {
+        editor.grab(
+          if metrics.is_empty() { :orders } else { metrics[Int(which) % metrics.size] },
+          grip,
+        )
+        editor.drag(across, down)
+      }
+      :nudge(across, down) => editor.nudge(across, down)
+      :drop => {
+        versions.keep(Dashboard(editor.shown(), editor.dashboard.narrow_columns))
+        editor.drop()
+      }
+      :cancel => editor.cancel()
+      :choose(columns) => {
+        chosen = Dashboard(editor.dashboard.wide, columns)
+        versions.keep(chosen)
+        editor.set(chosen)
+      }
+      :undo => {
+        if editor.hold is none { versions.at = max(versions.at - 1, 0) }
+        editor.undo()
+      }
+      :redo => {
+        versions.at = min(versions.at + 1, versions.all.size - 1)
+        editor.redo()
+      }
+    }
+
+    expect editor.dashboard == versions.all[versions.at]
+    expect editor.can_undo() == (versions.at > 0)
+    expect editor.can_redo() == (versions.at + 1 < versions.all.size)
+    expect_sound(editor.shown().tiles, 12)
+  }
 }
