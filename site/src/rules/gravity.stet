@@ -1,8 +1,9 @@
 // Gravity pulls upward here, and never moves a locked tile.
 import ./area { Area }
+import ./bounds { is_short, most_rows }
 import ./promises {
   are_alike, are_apart, cannot_rise, gaps_are_closed, have_same_metrics, locked_tiles_stay,
-  none_overlap, tiles_only_rise,
+  none_overlap, tiles_only_rise, are_within_limits, end_by,
 }
 import ./tile { Tiles, locked_among, reading_order }
 
@@ -51,6 +52,8 @@ pub fn settle(wanted: Tiles) -> Tiles {
   claim every metric, tile in result {
     are_alike(tile, wanted[metric]) and tile.area.x == wanted[metric].area.x
   }
+
+  claim if are_within_limits(wanted) { are_within_limits(result) and end_by(result, most_rows) }
 
   // A tile only goes down to get clear of another, and only goes up to close a gap.
   claim if none_overlap(wanted) { tiles_only_rise(wanted, result) }
@@ -103,5 +106,7 @@ pub fn settle(wanted: Tiles) -> Tiles {
     placed[metric] = tile.in_row(rise(sink(tile.area, placed), placed).y)
   }
 
+  prove if are_within_limits(wanted) { are_within_limits(placed) }
+  prove if are_within_limits(placed) { end_by(placed, most_rows) } by { is_short(placed) }
   placed
 }

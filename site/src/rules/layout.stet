@@ -1,11 +1,12 @@
 // The wide layout, which is the one that people arrange.
 import ./area { Area }
+import ./bounds { is_short, most_rows }
 import ./catalog { Metric }
 import ./gravity { is_free, settle, sink }
 import ./promises {
   are_alike, are_apart, are_between_sides, are_big_enough, cannot_rise, gaps_are_closed,
   have_same_metrics, is_read_before, locked_tiles_stay, none_overlap, has_only_risen,
-  tiles_only_rise,
+  tiles_only_rise, are_within_limits, end_by,
 }
 import ./push
 import ./tile { Minimum, Tile, Tiles, max_height, reading_order, wide_columns, without }
@@ -19,7 +20,8 @@ pub type Layout { pub readonly tiles: Tiles }
   claim are_between_sides(@tiles, 12)
   claim are_big_enough(@tiles)
   claim gaps_are_closed(@tiles)
-  claim every _, tile in @tiles { tile.area.height <= max_height }
+  claim are_within_limits(@tiles)
+  claim end_by(@tiles, most_rows)
 
 pub fn Layout.new() -> Layout { Layout { tiles: Map() } }
 
@@ -29,7 +31,7 @@ pub fn Layout.settled(tiles: Tiles) -> Layout? {
     == (none_overlap(tiles)
       and are_between_sides(tiles, 12)
       and are_big_enough(tiles)
-      and every _, tile in tiles { tile.area.height <= 12 })
+      and are_within_limits(tiles))
   claim if result is some(layout) {
     have_same_metrics(tiles, layout.tiles)
       and locked_tiles_stay(tiles, layout.tiles)
@@ -39,7 +41,9 @@ pub fn Layout.settled(tiles: Tiles) -> Layout? {
   claim if result is some(layout) and gaps_are_closed(tiles) { layout.tiles == tiles }
 
   is_sound = tiles.all(
-    (metric, tile) => tile.fits(wide_columns) and is_free(tile.area, without(tiles, metric))
+    (metric, tile) => tile.fits(wide_columns)
+      and (not tile.is_locked or tile.area.y < lockable_rows)
+      and is_free(tile.area, without(tiles, metric))
   )
   if is_sound { Layout { tiles: settle(tiles) } } else { none }
 }
@@ -134,6 +138,7 @@ pub fn Layout.add(edit self, metric: Metric) {
   if @tiles.has(metric) { return }
   tile = Tile(metric)
   @tiles[metric] = Tile { ..tile, area: first_free_place(tile.area, @tiles) }
+  proof is_short(@tiles)
 }
 
 fn first_free_place(corner: Area, tiles: Tiles) -> Area {

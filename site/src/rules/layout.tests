@@ -37,3 +37,11 @@ test "a minimum can't be more than the tile's size" {
   layout.set_minimum(named('a'), 2, 3)
   expect layout.tiles[named('a')] == Tile { area: Area(0, 0, 3, 2), min_width: 3, min_height: 2 }
 }
+
+test "a lock below row 500 makes no layout" {
+  var tiles = tiles_in(["AA", "AA"])
+  tiles[named('a')].area.y = 499
+  expect Layout.settled(tiles) is not none
+  tiles[named('a')].area.y = 500
+  expect Layout.settled(tiles) is none
+}

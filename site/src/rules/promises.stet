@@ -25,6 +25,17 @@ pub spec fn are_big_enough(tiles: Tiles) -> Bool {
   }
 }
 
+// No tile is more than 12 rows high, or locked below row 500.
+pub spec fn are_within_limits(tiles: Tiles) -> Bool {
+  every _, tile in tiles {
+    tile.area.height <= 12 and (not tile.is_locked or tile.area.y < 500)
+  }
+}
+
+pub spec fn end_by(tiles: Tiles, row: Int) -> Bool {
+  every _, tile in tiles { tile.area.y + tile.area.height <= row }
+}
+
 // Whether `tile` may have the columns and the size of `area` in the wide layout.
 pub spec fn may_take(tile: Tile, area: Area) -> Bool {
   area.x + area.width <= 12

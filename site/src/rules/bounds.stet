@@ -1,0 +1,49 @@
+// Why a layout can only be so long. That keeps its arithmetic from overflowing, and its rows within
+// the numbers that Load accepts.
+import ./catalog { Metric }
+import ./promises { are_within_limits, end_by, gaps_are_closed, is_just_above }
+import ./tile { Tiles }
+
+// Fifteen tiles of 12 rows each, in a stack that hangs from a lock in row 500.
+pub const most_rows = 499 + 15 * 12
+
+pub proof fn has_few_tiles(tiles: Tiles) {
+  claim tiles.size <= 15
+
+  pigeonhole_in_range(tiles.keys(), metric => Int(metric), 0, 15)
+}
+
+pub proof fn is_short(tiles: Tiles) {
+  require gaps_are_closed(tiles) and are_within_limits(tiles)
+  claim end_by(tiles, most_rows)
+
+  has_few_tiles(tiles)
+  prove every metric, tile in tiles { tile.area.y + tile.area.height <= most_rows } by {
+    hangs_from_others(tiles, metric)
+    counts_itself(tiles, metric, tile.area.y + 1)
+  }
+}
+
+spec fn count_above(tiles: Tiles, row: Int) -> Int {
+  tiles.values().count(tile => tile.area.y < row)
+}
+
+// A tile is at the top, or locked, or just below one that has fewer tiles above it.
+proof fn hangs_from_others(tiles: Tiles, metric: Metric) {
+  require gaps_are_closed(tiles) and are_within_limits(tiles) and tiles.has(metric)
+  decreases tiles[metric].area.y
+  claim tiles[metric].area.y <= 499 + 12 * count_above(tiles, tiles[metric].area.y)
+
+  area = tiles[metric].area
+  prove every upper, tile in tiles {
+    if is_just_above(tile.area, area) { area.y <= 499 + 12 * count_above(tiles, area.y) }
+  } by {
+    hangs_from_others(tiles, upper)
+    counts_itself(tiles, upper, area.y)
+  }
+}
+
+proof fn counts_itself(tiles: Tiles, metric: Metric, row: Int) {
+  require tiles.has(metric) and tiles[metric].area.y < row
+  claim count_above(tiles, tiles[metric].area.y) < count_above(tiles, row) <= tiles.size
+}
