@@ -7,6 +7,9 @@ import ./tile { Tiles }
 // Fifteen tiles of 12 rows each, in a stack that hangs from a lock in row 500.
 pub const most_rows = 499 + 15 * 12
 
+// Tiles stay above this row even before they settle, whether they were pushed or loaded there.
+pub const farthest_row = 20_000
+
 pub proof fn has_few_tiles(tiles: Tiles) {
   claim tiles.size <= 15
 

@@ -1,6 +1,6 @@
 // Gravity pulls upward here, and never moves a locked tile.
 import ./area { Area }
-import ./bounds { is_short, most_rows }
+import ./bounds { farthest_row, has_few_tiles, is_short, most_rows }
 import ./promises {
   are_alike, are_apart, cannot_rise, gaps_are_closed, have_same_metrics, locked_tiles_stay,
   none_overlap, tiles_only_rise, are_within_limits, end_by,
@@ -13,13 +13,21 @@ pub fn is_free(area: Area, tiles: Tiles) -> Bool {
 
 // Slides an area down until it's clear of all the tiles.
 pub fn sink(area: Area, tiles: Tiles) -> Area {
+  proved require end_by(tiles, 2 * farthest_row)
+  claim never panics
+  claim terminates
   claim result == Area { ..area, y: result.y }
   claim every _, tile in tiles { are_apart(result, tile.area) }
   claim result == area or cannot_rise(result, tiles)
   claim if (every _, tile in tiles { are_apart(area, tile.area) }) { result == area }
 
   var place = area
-  while not is_free(place, tiles) { place.y += 1 }
+  while not is_free(place, tiles) {
+    decreases 2 * farthest_row - place.y
+
+    place.y += 1
+  }
+
   place
 }
 
@@ -45,6 +53,9 @@ pub fn settle(wanted: Tiles) -> Tiles {
     }
   }
 
+  proved require are_within_limits(wanted) and end_by(wanted, farthest_row)
+  claim never panics
+  claim terminates
   claim none_overlap(result)
   claim gaps_are_closed(result)
   claim locked_tiles_stay(wanted, result)
@@ -53,7 +64,7 @@ pub fn settle(wanted: Tiles) -> Tiles {
     are_alike(tile, wanted[metric]) and tile.area.x == wanted[metric].area.x
   }
 
-  claim if are_within_limits(wanted) { are_within_limits(result) and end_by(result, most_rows) }
+  claim are_within_limits(result) and end_by(result, most_rows)
 
   // A tile only goes down to get clear of another, and only goes up to close a gap.
   claim if none_overlap(wanted) { tiles_only_rise(wanted, result) }
@@ -63,7 +74,9 @@ pub fn settle(wanted: Tiles) -> Tiles {
 
   var placed = locked_among(wanted)
   order = reading_order(wanted)
+  proof has_few_tiles(wanted)
   for i, metric in order {
+    invariant end_by(placed, farthest_row + 12 * i)
     invariant every earlier in 0..i { placed.has(order[earlier]) }
     invariant every done, tile in placed {
       wanted.has(done)
@@ -106,7 +119,6 @@ pub fn settle(wanted: Tiles) -> Tiles {
     placed[metric] = tile.in_row(rise(sink(tile.area, placed), placed).y)
   }
 
-  prove if are_within_limits(wanted) { are_within_limits(placed) }
-  prove if are_within_limits(placed) { end_by(placed, most_rows) } by { is_short(placed) }
+  proof is_short(placed)
   placed
 }

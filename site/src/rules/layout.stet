@@ -1,12 +1,12 @@
 // The wide layout, which is the one that people arrange.
 import ./area { Area }
-import ./bounds { is_short, most_rows }
+import ./bounds { farthest_row, is_short, most_rows }
 import ./catalog { Metric }
 import ./gravity { is_free, settle, sink }
 import ./promises {
   are_alike, are_apart, are_between_sides, are_big_enough, cannot_rise, gaps_are_closed,
   have_same_metrics, is_read_before, locked_tiles_stay, none_overlap, has_only_risen,
-  tiles_only_rise, are_within_limits, end_by,
+  tiles_only_rise, are_within_limits, end_by, are_sound,
 }
 import ./push
 import ./tile { Minimum, Tile, Tiles, max_height, reading_order, wide_columns, without }
@@ -27,11 +27,10 @@ pub fn Layout.new() -> Layout { Layout { tiles: Map() } }
 
 // Makes a layout by closing any gaps. It's none if tiles overlap, or if one doesn't fit.
 pub fn Layout.settled(tiles: Tiles) -> Layout? {
-  claim (result is not none)
-    == (none_overlap(tiles)
-      and are_between_sides(tiles, 12)
-      and are_big_enough(tiles)
-      and are_within_limits(tiles))
+  proved require end_by(tiles, farthest_row)
+  claim never panics
+  claim terminates
+  claim (result is not none) == are_sound(tiles)
   claim if result is some(layout) {
     have_same_metrics(tiles, layout.tiles)
       and locked_tiles_stay(tiles, layout.tiles)
@@ -49,6 +48,8 @@ pub fn Layout.settled(tiles: Tiles) -> Layout? {
 }
 
 pub fn Layout.reading_order(self) -> List<Metric> {
+  claim never panics
+  claim terminates
   claim every metric: Metric { result.has(metric) == @tiles.has(metric) }
   claim every later in 0..result.size {
     every earlier in 0..later {
@@ -62,6 +63,8 @@ pub fn Layout.reading_order(self) -> List<Metric> {
 // Moves or resizes a tile, and the others make room. It lands in the target's columns with the
 // target's size, but gravity and locked tiles decide its row.
 pub fn Layout.place(edit self, metric: Metric, target: Area) {
+  claim never panics
+  claim terminates
   claim locked_tiles_stay(old @tiles, @tiles)
   claim have_same_metrics(old @tiles, @tiles)
   claim every other, tile in old @tiles { other == metric or are_alike(@tiles[other], tile) }
@@ -100,6 +103,14 @@ pub fn Layout.can_place(self, metric: Metric, target: Area) -> Bool {
 // sides for each other tile that's unlocked.
 fn following(tiles: Tiles, proposal: Tiles, held: Metric) -> Tiles {
   proved require are_between_sides(tiles, wide_columns)
+  proved require every metric, tile in tiles {
+    tile.area.height <= 12 and (tile.area.y < most_rows or (metric == held and not tile.is_locked))
+  }
+
+  proved require every metric, _ in tiles { proposal.has(metric) }
+  proved require end_by(proposal, 2 * most_rows)
+  claim never panics
+  claim end_by(result, farthest_row)
   claim have_same_metrics(tiles, result) and locked_tiles_stay(tiles, result)
   claim are_between_sides(result, wide_columns)
   claim every metric, tile in result {
@@ -123,6 +134,8 @@ fn following(tiles: Tiles, proposal: Tiles, held: Metric) -> Tiles {
 
 // Puts a new tile in the first free place, if the metric doesn't have one yet.
 pub fn Layout.add(edit self, metric: Metric) {
+  claim never panics
+  claim terminates
   claim every other: Metric {
     @tiles.has(other) == (other == metric or (old @tiles).has(other))
   }
@@ -142,7 +155,8 @@ pub fn Layout.add(edit self, metric: Metric) {
 }
 
 fn first_free_place(corner: Area, tiles: Tiles) -> Area {
-  proved require corner.y == 0 and corner.right() <= wide_columns
+  proved require corner.y == 0 and corner.right() <= wide_columns and end_by(tiles, most_rows)
+  claim never panics
   claim result.has_size_of(corner) and result.right() <= wide_columns
   claim every _, tile in tiles { are_apart(result, tile.area) }
   claim cannot_rise(result, tiles)
@@ -158,6 +172,8 @@ fn first_free_place(corner: Area, tiles: Tiles) -> Area {
 
 // A locked tile can't be removed.
 pub fn Layout.remove(edit self, metric: Metric) {
+  claim never panics
+  claim terminates
   claim locked_tiles_stay(old @tiles, @tiles)
   claim every other, tile in old @tiles { @tiles.has(other) == (other != metric or tile.is_locked) }
   claim tiles_only_rise(old @tiles, @tiles)
@@ -170,6 +186,8 @@ pub fn Layout.can_move(self, metric: Metric) -> Bool {
 }
 
 pub fn Layout.lock(edit self, metric: Metric) {
+  claim never panics
+  claim terminates
   claim locked_tiles_stay(old @tiles, @tiles)
   claim have_same_metrics(old @tiles, @tiles)
   claim every other, tile in old @tiles {
@@ -183,6 +201,8 @@ pub fn Layout.lock(edit self, metric: Metric) {
 
 // The tile rises at once if it was hanging below a gap.
 pub fn Layout.unlock(edit self, metric: Metric) {
+  claim never panics
+  claim terminates
   claim have_same_metrics(old @tiles, @tiles)
   claim every other, tile in old @tiles {
     if other != metric and tile.is_locked { @tiles.get(other) == tile }
@@ -200,6 +220,8 @@ pub fn Layout.unlock(edit self, metric: Metric) {
 
 // It does nothing if the tile is smaller than that now.
 pub fn Layout.set_minimum(edit self, metric: Metric, min_width: Minimum, min_height: Minimum) {
+  claim never panics
+  claim terminates
   claim have_same_metrics(old @tiles, @tiles)
   claim every other, tile in old @tiles {
     if other == metric and min_width <= tile.area.width and min_height <= tile.area.height {

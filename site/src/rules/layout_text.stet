@@ -5,9 +5,11 @@
 //     narrow 4 columns
 //       orders      at 1,1    size 4x2
 import ./area { Area }
+import ./bounds { farthest_row }
 import ./catalog { Metric }
 import ./dashboard { Dashboard, NarrowColumns, fewest_columns, most_columns }
 import ./layout { Layout, lockable_rows }
+import ./promises { are_sound, end_by }
 import ./tile { Minimum, Tile, Tiles, max_height, wide_columns }
 
 pub fn write(dashboard: Dashboard) -> Text {
@@ -42,6 +44,7 @@ pub data Reading { dashboard: Dashboard, closed_gaps: Bool, redid_narrow: Bool }
 type Section = top | wide | narrow(columns: NarrowColumns)
 
 type Draft { section: Section = :top, wide: Tiles = Map(), narrow: Map<Metric, Area> = Map() }
+  claim are_sound(@wide) and end_by(@wide, farthest_row)
 
 pub fn read(text: Str) -> Reading {
   var draft = Draft {}
@@ -89,6 +92,8 @@ fn Draft.read_line(edit self, words: [Str]) {
 }
 
 fn Draft.add_wide(edit self, metric: Metric, tile: Tile) {
+  proved require tile.area.y < 9999
+
   (name, area) = ("“{metric.name}”", tile.area)
   if @wide.has(metric) { refuse("{name} is listed twice.") }
   if area.right() > wide_columns { refuse("{name} runs past column {wide_columns}.") }

@@ -32,6 +32,14 @@ pub spec fn are_within_limits(tiles: Tiles) -> Bool {
   }
 }
 
+// The wide layout's rules, apart from the one about gaps.
+pub spec fn are_sound(tiles: Tiles) -> Bool {
+  none_overlap(tiles)
+    and are_between_sides(tiles, 12)
+    and are_big_enough(tiles)
+    and are_within_limits(tiles)
+}
+
 pub spec fn end_by(tiles: Tiles, row: Int) -> Bool {
   every _, tile in tiles { tile.area.y + tile.area.height <= row }
 }

@@ -1,19 +1,29 @@
 // How tiles make room for one that's moved or resized. This is all a matter of taste, and only
 // proposes places. `Layout.place` is what keeps the rules, whatever is proposed here.
 import ./area { Area }
+import ./bounds { has_few_tiles, most_rows }
 import ./catalog { Metric }
 import ./gravity { is_free, rise, sink }
 import ./layout { Layout }
+import ./promises { are_apart, are_sound, end_by, have_same_metrics, may_take }
 import ./tile { Tile, Tiles, locked_among, reading_order, wide_columns, without }
 
 // Proposes a place for every tile, given that one of them should be as near as it can to `target`.
 pub fn make_room(tiles: Tiles, metric: Metric, target: Area) -> Tiles {
+  proved require are_sound(tiles) and end_by(tiles, most_rows)
+  proved require tiles.get(metric) is some(it) and may_take(it, target)
+  claim never panics
+  claim terminates
+  claim every other, _ in tiles { result.has(other) }
+  claim end_by(result, 2 * most_rows)
+
   origin = tiles[metric].area
   is_move = target.has_size_of(origin)
   var others = without(tiles, metric)
   var place = nearest_free_row(target, locked_among(others))
 
   if is_move and twin_at(place, others) is some(twin) {
+    prove not others[twin].is_locked
     place = replace(edit others[twin].area, origin)
   }
 
@@ -31,6 +41,11 @@ pub fn make_room(tiles: Tiles, metric: Metric, target: Area) -> Tiles {
 }
 
 fn nearest_free_row(target: Area, obstacles: Tiles) -> Area {
+  proved require end_by(obstacles, most_rows)
+  claim never panics
+  claim result == Area { ..target, y: result.y }
+  claim every _, tile in obstacles { are_apart(result, tile.area) }
+
   below = sink(target, obstacles)
   for distance in 1..min(below.y - target.y, target.y + 1) {
     above = Area { ..target, y: target.y - distance }
@@ -42,6 +57,14 @@ fn nearest_free_row(target: Area, obstacles: Tiles) -> Area {
 
 // Finds a tile of the same size, in the same columns, that's more than half covered.
 fn twin_at(place: Area, tiles: Tiles) -> Metric? {
+  claim never panics
+  claim if result is some(twin) {
+    tiles.get(twin) is some(it)
+      and it.area.has_size_of(place)
+      and it.area.x == place.x
+      and not are_apart(it.area, place)
+  }
+
   tiles.keys().first_where(metric => {
     area = tiles[metric].area
     area.has_size_of(place) and area.x == place.x and is_level_with(area, place)
@@ -56,7 +79,13 @@ fn is_level_with(a: Area, b: Area) -> Bool {
 
 // Moves each tile that's hit from the side into free room in its own rows, if there is any.
 fn step_aside(edit tiles: Tiles, origin: Area, place: Area) {
+  proved require are_sound(tiles) and end_by(tiles, most_rows)
+  claim never panics
+  claim are_sound(tiles) and end_by(tiles, most_rows) and have_same_metrics(old tiles, tiles)
+
   for metric in reading_order(tiles) {
+    invariant are_sound(tiles) and end_by(tiles, most_rows) and have_same_metrics(old tiles, tiles)
+
     area = tiles[metric].area
     is_hit_from_side =
       area.overlaps(place) and is_level_with(area, place) and not area.shares_columns(origin)
@@ -69,6 +98,13 @@ fn step_aside(edit tiles: Tiles, origin: Area, place: Area) {
 
 // A tile would rather take over the room at `origin` than be pushed along.
 fn free_place_beside(area: Area, origin: Area, place: Area, others: Tiles) -> Area? {
+  claim never panics
+  claim if result is some(it) {
+    it == Area { ..area, x: it.x }
+      and it.x + it.width <= 12
+      and every _, tile in others { are_apart(it, tile.area) }
+  }
+
   (left, right) = (place.x - area.width, place.right())
   traded = area.x + origin.x - place.x
   choices = if origin.x < area.x {
@@ -88,6 +124,10 @@ fn free_place_beside(area: Area, origin: Area, place: Area, others: Tiles) -> Ar
 
 // Once a tile's top edge is past the middle of another, it belongs beneath that one.
 fn below_passed_tiles(place: Area, tiles: Tiles) -> Area {
+  proved require end_by(tiles, most_rows)
+  claim never panics
+  claim result == Area { ..place, y: result.y }
+
   var y = place.y
   for _, tile in tiles {
     is_passed = tile.area.overlaps(place) and (place.y - tile.area.y) * 2 >= tile.area.height
@@ -100,14 +140,30 @@ fn below_passed_tiles(place: Area, tiles: Tiles) -> Area {
 // Slides tiles down out of the held one's way. Each stays beneath the unlocked tiles that were
 // above it, and hops over any locked tile that it runs into.
 fn slide_down(others: Tiles, held: Metric, held_tile: Tile) -> Tiles {
+  proved require end_by(others, most_rows) and every _, tile in others { tile.area.height <= 12 }
+  proved require held_tile.area.y <= most_rows and held_tile.area.height <= 12
+  claim never panics
+  claim result.has(held) and every metric, _ in others { result.has(metric) }
+  claim end_by(result, 2 * most_rows)
+
   var placed = locked_among(others)
   placed[held] = held_tile
   var slid = List<Area>()
-  for metric in reading_order(others) {
+  order = reading_order(others)
+  proof has_few_tiles(others)
+  for i, metric in order {
+    invariant end_by(placed, most_rows + 12 * (i + 1))
+    invariant every above in slid { above.y + above.height <= most_rows + 12 * (i + 1) }
+    invariant every earlier in 0..i { placed.has(order[earlier]) }
+    invariant placed.has(held)
+      and every other, tile in others { placed.has(other) or not tile.is_locked }
+
     tile = others[metric]
     if tile.is_locked { continue }
     var y = tile.area.y
     for above in slid {
+      invariant y <= most_rows + 12 * (i + 1)
+
       if above.shares_columns(tile.area) { y = max(y, above.bottom()) }
     }
 
