@@ -1,9 +1,10 @@
 // What a person makes, saves and undoes: a wide layout, and the columns of its narrow version.
+import ./bounds { most_rows }
 import ./catalog { Metric }
 import ./layout { Layout }
 import ./narrow
 import ./promises {
-  are_between_sides, gaps_are_closed, have_same_metrics, keep_their_minimums, none_overlap,
+  are_between_sides, end_by, gaps_are_closed, have_same_metrics, keep_their_minimums, none_overlap,
   read_in_same_order,
 }
 import ./tile { Tiles }
@@ -19,6 +20,8 @@ pub type Dashboard { pub readonly wide: Layout, pub readonly narrow_columns: Nar
 
 // It has more columns than were asked for only if a tile needs them.
 pub fn Dashboard.new(take wide: Layout, columns: NarrowColumns) -> Dashboard {
+  claim never panics
+  claim terminates
   claim identical(result.wide, wide) and result.narrow_columns >= columns
   claim result.narrow_columns == columns
     or any _, tile in wide.tiles { tile.min_width == result.narrow_columns }
@@ -30,8 +33,10 @@ pub fn Dashboard.new(take wide: Layout, columns: NarrowColumns) -> Dashboard {
 
 // The narrow layout that the page draws and Save writes.
 pub fn Dashboard.narrow(self) -> Tiles {
+  claim never panics
+  claim terminates
   claim none_overlap(result) and are_between_sides(result, @narrow_columns)
-  claim keep_their_minimums(@wide.tiles, result)
+  claim keep_their_minimums(@wide.tiles, result) and end_by(result, most_rows)
   claim have_same_metrics(@wide.tiles, result) and read_in_same_order(@wide.tiles, result)
 
   // No lock excuses a gap here.
@@ -42,6 +47,8 @@ pub fn Dashboard.narrow(self) -> Tiles {
 
 // The tiles that couldn't be shown in so few columns, in reading order.
 pub fn Dashboard.too_wide_for(self, columns: Int) -> List<Metric> {
+  claim never panics
+  claim terminates
   claim every metric: Metric {
     result.has(metric) == (@wide.tiles.get(metric) is some(tile) and tile.min_width > columns)
   }

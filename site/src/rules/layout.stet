@@ -1,6 +1,6 @@
 // The wide layout, which is the one that people arrange.
 import ./area { Area }
-import ./bounds { farthest_row, is_short, most_rows }
+import ./bounds { farthest_row, has_few_tiles, is_short, most_rows }
 import ./catalog { Metric }
 import ./gravity { is_free, settle, sink }
 import ./promises {
@@ -50,6 +50,7 @@ pub fn Layout.settled(tiles: Tiles) -> Layout? {
 pub fn Layout.reading_order(self) -> List<Metric> {
   claim never panics
   claim terminates
+  claim result.size <= 15
   claim every metric: Metric { result.has(metric) == @tiles.has(metric) }
   claim every later in 0..result.size {
     every earlier in 0..later {
@@ -57,6 +58,7 @@ pub fn Layout.reading_order(self) -> List<Metric> {
     }
   }
 
+  proof has_few_tiles(@tiles)
   reading_order(@tiles)
 }
 

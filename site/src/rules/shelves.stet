@@ -1,5 +1,6 @@
 // A grid that's filled as a page is with words: from left to right, a shelf at a time.
 import ./area { Area, Length }
+import ./bounds { most_rows }
 import ./catalog { Metric }
 import ./promises { are_between_sides, gaps_are_closed, is_read_before, none_overlap }
 import ./tile { Tile, Tiles }
@@ -9,7 +10,7 @@ pub type Shelves {
   pub readonly tiles: Tiles,
   pub readonly columns: Int,
   x: Size,
-  y: Size,
+  pub readonly y: Size,
   pub readonly height: Size,
 }
   claim none_overlap(@tiles)
@@ -47,6 +48,19 @@ pub fn Shelves.has_room_for(self, tile: Tile) -> Bool {
 pub fn Shelves.put(edit self, metric: Metric, tile: Tile, width: Length, height: Length) {
   proved require not @tiles.has(metric) and width <= @room()
   proved require @is_shelf_empty() or height == @height
+  proved require @columns <= 8 and @y + height <= most_rows
+  claim never panics
+  claim @columns == old @columns and @height == height and @y <= old @y + height
+  claim every other: Metric {
+    other == metric or @tiles.get(other) == (old @tiles).get(other)
+  }
+
+  claim @tiles.get(metric) is some(it)
+    and not it.is_locked
+    and it.area.y == old @y
+    and it.area.width == width
+    and it.area.height == height
+  claim if width == old @room() { @x == 0 } else { @x == old @x + width }
   claim every _, earlier in old @tiles { is_read_before(earlier.area, @tiles[metric].area) }
 
   area = Area(@x, @y, width, height)
