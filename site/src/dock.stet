@@ -83,11 +83,11 @@ fn Measure.of(self, tile: Tile) -> Int {
 
 // The tile with this measure changed by `step`, or none if it can't be.
 fn Measure.stepped(self, tile: Tile, step: Int) -> Tile? {
-  tiles = session.shown.wide.tiles
+  wide = session.shown.wide
   changed = match self {
     :width | :height if tile.is_locked => return none
-    :width => Tile { ..tile, area: grown_by(tile, step, 0, tiles) }
-    :height => Tile { ..tile, area: grown_by(tile, 0, step, tiles) }
+    :width => Tile { ..tile, area: grown_by(tile, step, 0, wide) }
+    :height => Tile { ..tile, area: grown_by(tile, 0, step, wide) }
     :min_width => Tile { ..tile, min_width: try Minimum.of(tile.min_width + step) }
     :min_height => Tile { ..tile, min_height: try Minimum.of(tile.min_height + step) }
   }

@@ -4,11 +4,12 @@ import widgets/shortcuts { Command }
 import ./dock
 import ./pointer
 import ./rules/catalog { Metric }
+import ./rules/grip { Pull }
 import ./session
 
 type TileAction =
-  | move(across: Int, down: Int)
-  | resize(across: Int, down: Int)
+  | move(across: Pull, down: Pull)
+  | resize(across: Pull, down: Pull)
   | confirm
   | lock
   | remove

@@ -5,7 +5,7 @@ import extra/sortable/dragging
 import ./grid { Frame }
 import ./rules/catalog { Metric }
 import ./rules/editor { Hold }
-import ./rules/grip { Grip }
+import ./rules/grip { Grip, Pull, longest_pull }
 import ./rules/tile { row_count, wide_columns }
 import ./session
 
@@ -54,7 +54,7 @@ fn follow() {
   session.drag(whole(@pulled.across), whole(@pulled.down))
 }
 
-fn whole(cells: F64) -> Int { cells.round().to_int_clamped(-10_000, 10_000) }
+fn whole(cells: F64) -> Pull { cells.round().to_int_clamped(-longest_pull, longest_pull) }
 
 task scroll_near_edges {
   run while @is_dragging

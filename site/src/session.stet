@@ -5,7 +5,7 @@ import ./rules/area { Area }
 import ./rules/catalog { Metric }
 import ./rules/dashboard { Dashboard, NarrowColumns }
 import ./rules/editor { Editor }
-import ./rules/grip { Grip }
+import ./rules/grip { Grip, Pull }
 import ./rules/layout { Layout, lockable_rows }
 import ./rules/layout_text
 import ./rules/presets { Preset }
@@ -126,10 +126,10 @@ pub fn grab(metric: Metric, grip: Grip) {
   @selected = metric
 }
 
-pub fn drag(across: Int, down: Int) { @editor.drag(across, down) }
+pub fn drag(across: Pull, down: Pull) { @editor.drag(across, down) }
 
 // An arrow key picks the tile up if it has to, and pulls it by one cell.
-pub fn nudge(metric: Metric, grip: Grip, across: Int, down: Int) {
+pub fn nudge(metric: Metric, grip: Grip, across: Pull, down: Pull) {
   if @editor.hold?.metric != metric or @editor.hold?.grip != grip { grab(metric, grip) }
   @editor.nudge(across, down)
   hold = @editor.hold else return

@@ -4,7 +4,7 @@ import extra/undo { History }
 import ./area { Area }
 import ./catalog { Metric }
 import ./dashboard { Dashboard }
-import ./grip { Grip }
+import ./grip { Grip, Pull }
 import ./layout { Layout }
 import ./promises { are_alike, have_same_metrics, locked_tiles_stay, may_take }
 import ./pulls { follows_pull }
@@ -30,6 +30,9 @@ pub type Hold {
   }
 
 fn placed(start: Layout, metric: Metric, target: Area) -> Layout {
+  claim never panics
+  claim terminates
+
   var layout = start
   layout.place(metric, target)
   layout
@@ -45,7 +48,11 @@ spec fn goes_on(before: Hold?, after: Hold?) -> Bool {
 }
 
 // Where the tile would end up if it were dropped now.
-pub fn Hold.landing(self) -> Area { @preview.tiles[@metric].area }
+pub fn Hold.landing(self) -> Area {
+  claim never panics
+
+  @preview.tiles[@metric].area
+}
 
 pub type Editor {
   pub readonly dashboard: Dashboard,
@@ -82,6 +89,8 @@ pub fn Editor.shown(self) -> Layout {
 // Picks up an unlocked tile. If one is already held, this goes on from its preview, as when
 // someone moves a tile with the keys and then resizes it.
 pub fn Editor.grab(edit self, metric: Metric, grip: Grip) {
+  claim never panics
+  claim terminates
   claim identical(@dashboard, old @dashboard) and identical(@history, old @history)
   claim if @dashboard.wide.tiles.get(metric) is some(tile) and not tile.is_locked {
     @hold is some(hold)
@@ -102,7 +111,9 @@ pub fn Editor.grab(edit self, metric: Metric, grip: Grip) {
 }
 
 // For a pointer, which gives the whole distance in cells since the grab.
-pub fn Editor.drag(edit self, across: Int, down: Int) {
+pub fn Editor.drag(edit self, across: Pull, down: Pull) {
+  claim never panics
+  claim terminates
   claim identical(@dashboard, old @dashboard) and identical(@history, old @history)
   claim goes_on(old @hold, @hold)
   claim if @hold is some(now) {
@@ -114,7 +125,9 @@ pub fn Editor.drag(edit self, across: Int, down: Int) {
 }
 
 // For an arrow key, which gives one more step.
-pub fn Editor.nudge(edit self, across: Int, down: Int) {
+pub fn Editor.nudge(edit self, across: Pull, down: Pull) {
+  claim never panics
+  claim terminates
   claim identical(@dashboard, old @dashboard) and identical(@history, old @history)
   claim goes_on(old @hold, @hold)
   claim if old @hold is some(was) and @hold is some(now) {
@@ -144,6 +157,9 @@ fn Editor.aim(edit self, target: Area) {
 }
 
 pub fn Editor.drop(edit self) {
+  claim never panics
+  claim terminates
+
   // What's kept is exactly what was shown.
   claim @dashboard.wide == (old self).shown() and @hold is none
   claim @dashboard.narrow_columns == old @dashboard.narrow_columns
@@ -152,6 +168,8 @@ pub fn Editor.drop(edit self) {
 }
 
 pub fn Editor.cancel(edit self) {
+  claim never panics
+  claim terminates
   claim identical(@dashboard, old @dashboard) and identical(@shown(), @dashboard.wide)
   claim @hold is none and identical(@history, old @history)
 
@@ -160,6 +178,8 @@ pub fn Editor.cancel(edit self) {
 
 // Makes a step that can be undone, unless nothing has changed. It cancels any drag.
 pub fn Editor.set(edit self, take dashboard: Dashboard) {
+  claim never panics
+  claim terminates
   claim @dashboard == dashboard and @hold is none
 
   @hold = none
@@ -172,6 +192,8 @@ pub fn Editor.can_redo(self) -> Bool { @history.can_redo() }
 
 // During a drag, this undoes just the drag.
 pub fn Editor.undo(edit self) {
+  claim never panics
+  claim terminates
   claim @hold is none
   claim if old @hold is not none {
     identical(@dashboard, old @dashboard) and identical(@history, old @history)
@@ -181,6 +203,8 @@ pub fn Editor.undo(edit self) {
 }
 
 pub fn Editor.redo(edit self) {
+  claim never panics
+  claim terminates
   claim @hold is none
   claim if not (old self).can_redo() { identical(@dashboard, old @dashboard) }
 

@@ -29,8 +29,8 @@ test "a resize stops at a locked tile" {
 test "a locked tile can't be picked up" { expect dragged(["AA"], :body, 3, 0) == doubled(["AA"]) }
 
 test "a tile at the right side grows to the left" {
-  tiles = layout_of(doubled(["..........aa"])).tiles
-  expect grown_by(tiles[named('a')], 1, 0, tiles) == Area(9, 0, 3, 2)
+  layout = layout_of(doubled(["..........aa"]))
+  expect grown_by(layout.tiles[named('a')], 1, 0, layout) == Area(9, 0, 3, 2)
 }
 
 test "tiles go back once the held one has passed, and a drag that ends where it began is no step" {

@@ -1,9 +1,16 @@
 // Turns a pull on some part of a tile into the area that the tile is wanted in.
 import ./area { Area }
+import ./bounds { most_rows }
 import ./gravity { is_free }
-import ./promises { may_take }
+import ./layout { Layout }
+import ./promises { end_by, may_take }
 import ./pulls { follows_pull, hits_lock, is_resized }
 import ./tile { Tile, Tiles, locked_among, max_height, row_count, wide_columns }
+
+// A distance in cells. The longest is far more than any layout's length.
+pub const longest_pull = 10_000
+
+pub type Pull = Int where -longest_pull <= it <= longest_pull
 
 // `widens` and `lengthens` are what a pull of one cell, rightward or downward, adds to the size.
 pub table Grip | widens: Int | lengthens: Int {
@@ -16,10 +23,11 @@ pub table Grip | widens: Int | lengthens: Int {
 }
 
 // Where `tile` is wanted after a pull of so many cells, in a layout that has `tiles`.
-pub fn Grip.pull(self, tile: Tile, across: Int, down: Int, tiles: Tiles) -> Area {
-  claim if may_take(tile, tile.area) {
-    may_take(tile, result) and follows_pull(result, self, tile, across, down, tiles)
-  }
+pub fn Grip.pull(self, tile: Tile, across: Pull, down: Pull, tiles: Tiles) -> Area {
+  proved require may_take(tile, tile.area) and end_by(tiles, most_rows)
+  claim never panics
+  claim terminates
+  claim may_take(tile, result) and follows_pull(result, self, tile, across, down, tiles)
 
   area = tile.area
   if self == :body {
@@ -80,7 +88,15 @@ fn Grip.resize(self, area: Area, width: Int, height: Int) -> Area {
 }
 
 // For buttons that change a size by a cell. A tile grows to the left if it can't to the right.
-pub fn grown_by(tile: Tile, columns: Int, rows: Int, tiles: Tiles) -> Area {
+pub fn grown_by(tile: Tile, columns: Pull, rows: Pull, layout: Layout) -> Area {
+  require tile.fits(wide_columns)
+  claim never panics
+  claim terminates
+  claim follows_pull(result, :bottom_right, tile, columns, rows, layout.tiles)
+    or (follows_pull(tile.area, :bottom_right, tile, columns, rows, layout.tiles)
+      and follows_pull(result, :left, tile, -columns, 0, layout.tiles))
+
+  tiles = layout.tiles
   rightward = Grip.bottom_right.pull(tile, columns, rows, tiles)
   if rightward != tile.area { rightward } else { Grip.left.pull(tile, -columns, 0, tiles) }
 }

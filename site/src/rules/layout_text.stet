@@ -13,6 +13,9 @@ import ./promises { are_sound, end_by }
 import ./tile { Minimum, Tile, Tiles, max_height, wide_columns }
 
 pub fn write(dashboard: Dashboard) -> Text {
+  claim never panics
+  claim terminates
+
   order = dashboard.wide.reading_order()
   var text = "# A place is column,row. A size is columns x rows.\nwide {wide_columns} columns\n"
   for metric in order {
@@ -47,6 +50,9 @@ type Draft { section: Section = :top, wide: Tiles = Map(), narrow: Map<Metric, A
   claim are_sound(@wide) and end_by(@wide, farthest_row)
 
 pub fn read(text: Str) -> Reading {
+  claim never panics
+  claim terminates
+
   var draft = Draft {}
 
   // Some editors begin a file with a byte order mark.
@@ -162,7 +168,7 @@ fn read_minimum(text: Str) -> (Minimum, Minimum) {
 // This is far past the last row that a layout can reach, and keeps the arithmetic small.
 type Number = Int where 1 <= it <= 9999
 
-fn read_pair(text: Str, separator: u8) -> (Number, Number)? {
+fn read_pair(text: Str, separator: Ascii) -> (Number, Number)? {
   (first, some(second)) = text.cut(separator) else return none
   (try Number.of(try first.to_int()), try Number.of(try second.to_int()))
 }
