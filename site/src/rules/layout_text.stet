@@ -9,6 +9,7 @@ import ./bounds { farthest_row }
 import ./catalog { Metric }
 import ./dashboard { Dashboard, NarrowColumns, fewest_columns, most_columns }
 import ./layout { Layout, lockable_rows }
+import ./listing { Listing }
 import ./promises { are_sound, end_by }
 import ./tile { Minimum, Tile, Tiles, max_height, wide_columns }
 
@@ -16,26 +17,7 @@ pub fn write(dashboard: Dashboard) -> Text {
   claim never panics
   claim terminates
 
-  order = dashboard.wide.reading_order()
-  var text = "# A place is column,row. A size is columns x rows.\nwide {wide_columns} columns\n"
-  for metric in order {
-    tile = dashboard.wide.tiles[metric]
-    lock = if tile.is_locked { "  locked" } else { "" }
-    text.add(
-      "{placement(metric, tile.area).pad_end(35)} min {tile.min_width}x{tile.min_height}{lock}\n"
-    )
-  }
-
-  text.add("\n# Loading keeps this number of columns, and works out the places again.\n")
-  text.add("narrow {dashboard.narrow_columns} columns\n")
-  narrow = dashboard.narrow()
-  for metric in order { text.add("{placement(metric, narrow[metric].area)}\n") }
-  text
-}
-
-fn placement(metric: Metric, area: Area) -> Text {
-  place = "{area.x + 1},{area.y + 1}"
-  "  {metric.name.pad_end(11)} at {place.pad_end(6)} size {area.width}x{area.height}"
+  Listing(dashboard).text()
 }
 
 // `line` counts from 1, and is none if the fault isn't in any one line.

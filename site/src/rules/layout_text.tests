@@ -32,6 +32,7 @@ test "a dashboard of any tiles at any sizes reads back exactly" (
 test "the emptiest and the longest dashboards read back exactly" {
   expect_reads_back(Dashboard(Layout(), 2))
   longest = Dashboard(longest_layout(), 8)
+  expect write(longest).contains("  orders      at 1,500  size 12x12  min 8x8  locked\n")
   expect write(longest).contains("  stock       at 1,668  size 12x12  min 8x8\n")
   expect_reads_back(longest)
 }

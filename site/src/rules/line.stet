@@ -1,0 +1,110 @@
+// The lines that Save writes, and the words that Load will find in each.
+import ./area { Area }
+import ./catalog { Metric }
+import ./dashboard { NarrowColumns }
+import ./spelling { followed_by, padded, is_one_line, is_plain, is_word, plain_is_read, words_in }
+import ./tile { Tile, wide_columns }
+
+pub type Line =
+  | legend
+  | wide_heading
+  | wide_tile(Metric, Tile)
+  | blank
+  | reminder
+  | narrow_heading(NarrowColumns)
+  | narrow_tile(Metric, Area)
+
+pub spec fn Line.words(self) -> List<List<u8>> {
+  match self {
+    :legend | :blank | :reminder => []
+    :wide_heading => ["wide", "12", "columns"]
+    :narrow_heading(columns) => ["narrow", signed_decimal(columns), "columns"]
+    :wide_tile(metric, tile) => wide_words(metric, tile)
+    :narrow_tile(metric, area) => placement_words(metric, area)
+  }
+}
+
+pub spec fn wide_words(metric: Metric, tile: Tile) -> List<List<u8>> {
+  words = placement_words(metric, tile.area) + ["min", pair(tile.min_width, 'x', tile.min_height)]
+  if tile.is_locked { words + ["locked"] } else { words }
+}
+
+spec fn placement_words(metric: Metric, area: Area) -> List<List<u8>> {
+  [
+    metric.name.bytes,
+    "at",
+    pair(area.x + 1, ',', area.y + 1),
+    "size",
+    pair(area.width, 'x', area.height),
+  ]
+}
+
+pub spec fn pair(first: Int, separator: u8, second: Int) -> List<u8> {
+  opaque
+
+  claim if first >= 0 and second >= 0 and separator is ',' | 'x' { is_word(result) }
+  claim result.has(separator)
+
+  signed_decimal(first) + [separator] + signed_decimal(second)
+}
+
+pub fn Line.text(self) -> Text {
+  claim never panics
+  claim is_one_line(result) and words_in(result) == @words()
+
+  match self {
+    :legend => comment("A place is column,row. A size is columns x rows.")
+    :wide_heading => heading("wide", wide_columns)
+    :wide_tile(metric, tile) => wide_placement(metric, tile)
+    :blank => ""
+    :reminder => comment("Loading keeps this number of columns, and works out the places again.")
+    :narrow_heading(columns) => heading("narrow", columns)
+    :narrow_tile(metric, area) => placement(metric, area)
+  }
+}
+
+fn comment(remark: Str) -> Text {
+  proved require is_one_line(remark)
+  claim is_one_line(result) and words_in(result).is_empty()
+
+  "# {remark}"
+}
+
+fn heading(name: Str, columns: Size) -> Text {
+  proved require is_word(name)
+  claim is_plain(result) and words_in(result) == [name.bytes, signed_decimal(columns), "columns"]
+
+  proof plain_is_read(name)
+  prove name.bytes.word_start(0) == 0 and name.bytes.word_end(1) == name.size
+  prove words_in(name) == [name.bytes]
+  followed_by(followed_by(name, "{columns}"), "columns")
+}
+
+// The padding lines up the parts of each tile's line.
+fn placement(metric: Metric, area: Area) -> Text {
+  claim is_plain(result) and words_in(result) == placement_words(metric, area)
+
+  proof plain_is_read(" ")
+  name = padded(followed_by(" ", metric.name), 13)
+  place = padded(with_pair(name, "at", area.x + 1, ',', area.y + 1), 23)
+  with_pair(place, "size", area.width, 'x', area.height)
+}
+
+fn wide_placement(metric: Metric, tile: Tile) -> Text {
+  claim is_plain(result) and words_in(result) == wide_words(metric, tile)
+
+  text =
+    with_pair(padded(placement(metric, tile.area), 35), "min", tile.min_width, 'x', tile.min_height)
+  if tile.is_locked { followed_by(padded(text, 44), "locked") } else { text }
+}
+
+fn with_pair(text: Str, label: Str, first: Int, separator: Ascii, second: Int) -> Text {
+  proved require is_plain(text) and is_word(label)
+  proved require first >= 0 and second >= 0 and separator is ',' | 'x'
+  claim is_plain(result)
+  claim words_in(result) == words_in(text) + [label.bytes, pair(first, separator, second)]
+
+  numbers = "{first}{Char(separator)}{second}"
+  prove numbers == pair(first, separator, second)
+  followed_by(followed_by(text, label), numbers)
+}

@@ -1,0 +1,75 @@
+// A dashboard as the lines that Save writes for it.
+import ./bounds { most_rows }
+import ./catalog { Metric }
+import ./dashboard { Dashboard }
+import ./line { Line }
+import ./spelling { add_line, words_in }
+import ./tile { Tiles }
+import ./promises { are_between_sides, end_by }
+
+pub type Listing {
+  pub readonly dashboard: Dashboard,
+  pub readonly order: List<Metric>,
+  pub readonly narrow: Tiles,
+}
+  claim @order.size <= 15
+  claim every metric: Metric { @order.has(metric) == @dashboard.wide.tiles.has(metric) }
+  claim every later in 0..@order.size {
+    every earlier in 0..later { @order[earlier] != @order[later] }
+  }
+  claim every metric in @order { @dashboard.wide.tiles.has(metric) and @narrow.has(metric) }
+  claim are_between_sides(@narrow, 8) and end_by(@narrow, most_rows)
+
+pub fn Listing.new(dashboard: Dashboard) -> Listing {
+  claim never panics
+  claim identical(result.dashboard, dashboard)
+
+  Listing { dashboard, order: dashboard.wide.reading_order(), narrow: dashboard.narrow() }
+}
+
+pub fn Listing.line_count(self) -> Int { 2 * @order.size + 5 }
+
+pub fn Listing.line(self, index: Int) -> Line {
+  require 0 <= index < @line_count()
+  claim never panics
+
+  count = @order.size
+  if index == 0 { return :legend }
+  if index == 1 { return :wide_heading }
+  if index < count + 2 {
+    metric = @order[index - 2]
+    return :wide_tile(metric, @dashboard.wide.tiles[metric])
+  }
+
+  if index == count + 2 { return :blank }
+  if index == count + 3 { return :reminder }
+  if index == count + 4 { return :narrow_heading(@dashboard.narrow_columns) }
+  metric = @order[index - count - 5]
+  :narrow_tile(metric, @narrow[metric].area)
+}
+
+// Whether `lines` have the words of the listing's first `count` lines.
+pub spec fn Listing.begins_with(self, lines: [List<u8>], count: Int) -> Bool {
+  lines.size == count
+    and count <= @line_count()
+    and every index in 0..count { words_in(lines[index]) == @line(index).words() }
+}
+
+pub fn Listing.text(self) -> Text {
+  claim never panics
+  claim @begins_with(result.bytes.line_list(), @line_count())
+  claim every c in result.bytes { c <= '~' }
+
+  var text = ""
+  for index in 0..@line_count() {
+    invariant @begins_with(text.bytes.line_list(), index)
+    invariant text.size == 0 or text[text.size - 1] == '\n'
+    invariant every c in text.bytes { c <= '~' }
+
+    line = @line(index).text()
+    proof add_line(text, line)
+    text.add("{line}\n")
+  }
+
+  text
+}
