@@ -9,15 +9,27 @@ import ./bounds { farthest_row }
 import ./catalog { Metric }
 import ./dashboard { Dashboard, NarrowColumns, fewest_columns, most_columns }
 import ./layout { Layout, lockable_rows }
+import ./line { pair, wide_words }
 import ./listing { Listing }
-import ./promises { are_sound, end_by }
+import ./promises {
+  are_apart, are_sound, end_by, gaps_are_closed, have_same_metrics, locked_tiles_stay, may_take,
+  tiles_only_rise,
+}
+import ./spelling { words_in }
 import ./tile { Minimum, Tile, Tiles, max_height, wide_columns }
 
 pub fn write(dashboard: Dashboard) -> Text {
   claim never panics
   claim terminates
+  claim Listing(dashboard).is_written_as(result)
 
   Listing(dashboard).text()
+}
+
+// Whatever is saved loads back exactly.
+pub proof fn loads_back(dashboard: Dashboard) {
+  claim read(write(dashboard)).dashboard == dashboard
+  claim not read(write(dashboard)).closed_gaps
 }
 
 // `line` counts from 1, and is none if the fault isn't in any one line.
@@ -31,18 +43,53 @@ type Section = top | wide | narrow(columns: NarrowColumns)
 type Draft { section: Section = :top, wide: Tiles = Map(), narrow: Map<Metric, Area> = Map() }
   claim are_sound(@wide) and end_by(@wide, farthest_row)
 
+// Whether this is the draft that the first `count` lines of a saved dashboard give.
+spec fn Draft.has_read(self, saved: Listing, count: Int) -> Bool {
+  section: Section = if count < 2 {
+    :top
+  } else if count < saved.order.size + 5 {
+    :wide
+  } else {
+    :narrow(saved.dashboard.narrow_columns)
+  }
+
+  @section == section
+    and (every metric, tile in @wide { saved.dashboard.wide.tiles.get(metric) == tile })
+    and (every i, metric in saved.order { @wide.has(metric) == (i + 2 < count) })
+}
+
 pub fn read(text: Str) -> Reading {
   claim never panics
   claim terminates
+  claim every saved: Listing {
+    if saved.is_written_as(text) {
+      succeeds and result.dashboard == saved.dashboard and not result.closed_gaps
+    }
+  }
 
   var draft = Draft {}
 
   // Some editors begin a file with a byte order mark.
-  for index, line in (text.strip_prefix("\u{feff}") else text).lines() {
-    content = line.cut('#').0.lower_ascii()
-    draft.read_line(content.words().list()) catch mistake {
-      fail Mistake { ..mistake, line: index + 1 }
+  lines = (text.strip_prefix("\u{feff}") else text).lines()
+  prove every saved: Listing {
+    if saved.is_written_as(text) { lines == text.bytes.line_list() }
+  }
+
+  for index, line in lines {
+    invariant every saved: Listing {
+      if saved.is_written_as(text) { draft.has_read(saved, index) }
     }
+
+    content = line.cut('#').0.lower_ascii()
+    words = content.words().list()
+    prove words == words_in(line)
+    prove every saved: Listing {
+      if saved.is_written_as(text) {
+        index < saved.line_count() and words == saved.line(index).words()
+      }
+    }
+
+    draft.read_line(words) catch mistake { fail Mistake { ..mistake, line: index + 1 } }
   }
 
   match draft.section {
@@ -55,6 +102,28 @@ pub fn read(text: Str) -> Reading {
 fn refuse(message: Str) -> never { fail Mistake { message } }
 
 fn Draft.finish(self, columns: NarrowColumns) -> Reading {
+  // Loading changes nothing that the lines gave, except to close gaps, and says if it did that.
+  claim never fails
+  claim have_same_metrics(@wide, result.dashboard.wide.tiles)
+  claim locked_tiles_stay(@wide, result.dashboard.wide.tiles)
+  claim tiles_only_rise(@wide, result.dashboard.wide.tiles)
+  claim result.closed_gaps == (result.dashboard.wide.tiles != @wide)
+  claim every saved: Listing {
+    if @has_read(saved, saved.line_count()) and columns == saved.dashboard.narrow_columns {
+      result.dashboard == saved.dashboard and not result.closed_gaps
+    }
+  } by {
+    prove every metric, tile in saved.dashboard.wide.tiles { @wide.get(metric) == tile }
+    gaps_stay_closed(saved.dashboard.wide.tiles, @wide)
+    prove result.dashboard.wide.tiles == @wide
+    prove every metric, tile in result.dashboard.wide.tiles {
+      saved.dashboard.wide.tiles.get(metric) == tile
+    }
+
+    prove result.dashboard.narrow_columns == columns
+    prove result.dashboard.wide.tiles == saved.dashboard.wide.tiles
+  }
+
   wide = Layout.settled(@wide) else panic("each tile was checked as it was read")
   dashboard = Dashboard(wide, columns)
   narrow = dashboard.narrow()
@@ -62,7 +131,23 @@ fn Draft.finish(self, columns: NarrowColumns) -> Reading {
   Reading { closed_gaps: dashboard.wide.tiles != @wide, redid_narrow, dashboard }
 }
 
+// The order in which tiles are listed doesn't matter.
+proof fn gaps_stay_closed(saved: Tiles, loaded: Tiles) {
+  require gaps_are_closed(saved)
+  require every metric, tile in saved { loaded.get(metric) == tile }
+  require every metric, tile in loaded { saved.get(metric) == tile }
+  claim gaps_are_closed(loaded)
+}
+
 fn Draft.read_line(edit self, words: [Str]) {
+  claim every saved: Listing {
+    every index in 0..saved.line_count() {
+      if (old self).has_read(saved, index) and words == saved.line(index).words() {
+        succeeds and @has_read(saved, index + 1)
+      }
+    }
+  }
+
   if words.is_empty() { return }
   match (@section, words) {
     (:top, ["wide", "12", "columns"]) => @section = :wide
@@ -81,6 +166,16 @@ fn Draft.read_line(edit self, words: [Str]) {
 
 fn Draft.add_wide(edit self, metric: Metric, tile: Tile) {
   proved require tile.area.y < 9999
+  claim succeeds
+    == (not (old @wide).has(metric)
+      and may_take(tile, tile.area)
+      and (not tile.is_locked or tile.area.y < 500)
+      and every _, other in old @wide { are_apart(other.area, tile.area) })
+  claim @section == old @section
+  claim if succeeds { @wide.get(metric) == tile }
+  claim every other: Metric {
+    other == metric or @wide.get(other) == (old @wide).get(other)
+  }
 
   (name, area) = ("“{metric.name}”", tile.area)
   if @wide.has(metric) { refuse("{name} is listed twice.") }
@@ -102,6 +197,13 @@ fn Draft.add_wide(edit self, metric: Metric, tile: Tile) {
 }
 
 fn Draft.begin_narrow(edit self, count: Str) {
+  claim identical(@wide, old @wide)
+  claim every saved: NarrowColumns {
+    if count == signed_decimal(saved) and (every _, tile in @wide { tile.min_width <= saved }) {
+      succeeds and @section == :narrow(saved)
+    }
+  }
+
   columns = NarrowColumns.of(count.to_int() else 0)
     else refuse("The narrow layout has from {fewest_columns} to {most_columns} columns.")
   for metric, tile in @wide {
@@ -114,6 +216,14 @@ fn Draft.begin_narrow(edit self, count: Str) {
 }
 
 fn read_wide_tile(words: [Str]) -> Tile {
+  claim every metric: Metric {
+    every tile: Tile {
+      if words == wide_words(metric, tile) and is_readable(tile.area) {
+        succeeds and result == tile
+      }
+    }
+  }
+
   is_locked = words.last() == "locked"
   description = if is_locked { words[..words.size - 1] } else { words }
   [_, "at", place, "size", size, "min", minimum] =
@@ -123,13 +233,29 @@ fn read_wide_tile(words: [Str]) -> Tile {
 }
 
 fn read_metric(name: Str) -> Metric {
+  claim every metric: Metric {
+    if name == metric.name { succeeds and result == metric }
+  }
+
   Metric.from_name(name) else {
     known = Metric.all.map(metric => metric.name).join(", ")
     refuse("There's no tile called “{name.first_bytes(30)}”. The tiles are {known}.")
   }
 }
 
+spec fn is_readable(area: Area) -> Bool {
+  area.x + area.width <= 9999 and area.y + area.height <= 9999
+}
+
 fn read_area(place: Str, size: Str) -> Area {
+  claim every area: Area {
+    if is_readable(area)
+        and place == pair(area.x + 1, ',', area.y + 1)
+        and size == pair(area.width, 'x', area.height) {
+      succeeds and result == area
+    }
+  }
+
   (column, row) = read_pair(place, ',')
     else refuse("A place is two whole numbers from 1 to 9999, as in “at 4,1”.")
   (width, height) =
@@ -138,6 +264,10 @@ fn read_area(place: Str, size: Str) -> Area {
 }
 
 fn read_minimum(text: Str) -> (Minimum, Minimum) {
+  claim every saved: (Minimum, Minimum) {
+    if text == pair(saved.0, 'x', saved.1) { succeeds and result == saved }
+  }
+
   if read_pair(text, 'x') is some((columns, rows))
       and Minimum.of(columns) is some(width)
       and Minimum.of(rows) is some(height) {
@@ -151,6 +281,10 @@ fn read_minimum(text: Str) -> (Minimum, Minimum) {
 type Number = Int where 1 <= it <= 9999
 
 fn read_pair(text: Str, separator: Ascii) -> (Number, Number)? {
+  claim every saved: (Number, Number) {
+    if separator is ',' | 'x' and text == pair(saved.0, separator, saved.1) { result == saved }
+  }
+
   (first, some(second)) = text.cut(separator) else return none
   (try Number.of(try first.to_int()), try Number.of(try second.to_int()))
 }

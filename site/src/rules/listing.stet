@@ -49,16 +49,20 @@ pub fn Listing.line(self, index: Int) -> Line {
 }
 
 // Whether `lines` have the words of the listing's first `count` lines.
-pub spec fn Listing.begins_with(self, lines: [List<u8>], count: Int) -> Bool {
+spec fn Listing.begins_with(self, lines: [List<u8>], count: Int) -> Bool {
   lines.size == count
     and count <= @line_count()
     and every index in 0..count { words_in(lines[index]) == @line(index).words() }
 }
 
+// It's all ASCII, so it can't begin with a byte order mark.
+pub spec fn Listing.is_written_as(self, text: [u8]) -> Bool {
+  @begins_with(text.line_list(), @line_count()) and every c in text { c <= '~' }
+}
+
 pub fn Listing.text(self) -> Text {
   claim never panics
-  claim @begins_with(result.bytes.line_list(), @line_count())
-  claim every c in result.bytes { c <= '~' }
+  claim @is_written_as(result)
 
   var text = ""
   for index in 0..@line_count() {
