@@ -45,6 +45,13 @@ pub fn Dashboard.narrow(self) -> Tiles {
   narrow.reflow(@wide, @narrow_columns)
 }
 
+pub proof fn narrows_alike(one: Dashboard, other: Dashboard) {
+  require one == other
+  claim identical(one.narrow(), other.narrow())
+
+  narrow.reflows_alike(one.wide, other.wide, one.narrow_columns)
+}
+
 // The tiles that couldn't be shown in so few columns, in reading order.
 pub fn Dashboard.too_wide_for(self, columns: Int) -> List<Metric> {
   claim never panics

@@ -5,7 +5,7 @@ import ./catalog { Metric }
 import ./gravity { is_free, settle, sink }
 import ./promises {
   are_alike, are_apart, are_between_sides, are_big_enough, cannot_rise, gaps_are_closed,
-  have_same_metrics, is_read_before, locked_tiles_stay, none_overlap, has_only_risen,
+  have_same_metrics, is_reading_order, locked_tiles_stay, none_overlap, has_only_risen,
   tiles_only_rise, are_within_limits, end_by, are_sound,
 }
 import ./push
@@ -51,12 +51,7 @@ pub fn Layout.reading_order(self) -> List<Metric> {
   claim never panics
   claim terminates
   claim result.size <= 15
-  claim every metric: Metric { result.has(metric) == @tiles.has(metric) }
-  claim every later in 0..result.size {
-    every earlier in 0..later {
-      is_read_before(@tiles[result[earlier]].area, @tiles[result[later]].area)
-    }
-  }
+  claim is_reading_order(result, @tiles)
 
   proof has_few_tiles(@tiles)
   reading_order(@tiles)

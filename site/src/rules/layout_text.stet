@@ -7,7 +7,7 @@
 import ./area { Area }
 import ./bounds { farthest_row }
 import ./catalog { Metric }
-import ./dashboard { Dashboard, NarrowColumns, fewest_columns, most_columns }
+import ./dashboard { Dashboard, NarrowColumns, fewest_columns, most_columns, narrows_alike }
 import ./layout { Layout, lockable_rows }
 import ./line { pair, wide_words }
 import ./listing { Listing }
@@ -26,10 +26,17 @@ pub fn write(dashboard: Dashboard) -> Text {
   Listing(dashboard).text()
 }
 
-// Whatever is saved loads back exactly.
+// Whatever is saved loads, both layouts come back exactly, and Load reports no difference.
 pub proof fn loads_back(dashboard: Dashboard) {
-  claim read(write(dashboard)).dashboard == dashboard
-  claim not read(write(dashboard)).closed_gaps
+  claim read(write(dashboard)) succeeds
+
+  spec loaded = read(write(dashboard))
+  claim loaded.dashboard == dashboard
+    and identical(loaded.dashboard.narrow(), dashboard.narrow())
+    and not loaded.closed_gaps
+    and not loaded.redid_narrow
+
+  narrows_alike(loaded.dashboard, dashboard)
 }
 
 // `line` counts from 1, and is none if the fault isn't in any one line.
@@ -37,6 +44,15 @@ pub data Mistake { message: Text, line: Size? = none }
 
 // Besides the dashboard, this says where it differs from what the text described.
 pub data Reading { dashboard: Dashboard, closed_gaps: Bool, redid_narrow: Bool }
+
+// The dashboard is as it was saved, and Load reports no difference that isn't there.
+spec fn Reading.is_exactly(self, saved: Listing) -> Bool {
+  @dashboard == saved.dashboard
+    and not @closed_gaps
+    and if @dashboard.narrow() returns narrow {
+      not @redid_narrow or not identical(narrow, saved.narrow)
+    }
+}
 
 type Section = top | wide | narrow(columns: NarrowColumns)
 
@@ -55,6 +71,7 @@ spec fn Draft.has_read(self, saved: Listing, count: Int) -> Bool {
 
   @section == section
     and (every metric, tile in @wide { saved.dashboard.wide.tiles.get(metric) == tile })
+    and (every metric, area in @narrow { saved.narrow.get(metric)?.area == area })
     and (every i, metric in saved.order { @wide.has(metric) == (i + 2 < count) })
 }
 
@@ -62,9 +79,7 @@ pub fn read(text: Str) -> Reading {
   claim never panics
   claim terminates
   claim every saved: Listing {
-    if saved.is_written_as(text) {
-      succeeds and result.dashboard == saved.dashboard and not result.closed_gaps
-    }
+    if saved.is_written_as(text) { succeeds and result.is_exactly(saved) }
   }
 
   var draft = Draft {}
@@ -110,7 +125,7 @@ fn Draft.finish(self, columns: NarrowColumns) -> Reading {
   claim result.closed_gaps == (result.dashboard.wide.tiles != @wide)
   claim every saved: Listing {
     if @has_read(saved, saved.line_count()) and columns == saved.dashboard.narrow_columns {
-      result.dashboard == saved.dashboard and not result.closed_gaps
+      result.is_exactly(saved)
     }
   } by {
     prove every metric, tile in saved.dashboard.wide.tiles { @wide.get(metric) == tile }

@@ -22,7 +22,7 @@ pub type Listing {
 
 pub fn Listing.new(dashboard: Dashboard) -> Listing {
   claim never panics
-  claim identical(result.dashboard, dashboard)
+  claim identical(result.dashboard, dashboard) and identical(result.narrow, dashboard.narrow())
 
   Listing { dashboard, order: dashboard.wide.reading_order(), narrow: dashboard.narrow() }
 }

@@ -5,7 +5,7 @@ import ./dashboard { NarrowColumns }
 import ./layout { Layout }
 import ./promises {
   are_between_sides, end_by, gaps_are_closed, have_same_metrics, keep_their_minimums, none_overlap,
-  read_in_same_order, is_read_before,
+  read_in_same_order, is_read_before, is_reading_order, may_take,
 }
 import ./narrow_sizes { Proposal }
 import ./shelves { Shelves }
@@ -26,62 +26,104 @@ pub fn reflow(wide: Layout, columns: NarrowColumns) -> Tiles {
 
   order = wide.reading_order()
   prove every metric in order { wide.tiles.has(metric) }
-  sizes = narrow_sizes.propose(order.map(metric => wide.tiles[metric]), columns)
+  narrow = shelve(order, order.map(metric => wide.tiles[metric]), columns)
+  proof keeps_order(wide.tiles, narrow, order)
+  narrow
+}
+
+// This sees only lists, so it can't depend on the order in which tiles were added or loaded.
+fn shelve(order: [Metric], tiles: [Tile], columns: NarrowColumns) -> Tiles {
+  proved require tiles.size == order.size and order.size <= 15
+  proved require every later in 0..order.size {
+    every earlier in 0..later { order[earlier] != order[later] }
+  }
+
+  proved require every tile in tiles { may_take(tile, tile.area) and tile.min_width <= columns }
+  claim never panics
+  claim is_reading_order(order, result)
+  claim every i, tile in tiles {
+    result.get(order[i]) is some(it)
+      and it.area.width >= tile.min_width
+      and it.area.height >= tile.min_height
+  }
+
+  claim none_overlap(result) and are_between_sides(result, columns)
+  claim gaps_are_closed(result) and end_by(result, most_rows)
+  claim every _, tile in result { not tile.is_locked }
+
+  sizes = narrow_sizes.propose(tiles, columns)
   var shelves = Shelves(columns)
-  for i, metric in order {
+  for i, tile in tiles {
     invariant end_by(shelves.tiles, 12 * i) and shelves.y <= 12 * i and shelves.height <= 12
     invariant shelves.columns == columns
-    invariant every _, tile in shelves.tiles { not tile.is_locked }
-    invariant every earlier in 0..i { shelves.tiles.has(order[earlier]) }
-    invariant every placed, _ in shelves.tiles {
-      wide.tiles.has(placed) and every later in i..order.size {
-        is_read_before(wide.tiles[placed].area, wide.tiles[order[later]].area)
+    invariant every _, placed in shelves.tiles { not placed.is_locked }
+    invariant every metric: Metric { order[..i].has(metric) == shelves.tiles.has(metric) }
+    invariant every done in 0..i {
+      shelves.tiles.get(order[done]) is some(it)
+        and it.area.width >= tiles[done].min_width
+        and it.area.height >= tiles[done].min_height
+    }
+
+    invariant every later in 0..i {
+      every earlier in 0..later {
+        is_read_before(shelves.tiles[order[earlier]].area, shelves.tiles[order[later]].area)
       }
     }
 
-    invariant read_in_same_order(wide.tiles, shelves.tiles)
-    invariant keep_their_minimums(wide.tiles, shelves.tiles)
-    invariant i == order.size or shelves.has_room_for(wide.tiles[order[i]])
+    invariant i == tiles.size or shelves.has_room_for(tiles[i])
 
-    tile = wide.tiles[metric]
-    next = if i + 1 < order.size { some(wide.tiles[order[i + 1]]) } else { none }
+    next = if i + 1 < tiles.size { some(tiles[i + 1]) } else { none }
     size = corrected(sizes[i], tile, next, shelves)
-    prove not shelves.tiles.has(metric)
+    prove not shelves.tiles.has(order[i])
     prove sizes[i].height <= 12
     prove 2 <= size.width <= 8 and 2 <= size.height <= 12
     spec before = shelves.tiles
-    prove every placed, _ in before { is_read_before(wide.tiles[placed].area, tile.area) }
-    shelves.put(metric, tile, size.width, size.height)
-    proof keeps_order(wide.tiles, before, shelves.tiles, metric)
+    shelves.put(order[i], tile, size.width, size.height)
+    prove every done in 0..i { shelves.tiles.get(order[done]) == before.get(order[done]) }
+    prove every done in 0..i {
+      is_read_before(shelves.tiles[order[done]].area, shelves.tiles[order[i]].area)
+    }
   }
 
   shelves.tiles
 }
 
-// Adding a tile keeps the order, if it's read after the others in both layouts.
-proof fn keeps_order(wide: Tiles, before: Tiles, after: Tiles, added: Metric) {
-  require wide.has(added) and after.has(added) and every metric, _ in before { wide.has(metric) }
-  require read_in_same_order(wide, before)
-  require every other: Metric { other == added or after.get(other) == before.get(other) }
-  require every metric, tile in before {
-    is_read_before(wide[metric].area, wide[added].area)
-      and is_read_before(tile.area, after[added].area)
-  }
+proof fn keeps_order(wide: Tiles, narrow: Tiles, order: [Metric]) {
+  require is_reading_order(order, wide) and is_reading_order(order, narrow)
+  claim have_same_metrics(wide, narrow) and read_in_same_order(wide, narrow)
 
-  claim read_in_same_order(wide, after)
-
-  prove every metric, tile in after {
-    wide.has(metric) and (metric == added or before.get(metric) == tile)
-  }
-
-  prove every one, a in after {
-    every other, b in after {
-      is_read_before(a.area, b.area) == is_read_before(wide[one].area, wide[other].area)
+  prove have_same_metrics(wide, narrow)
+  prove every i, one in order {
+    every j, other in order {
+      is_read_before(narrow[one].area, narrow[other].area) == (i < j)
+        and is_read_before(wide[one].area, wide[other].area) == (i < j)
     }
-  } by {
-    cases one == added
-    cases other == added
   }
+}
+
+// Layouts with the same tiles have the same narrow version, whichever tile was added first.
+pub proof fn reflows_alike(one: Layout, other: Layout, columns: NarrowColumns) {
+  require one == other
+  require every _, tile in one.tiles { tile.min_width <= columns }
+  require every _, tile in other.tiles { tile.min_width <= columns }
+  claim identical(reflow(one, columns), reflow(other, columns))
+
+  (order, other_order) = (one.reading_order(), other.reading_order())
+  has_one_order(one.tiles, order, other.tiles, other_order)
+  prove order.map(metric => one.tiles[metric]) == other_order.map(metric => other.tiles[metric])
+}
+
+spec fn comes_first(tiles: Tiles, one: Metric, other: Metric) -> Bool {
+  tiles.get(one) is some(a) and tiles.get(other) is some(b) and is_read_before(a.area, b.area)
+}
+
+proof fn has_one_order(one: Tiles, order: [Metric], other: Tiles, other_order: [Metric]) {
+  require one == other and is_reading_order(order, one) and is_reading_order(other_order, other)
+  claim order == other_order
+
+  prove every metric: Metric { one.get(metric) == other.get(metric) }
+
+  same_members_sorted(order, other_order, (a, b) => comes_first(one, a, b))
 }
 
 // Brings a proposed size up to the tile's minimum. If the next tile wouldn't fit beside it, it

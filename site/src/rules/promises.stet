@@ -2,6 +2,7 @@
 // judge, so that one slip can't change both.
 import ./area { Area }
 import ./tile { Tile, Tiles }
+import ./catalog
 
 pub spec fn are_apart(a: Area, b: Area) -> Bool {
   a.x + a.width <= b.x or b.x + b.width <= a.x or a.y + a.height <= b.y or b.y + b.height <= a.y
@@ -98,6 +99,16 @@ pub spec fn have_same_metrics(before: Tiles, after: Tiles) -> Bool {
 }
 
 pub spec fn is_read_before(a: Area, b: Area) -> Bool { a.y < b.y or (a.y == b.y and a.x < b.x) }
+
+// Whether `order` names each of the tiles once, as they're read.
+pub spec fn is_reading_order(order: [catalog.Metric], tiles: Tiles) -> Bool {
+  (every metric: catalog.Metric { order.has(metric) == tiles.has(metric) })
+    and every later in 0..order.size {
+      every earlier in 0..later {
+        is_read_before(tiles[order[earlier]].area, tiles[order[later]].area)
+      }
+    }
+}
 
 pub spec fn read_in_same_order(wide: Tiles, narrow: Tiles) -> Bool {
   every one, a in narrow {
