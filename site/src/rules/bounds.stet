@@ -23,7 +23,6 @@ pub proof fn is_short(tiles: Tiles) {
   has_few_tiles(tiles)
   prove every metric, tile in tiles { tile.area.y + tile.area.height <= most_rows } by {
     hangs_from_others(tiles, metric)
-    counts_itself(tiles, metric, tile.area.y + 1)
   }
 }
 
@@ -42,11 +41,5 @@ proof fn hangs_from_others(tiles: Tiles, metric: Metric) {
     if is_just_above(tile.area, area) { area.y <= 499 + 12 * count_above(tiles, area.y) }
   } by {
     hangs_from_others(tiles, upper)
-    counts_itself(tiles, upper, area.y)
   }
-}
-
-proof fn counts_itself(tiles: Tiles, metric: Metric, row: Int) {
-  require tiles.has(metric) and tiles[metric].area.y < row
-  claim count_above(tiles, tiles[metric].area.y) < count_above(tiles, row) <= tiles.size
 }

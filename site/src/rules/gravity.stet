@@ -2,8 +2,8 @@
 import ./area { Area }
 import ./bounds { farthest_row, has_few_tiles, is_short, most_rows }
 import ./promises {
-  are_alike, are_apart, cannot_rise, gaps_are_closed, have_same_metrics, locked_tiles_stay,
-  none_overlap, tiles_only_rise, are_within_limits, end_by,
+  are_alike, are_apart, are_within_limits, cannot_rise, end_by, gaps_are_closed, have_same_metrics,
+  locked_tiles_stay, none_overlap, tiles_only_rise,
 }
 import ./tile { Tiles, locked_among, reading_order }
 
@@ -103,9 +103,6 @@ pub fn settle(wanted: Tiles) -> Tiles {
     if placed.has(metric) { continue }
     tile = wanted[metric]
     prove every done, other in placed { other.is_locked or wanted[done].area.y <= tile.area.y }
-    prove if none_overlap(wanted) {
-      every done, _ in placed { are_apart(tile.area, wanted[done].area) }
-    }
 
     prove if none_overlap(wanted) {
       every _, other in placed { are_apart(tile.area, other.area) }

@@ -51,34 +51,13 @@ fn Grip.grow_until_blocked(self, area: Area, width: Int, height: Int, tiles: Til
   for columns in smallest.width..width + 1 {
     invariant smallest.height <= best.height <= height and smallest.width <= best.width <= width
     invariant best == smallest or not hits_lock(self, area, best.width, best.height, tiles)
-    invariant every narrower in smallest.width..columns {
-      every rows in smallest.height..=height {
-        narrower * rows <= best.width * best.height or hits_lock(self, area, narrower, rows, tiles)
-      }
-    }
 
     for rows in smallest.height..height + 1 {
-      invariant smallest.height <= best.height <= height and smallest.width <= best.width <= width
-      invariant best == smallest or not hits_lock(self, area, best.width, best.height, tiles)
-      invariant every narrower in smallest.width..columns {
-        every tried in smallest.height..=height {
-          narrower * tried <= best.width * best.height
-            or hits_lock(self, area, narrower, tried, tiles)
-        }
-      }
-
-      invariant every shorter in smallest.height..rows {
-        columns * shorter <= best.width * best.height
-          or hits_lock(self, area, columns, shorter, tiles)
-      }
-
       grown = @resize(area, columns, rows)
-      prove is_free(grown, obstacles) != hits_lock(self, area, columns, rows, tiles)
       if columns * rows > best.width * best.height and is_free(grown, obstacles) { best = grown }
     }
   }
 
-  prove width * height <= best.width * best.height or hits_lock(self, area, width, height, tiles)
   best
 }
 

@@ -4,9 +4,9 @@ import ./bounds { farthest_row, has_few_tiles, is_short, most_rows }
 import ./catalog { Metric }
 import ./gravity { is_free, settle, sink }
 import ./promises {
-  are_alike, are_apart, are_between_sides, are_big_enough, cannot_rise, gaps_are_closed,
-  have_same_metrics, is_reading_order, locked_tiles_stay, none_overlap, has_only_risen,
-  tiles_only_rise, are_within_limits, end_by, are_sound,
+  are_alike, are_apart, are_between_sides, are_big_enough, are_sound, are_within_limits,
+  cannot_rise, end_by, gaps_are_closed, has_only_risen, have_same_metrics, is_reading_order,
+  locked_tiles_stay, none_overlap, tiles_only_rise,
 }
 import ./push
 import ./tile { Minimum, Tile, Tiles, max_height, reading_order, wide_columns, without }

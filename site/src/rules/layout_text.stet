@@ -98,11 +98,6 @@ pub fn read(text: Str) -> Reading {
     content = line.cut('#').0.lower_ascii()
     words = content.words().list()
     prove words == words_in(line)
-    prove every saved: Listing {
-      if saved.is_written_as(text) {
-        index < saved.line_count() and words == saved.line(index).words()
-      }
-    }
 
     draft.read_line(words) catch mistake { fail Mistake { ..mistake, line: index + 1 } }
   }

@@ -2,7 +2,7 @@
 import ./area { Area }
 import ./catalog { Metric }
 import ./dashboard { NarrowColumns }
-import ./spelling { followed_by, padded, is_one_line, is_plain, is_word, plain_is_read, words_in }
+import ./spelling { followed_by, padded, is_one_line, is_plain, is_word, words_in }
 import ./tile { Tile, wide_columns }
 
 pub type Line =
@@ -74,9 +74,6 @@ fn heading(name: Str, columns: Size) -> Text {
   proved require is_word(name)
   claim is_plain(result) and words_in(result) == [name.bytes, signed_decimal(columns), "columns"]
 
-  proof plain_is_read(name)
-  prove name.bytes.word_start(0) == 0 and name.bytes.word_end(1) == name.size
-  prove words_in(name) == [name.bytes]
   followed_by(followed_by(name, "{columns}"), "columns")
 }
 
@@ -84,7 +81,6 @@ fn heading(name: Str, columns: Size) -> Text {
 fn placement(metric: Metric, area: Area) -> Text {
   claim is_plain(result) and words_in(result) == placement_words(metric, area)
 
-  proof plain_is_read(" ")
   name = padded(followed_by(" ", metric.name), 13)
   place = padded(with_pair(name, "at", area.x + 1, ',', area.y + 1), 23)
   with_pair(place, "size", area.width, 'x', area.height)
@@ -104,7 +100,5 @@ fn with_pair(text: Str, label: Str, first: Int, separator: Ascii, second: Int) -
   claim is_plain(result)
   claim words_in(result) == words_in(text) + [label.bytes, pair(first, separator, second)]
 
-  numbers = "{first}{Char(separator)}{second}"
-  prove numbers == pair(first, separator, second)
-  followed_by(followed_by(text, label), numbers)
+  followed_by(followed_by(text, label), "{first}{Char(separator)}{second}")
 }

@@ -3,9 +3,9 @@ import ./bounds { most_rows }
 import ./catalog { Metric }
 import ./dashboard { Dashboard }
 import ./line { Line }
+import ./promises { are_between_sides, end_by }
 import ./spelling { add_line, words_in }
 import ./tile { Tiles }
-import ./promises { are_between_sides, end_by }
 
 pub type Listing {
   pub readonly dashboard: Dashboard,
@@ -66,10 +66,6 @@ pub fn Listing.text(self) -> Text {
 
   var text = ""
   for index in 0..@line_count() {
-    invariant @begins_with(text.bytes.line_list(), index)
-    invariant text.size == 0 or text[text.size - 1] == '\n'
-    invariant every c in text.bytes { c <= '~' }
-
     line = @line(index).text()
     proof add_line(text, line)
     text.add("{line}\n")

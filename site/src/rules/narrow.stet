@@ -4,8 +4,8 @@ import ./catalog { Metric }
 import ./dashboard { NarrowColumns }
 import ./layout { Layout }
 import ./promises {
-  are_between_sides, end_by, gaps_are_closed, have_same_metrics, keep_their_minimums, none_overlap,
-  read_in_same_order, is_read_before, is_reading_order, may_take,
+  are_between_sides, end_by, gaps_are_closed, have_same_metrics, is_read_before, is_reading_order,
+  keep_their_minimums, may_take, none_overlap, read_in_same_order,
 }
 import ./narrow_sizes { Proposal }
 import ./shelves { Shelves }
@@ -110,7 +110,6 @@ pub proof fn reflows_alike(one: Layout, other: Layout, columns: NarrowColumns) {
 
   (order, other_order) = (one.reading_order(), other.reading_order())
   has_one_order(one.tiles, order, other.tiles, other_order)
-  prove order.map(metric => one.tiles[metric]) == other_order.map(metric => other.tiles[metric])
 }
 
 spec fn comes_first(tiles: Tiles, one: Metric, other: Metric) -> Bool {

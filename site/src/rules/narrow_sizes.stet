@@ -56,9 +56,7 @@ fn fill_shelves(tiles: [Tile], columns: NarrowColumns) -> List<List<Tile>> {
   claim are_shelves(result, tiles.size)
 
   var shelves = List<List<Tile>>()
-  for i, tile in tiles {
-    invariant are_shelves(shelves, i)
-
+  for tile in tiles {
     if shelves.last() is some(last) and can_share_shelf(last + [tile], columns) {
       shelves[shelves.size - 1].push(tile)
     } else {
