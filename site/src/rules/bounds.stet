@@ -4,16 +4,18 @@ import ./catalog { Metric }
 import ./promises { are_within_limits, end_by, gaps_are_closed, is_just_above }
 import ./tile { Tiles }
 
-// Fifteen tiles of 12 rows each, in a stack that hangs from a lock in row 500.
-pub const most_rows = 499 + 15 * 12
+pub const most_tiles = Metric.all.size
+
+// Every tile at 12 rows high, in a stack that hangs from a lock in row 500.
+pub const most_rows = 499 + most_tiles * 12
 
 // Tiles stay above this row even before they settle, whether they were pushed or loaded there.
 pub const farthest_row = 20_000
 
 pub proof fn has_few_tiles(tiles: Tiles) {
-  claim tiles.size <= 15
+  claim tiles.size <= most_tiles
 
-  pigeonhole_in_range(tiles.keys(), metric => Int(metric), 0, 15)
+  pigeonhole_in_range(tiles.keys(), metric => Int(metric), 0, most_tiles)
 }
 
 pub proof fn is_short(tiles: Tiles) {

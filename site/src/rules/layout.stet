@@ -1,6 +1,6 @@
 // The wide layout, which is the one that people arrange.
 import ./area { Area }
-import ./bounds { farthest_row, has_few_tiles, is_short, most_rows }
+import ./bounds { farthest_row, has_few_tiles, is_short, most_rows, most_tiles }
 import ./catalog { Metric }
 import ./gravity { is_free, settle, sink }
 import ./promises {
@@ -50,7 +50,7 @@ pub fn Layout.settled(tiles: Tiles) -> Layout? {
 pub fn Layout.reading_order(self) -> List<Metric> {
   claim never panics
   claim terminates
-  claim result.size <= 15
+  claim result.size <= most_tiles
   claim is_reading_order(result, @tiles)
 
   proof has_few_tiles(@tiles)

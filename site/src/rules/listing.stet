@@ -1,5 +1,5 @@
 // A dashboard as the lines that Save writes for it.
-import ./bounds { most_rows }
+import ./bounds { most_rows, most_tiles }
 import ./catalog { Metric }
 import ./dashboard { Dashboard }
 import ./line { Line }
@@ -12,7 +12,7 @@ pub type Listing {
   pub readonly order: List<Metric>,
   pub readonly narrow: Tiles,
 }
-  claim @order.size <= 15
+  claim @order.size <= most_tiles
   claim every metric: Metric { @order.has(metric) == @dashboard.wide.tiles.has(metric) }
   claim every later in 0..@order.size {
     every earlier in 0..later { @order[earlier] != @order[later] }

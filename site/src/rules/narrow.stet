@@ -1,5 +1,5 @@
 // Derives the narrow layout from the wide one.
-import ./bounds { most_rows }
+import ./bounds { most_rows, most_tiles }
 import ./catalog { Metric }
 import ./dashboard { NarrowColumns }
 import ./layout { Layout }
@@ -33,7 +33,7 @@ pub fn reflow(wide: Layout, columns: NarrowColumns) -> Tiles {
 
 // This sees only lists, so it can't depend on the order in which tiles were added or loaded.
 fn shelve(order: [Metric], tiles: [Tile], columns: NarrowColumns) -> Tiles {
-  proved require tiles.size == order.size and order.size <= 15
+  proved require tiles.size == order.size and order.size <= most_tiles
   proved require every later in 0..order.size {
     every earlier in 0..later { order[earlier] != order[later] }
   }

@@ -1,5 +1,6 @@
 // Chooses good-looking sizes for the narrow layout, by sharing its columns among the tiles on each
 // shelf. It only proposes them. `narrow.reflow` is what keeps the rules.
+import ./bounds { most_tiles }
 import ./dashboard { NarrowColumns }
 import ./promises { may_take }
 import ./tile { Tile, wide_columns }
@@ -8,7 +9,7 @@ pub data Proposal { width: Int, height: Int }
 
 // `tiles` are in reading order, and the result has a size for each.
 pub fn propose(tiles: [Tile], columns: NarrowColumns) -> List<Proposal> {
-  proved require tiles.size <= 15 and every tile in tiles { may_take(tile, tile.area) }
+  proved require tiles.size <= most_tiles and every tile in tiles { may_take(tile, tile.area) }
   claim never panics
   claim terminates
   claim result.size == tiles.size and every it in result { is_modest(it) }
@@ -29,7 +30,7 @@ pub fn propose(tiles: [Tile], columns: NarrowColumns) -> List<Proposal> {
 spec fn is_modest(size: Proposal) -> Bool { 0 <= size.width <= 16 and size.height <= 12 }
 
 spec fn is_shelf(tiles: [Tile]) -> Bool {
-  1 <= tiles.size <= 15 and every tile in tiles { may_take(tile, tile.area) }
+  1 <= tiles.size <= most_tiles and every tile in tiles { may_take(tile, tile.area) }
 }
 
 spec fn are_shelves(shelves: [List<Tile>], tile_count: Int) -> Bool {
@@ -51,7 +52,7 @@ fn can_share_shelf(tiles: [Tile], columns: NarrowColumns) -> Bool {
 }
 
 fn fill_shelves(tiles: [Tile], columns: NarrowColumns) -> List<List<Tile>> {
-  proved require tiles.size <= 15 and every tile in tiles { may_take(tile, tile.area) }
+  proved require tiles.size <= most_tiles and every tile in tiles { may_take(tile, tile.area) }
   claim never panics
   claim are_shelves(result, tiles.size)
 
@@ -70,7 +71,7 @@ fn fill_shelves(tiles: [Tile], columns: NarrowColumns) -> List<List<Tile>> {
 // Four counters look better as two and two than as three and one.
 fn even_out(edit shelves: List<List<Tile>>, columns: NarrowColumns) {
   proved require are_shelves(shelves, shelves.sum(shelf => shelf.size))
-  proved require shelves.sum(shelf => shelf.size) <= 15
+  proved require shelves.sum(shelf => shelf.size) <= most_tiles
   spec tile_count = (old shelves).sum(shelf => shelf.size)
   claim never panics
   claim are_shelves(shelves, tile_count)
@@ -97,7 +98,7 @@ fn stretch(shelf: [Tile], columns: NarrowColumns) -> List<Proposal> {
 
   height = shelf.map(tile => tile.area.height).max() else return []
   var widths = shelf.map(tile => scaled_width(tile, columns))
-  prove widths.size <= 15 and every width in widths { 0 <= width <= 8 }
+  prove widths.size <= most_tiles and every width in widths { 0 <= width <= 8 }
   for used in widths.sum()..columns {
     invariant every width in widths { 0 <= width <= 8 + min(used, 8) }
 
