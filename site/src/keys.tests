@@ -87,3 +87,23 @@ test "pressing the tile that the keys hold drops it, so the drag that follows is
   tab.press("escape")
   expect place_of(tab, "orders") == "column 1, row 1, 2 × 2"
 }
+
+test "the keys also go left and up, Space drops, Backspace removes and Redo has a shortcut" {
+  tab = open_tab("/")
+  tab.focus(tile_named("throughput"))
+  for key in ["up", "up", "shift+up", "space", "escape"] { tab.press(key) }
+  expect place_of(tab, "throughput") == "column 1, row 1, 7 × 3"
+  tab.focus(tile_named("pick_time"))
+  for key in ["left", "space", "ctrl+z", "ctrl+shift+z"] { tab.press(key) }
+  expect place_of(tab, "pick_time") == "column 9, row 1, 3 × 2"
+  tab.press("backspace")
+  expect tab.count(tile_named("pick_time")) == 0
+}
+
+test "opening the help cancels a drag" {
+  tab = open_tab("/")
+  tab.press_in(tile_named("orders"), "right")
+  tab.press("?")
+  tab.click("Close")
+  expect labels(tab, "wide") == briefing and tab.is_disabled("Undo")
+}

@@ -99,3 +99,21 @@ test "the outline shows where a tile will rise to, and not where it's held" {
   wait(500ms)
   expect tab.bounding_box(css(".landing")) == home
 }
+
+test "each grip moves its own sides, and Escape takes that back" {
+  set_time_limit(120s)
+  tab = open_tab("/")
+  for (grip, pulled) in [
+    ("left", "column 2, row 3, 6 × 4"),
+    ("right", "column 1, row 3, 6 × 4"),
+    ("bottom", "column 1, row 3, 7 × 5"),
+    ("bottom_left", "column 2, row 3, 6 × 5"),
+    ("bottom_right", "column 1, row 3, 6 × 5"),
+  ] {
+    pull(tab, edge("throughput", grip), if grip.ends_with("left") { 1.0 } else { -1.0 }, 1.0)
+    expect place_of(tab, "throughput") == pulled
+    tab.press("escape")
+    tab.pointer_up()
+    expect labels(tab, "wide") == briefing and tab.is_disabled("Undo")
+  }
+}

@@ -70,3 +70,12 @@ test "text that's copied from Save can be pasted straight into Load" {
   tab.click("Load text")
   expect labels(tab, "wide") == briefing
 }
+
+test "Load says when the text's narrow places weren't kept" {
+  tab = open_tab("/")
+  tab.click("Load")
+  tab.type("Layout text", "{one_tile.replace("3,5", "3,1")}\nstaff at 1,4 size 2x2")
+  tab.click("Load text")
+  expect tab.is_visible("Loaded 1 tile. The narrow layout was redone to match the wide one.")
+  expect labels(tab, "narrow") == ["On shift: column 1, row 1, 2 × 2"]
+}

@@ -52,6 +52,16 @@ test "a tile can't be locked so far down that its text wouldn't load" {
   expect read(write(Dashboard(wide, 2))).dashboard.wide == wide
 }
 
+test "saved text that's cut off anywhere is refused, or still gives the whole dashboard" {
+  dashboard = Dashboard(layout_of(doubled(["bbbAAAAAAAAA", "cccccccccccc", "DD"])), 4)
+  text = write(dashboard)
+  for size in 0..text.size {
+    start = text.first_bytes(size)
+    loaded = read(start).dashboard catch _ { continue }
+    expect loaded == dashboard
+  }
+}
+
 fn complaint(text: Str) -> Text {
   _ = read(text) catch mistake { return "{mistake.line else 0}: {mistake.message}" }
   "none"
@@ -82,3 +92,6 @@ expect about("staff at 4,1 size 2x2 min 2x2 lockd").starts_with("3: A wide tile 
 expect complaint("").starts_with("0: There's no layout here.")
 expect complaint("\n[1, 2]").starts_with("2: A layout begins with")
 expect complaint("wide 12 columns\norders at 1,1 size 3x2 min 2x2").ends_with("It may be cut off.")
+expect about("staff at 4,1 size 2 min 2x2").starts_with("3: A size is two whole numbers")
+expect about("narrow four columns") == "3: The narrow layout has from 2 to 8 columns."
+expect about("narrow 3 columns\norders at 1,1").starts_with("4: A narrow tile is written as")
