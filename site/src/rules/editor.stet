@@ -20,7 +20,7 @@ pub type Hold {
 }
   claim @start.tiles.get(@metric) is some(it) and not it.is_locked and may_take(it, @target)
   // The preview is never out of date.
-  claim identical(@preview, placed(@start, @metric, @target))
+  claim if placed(@start, @metric, @target) returns fresh { identical(@preview, fresh) }
   // It shows the held tile in the target's columns and at its size, and resizes no other.
   claim have_same_metrics(@start.tiles, @preview.tiles)
   claim @preview.tiles[@metric].area.x == @target.x
