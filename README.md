@@ -36,31 +36,38 @@ The text can be edited by hand. Load closes any gaps and says so. It refuses ove
 
 ## The rules, and how they're kept
 
-These are **proved** for every input. A proof is about calls that return, and it's only tested that they all do.
+These are **proved** for every input, of the functions in rules/ that the page calls.
 
-- In both layouts, tiles take whole cells, never overlap, stay between the sides, and are at least their minimum size.
-- No unlocked tile has free room directly above its whole width. That holds for the preview during a drag too.
-- Moving, resizing, adding or removing a tile never moves, resizes or removes a locked one.
-- A move or a resize loses no tile, and changes no other tile's size. An unlocked tile gets the columns and the size that were asked for, if they fit the grid and its limits.
-- A drag changes only a preview, so canceling leaves every position as it was. A drop keeps exactly the preview.
-- The narrow layout has the same tiles as the wide one, in the same reading order.
+- **Both layouts.** Tiles take whole cells, never overlap, stay between the sides, and are at least their minimum size. No unlocked tile has free room directly above its whole width. That all holds for the preview during a drag too.
+- **Locks.** No change to the wide layout moves, resizes or removes a locked tile, until that tile is unlocked. None is locked below row 500.
+- **Dragging.** The held tile gets the columns and the size that the pull asks for, as far as the sides and its limits allow, and a resize stops at a locked tile. No tile is lost, and no other changes size. The preview depends only on the layout when the tile was picked up, and on where it's wanted now.
+- **Ending a drag.** A drag changes only a preview, so canceling it or undoing it leaves every position as it was. A drop keeps exactly the preview, and the narrow layout's number of columns. Replacing the dashboard ends the drag, and gives just the new dashboard.
+- **Other edits.** Adding or locking a tile, or setting its minimum, does that and changes nothing else in the wide layout. After a removal or an unlock, tiles only go straight up.
+- **The narrow layout** has the same tiles as the wide one, in the same reading order.
+- **Saving and loading.** The text that's saved for any dashboard loads, and gives both layouts back exactly. Closing the gaps in other text only moves unlocked tiles straight up.
+- **No crash or hang.** Each of those edits, making the narrow layout, saving, and loading any text at all, ends without a panic, unless memory runs out.
 
-These are **only tested:**
+The proofs stop at rules/. These are **only tested:**
 
-- Which neighbor swaps, steps aside or slides down, which row a tile lands in, and the sizes that narrow tiles get above their minimums.
-- Turning a pointer or a key into cells, and which events drop or cancel a drag.
-- That saved text loads back exactly, which is tried on generated layouts, and that mistakes in it are named.
-- Undo, redo, and what the browser keeps.
+- That the page calls the right rule with the right values: turning a pointer or a key into cells, which events drop or cancel a drag, and what the buttons do.
+- Which neighbor swaps, steps aside or slides down, which row a tile lands in, where a new tile goes, and the sizes that narrow tiles get above their minimums.
+- How text that's been edited by hand is read, that its mistakes are named, and that saved text lists the narrow places too.
+- Which dashboard Undo and Redo bring back, which is compared with a plain list of versions.
+- Files, the ready-made dashboards, and what the browser keeps.
 - All that's drawn, including the figures. While it's held, a tile is drawn over the others, and tiles cross as they slide.
+
+One thing is **checked on every call,** and not proved: that the tile which the size buttons pass to `grown_by` fits the grid.
 
 ## The code
 
 | In site/src | |
 |-|-|
-| rules/promises.stet | The brief's rules, in the words that the claims use |
+| rules/promises.stet, pulls.stet | The brief's rules, and what a pull asks for, in the words that the claims use |
+| rules/bounds.stet | Why a layout can only be so long, which rules out overflow |
 | rules/layout.stet, gravity.stet | The wide layout, whose type keeps those rules. push.stet only proposes places to it |
 | rules/narrow.stet, shelves.stet | The narrow layout. narrow_sizes.stet only proposes sizes to it |
-| rules/editor.stet, layout_text.stet | Drags and undo, and the text |
+| rules/editor.stet, grip.stet | Drags and undo |
+| rules/layout_text.stet | Saving and loading. listing.stet, line.stet and spelling.stet write the text |
 | session.stet, pointer.stet, keys.stet | The page's state and its input |
 | content/ | The figures, and the charts that show them |
 | the rest | The views, each with its style sheet |
