@@ -39,7 +39,7 @@ The text can be edited by hand. Load closes any gaps and says so. It refuses ove
 These are **proved** for every input, of the functions in rules/ that the page calls.
 
 - **Both layouts.** Tiles take whole cells, never overlap, stay between the sides, and are at least their minimum size. No unlocked tile has free room directly above its whole width. That all holds for the preview during a drag too.
-- **Locks.** No change to the wide layout moves, resizes or removes a locked tile, until that tile is unlocked. None is locked below row 500.
+- **Locks.** Nothing moves, resizes or removes a locked tile, short of unlocking it or replacing the whole dashboard. None is locked below row 500.
 - **Dragging.** The held tile gets the columns and the size that the pull asks for, as far as the sides and its limits allow, and a resize stops at a locked tile. No tile is lost, and no other changes size. The preview depends only on the layout when the tile was picked up, and on where it's wanted now.
 - **Ending a drag.** A drag changes only a preview, so canceling it or undoing it leaves every position as it was. A drop keeps exactly the preview, and the narrow layout's number of columns. Replacing the dashboard ends the drag, and gives just the new dashboard.
 - **Other edits.** Adding or locking a tile, or setting its minimum, does that and changes nothing else in the wide layout. After a removal or an unlock, tiles only go straight up.
