@@ -79,3 +79,11 @@ test "Load says when the text's narrow places weren't kept" {
   expect tab.is_visible("Loaded 1 tile. The narrow layout was redone to match the wide one.")
   expect labels(tab, "narrow") == ["On shift: column 1, row 1, 2 × 2"]
 }
+
+test "text can be loaded with the keys alone" {
+  tab = open_tab("/")
+  tab.press_in("Load", "enter")
+  tab.paste("Layout text", one_tile)
+  for key in ["escape", "tab", "tab", "tab", "enter"] { tab.press(key) }
+  expect labels(tab, "wide") == ["On shift: column 3, row 1, 4 × 2"]
+}
