@@ -107,3 +107,20 @@ test "opening the help cancels a drag" {
   tab.click("Close")
   expect labels(tab, "wide") == briefing and tab.is_disabled("Undo")
 }
+
+test "the keys reach all of a dialog's controls, and then close it" {
+  set_time_limit(120s)
+  tab = open_tab("/")
+  tab.press_in(each("Help", "Save", "Load"), "enter")
+  controls = "dialog :is(button, input, textarea)"
+  var reached = Set<Text>()
+  for _ in 0..8 {
+    if tab.count(css("{controls}:focus")) == 1 { reached.add(tab.name_of(css(":focus"))) }
+    if tab.count(css("textarea:focus")) == 1 { tab.press("escape") }
+    tab.press("tab")
+  }
+
+  expect tab.count(css("dialog")) == 1 and reached.size == tab.count(css(controls))
+  for _ in 0..2 { tab.press("escape") }
+  expect tab.count(css("dialog")) == 0
+}
