@@ -112,7 +112,7 @@ test "the keys reach all of a dialog's controls, and then close it" {
   set_time_limit(120s)
   tab = open_tab("/")
   tab.press_in(each("Help", "Save", "Load"), "enter")
-  controls = "dialog :is(button, input, textarea)"
+  controls = "dialog :is(button, input, textarea):not([hidden])"
   var reached = Set<Text>()
   for _ in 0..8 {
     if tab.count(css("{controls}:focus")) == 1 { reached.add(tab.name_of(css(":focus"))) }

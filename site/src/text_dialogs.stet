@@ -31,6 +31,7 @@ pub view SaveDialog(on.close) {
 pub view LoadDialog(on.close) {
   var text = layout_text.write(session.editor.dashboard)
   var mistake: Mistake? = none
+  var last_key = ""
 
   fn load() {
     reading = layout_text.read(@text) catch found {
@@ -55,6 +56,12 @@ pub view LoadDialog(on.close) {
     load()
   }
 
+  // Tab only leaves the field after an Escape, so it takes a second Escape to close the dialog.
+  fn press_in_text(event: KeyEvent) {
+    if event.key == "Escape" and @last_key != "Escape" { event.prevent_default() }
+    @last_key = event.key
+  }
+
   // The text starts out selected, so that a paste replaces it.
   task select_text {
     await next_draw()
@@ -73,10 +80,15 @@ pub view LoadDialog(on.close) {
         value={edit @text}
         marks={marks_for(@mistake, @text)}
         on.input={@mistake = none}
+        on.keydown={press_in_text(event)}
         id="layout-text"
+        aria-describedby="way-out"
         autofocus
       />
     </uploads.DropZone>
+    <small id="way-out" class="muted wide-only">
+      <kbd>"Esc"</kbd>" and then "<kbd>"Tab"</kbd>" goes on to the buttons."
+    </small>
     if @mistake is some(mistake) {
       <div class="alert danger" role="alert">
         if mistake.line is some(line) { "Line {line}: " }
