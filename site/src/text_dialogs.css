@@ -3,3 +3,6 @@
 p { color: var(--muted-foreground) }
 
 .open { margin-inline-end: auto }
+
+/* The field's own text is clear, and lies over the text that's seen. It has to stay so when it's selected. */
+.text :global(textarea)::selection { color: transparent }
