@@ -61,3 +61,8 @@ test "a growing tile pushes its neighbors aside, and a stack down in order" {
 test "tiles rise into the room that a shrinking one gives up" {
   expect resized(doubled(["aaaa", "aaaa", "bbcc"]), 'a', 2, 2) == doubled(["aacc", "bb"])
 }
+
+test "a tile that's pulled up doesn't end up under the one that was beneath it" {
+  before = doubled(["bb", "bb", ".aa", "..cc", "..cc", "..cc"])
+  expect moved(before, 'a', 1, 3) == before
+}
