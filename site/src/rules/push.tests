@@ -1,3 +1,5 @@
+import ./edits { Edit, Recipe, layout_after }
+import ./grip { Grip }
 import ./pictures { doubled, layout_of, named, picture }
 
 fn moved(rows: [Text], letter: u8, x: Size, y: Size) -> List<Text> {
@@ -65,4 +67,50 @@ test "tiles rise into the room that a shrinking one gives up" {
 test "a tile that's pulled up doesn't end up under the one that was beneath it" {
   before = doubled(["bb", "bb", ".aa", "..cc", "..cc", "..cc"])
   expect moved(before, 'a', 1, 3) == before
+}
+
+fn expect_lands_as_pulled(before: Layout, metric: Metric, target: Area) {
+  var after = before
+  after.place(metric, target)
+  (origin, landing) = (before.tiles[metric].area, after.tiles[metric].area)
+  others = without(before.tiles, metric)
+
+  // A tile never goes the opposite way to a straight pull, and a resize never lowers it.
+  if target.x == origin.x and target.y <= origin.y { expect landing.y <= origin.y }
+  if target.x == origin.x and target.y > origin.y { expect landing.y >= origin.y }
+
+  // A pull upward that comes to nothing disturbs nothing.
+  if target.y < origin.y and landing == origin { expect after == before }
+
+  // In free cells, it pushes nothing and nothing pushes it.
+  if is_free(target, others) {
+    expect landing.y <= target.y
+    for other, tile in others {
+      expect after.tiles[other].area.x == tile.area.x and after.tiles[other].area.y <= tile.area.y
+    }
+  }
+}
+
+// Pulls each unlocked tile by a few cells in every direction, by its body and by its corners.
+fn expect_all_land_as_pulled(layout: Layout) {
+  for metric, tile in layout.tiles {
+    if tile.is_locked { continue }
+    for grip in [Grip.body, Grip.bottom_left, Grip.bottom_right] {
+      for across in -1..=1 {
+        for down in -2..=2 {
+          expect_lands_as_pulled(layout, metric, grip.pull(tile, across, down, layout.tiles))
+        }
+      }
+    }
+  }
+}
+
+test "tiles land the way that they're pulled, in a full layout" (changes: List<Edit>) {
+  set_time_limit(120s)
+  expect_all_land_as_pulled(layout_after(changes))
+}
+
+test "tiles of any sizes land the way that they're pulled" (recipe: Recipe) {
+  set_time_limit(120s)
+  expect_all_land_as_pulled(recipe.layout())
 }
