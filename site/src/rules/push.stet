@@ -30,8 +30,12 @@ pub fn make_room(tiles: Tiles, metric: Metric, target: Area) -> Tiles {
   step_aside(edit others, origin, place)
   if is_move and not is_free(place, others) {
     // The hole that the tile left closes first, which is how it trades places with one beneath it.
-    closed = Layout.settled(others) else panic("tiles only step aside into free room")
-    others = closed.tiles
+    // On the way up it doesn't, or that one could overtake it.
+    if place.y >= origin.y {
+      closed = Layout.settled(others) else panic("tiles only step aside into free room")
+      others = closed.tiles
+    }
+
     place = below_passed_tiles(place, others)
   }
 
