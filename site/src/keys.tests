@@ -124,3 +124,25 @@ test "the keys reach all of a dialog's controls, and then close it" {
   for _ in 0..2 { tab.press("escape") }
   expect tab.count(css("dialog")) == 0
 }
+
+test "Escape cancels a move while the mouse rests on a lock" {
+  tab = open_tab("/")
+  tab.press_in(tile_named("orders"), "right")
+  tab.hover("Lock Pick time")
+  wait(1s)
+  tab.press("escape")
+  expect labels(tab, "wide") == briefing
+}
+
+test "Escape cancels the move of a thin tile that was unlocked with the mouse" {
+  tab = open_tab("/")
+  tab.press_in(tile_named("orders"), "shift+left")
+  tab.press("l")
+  wait(400ms)
+  tab.click("Lock Orders today")
+  tab.press("right")
+  tab.hover(css("h1"))
+  wait(400ms)
+  tab.press("escape")
+  expect place_of(tab, "orders") == "column 1, row 1, 2 × 2"
+}

@@ -117,3 +117,9 @@ test "each grip moves its own sides, and Escape takes that back" {
     expect labels(tab, "wide") == briefing and tab.is_disabled("Undo")
   }
 }
+
+test "dragging a tile by its lock doesn't lock it" {
+  tab = open_tab("/")
+  steps.drag(tab, "Lock Orders today", 3.0, 0.0)
+  expect place_of(tab, "orders") == "column 4, row 1, 3 × 2"
+}
