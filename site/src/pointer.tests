@@ -123,3 +123,37 @@ test "dragging a tile by its lock doesn't lock it" {
   steps.drag(tab, "Lock Orders today", 3.0, 0.0)
   expect place_of(tab, "orders") == "column 4, row 1, 3 × 2"
 }
+
+test "wherever a tile is pressed, a drag that's canceled or goes nowhere changes nothing" {
+  set_time_limit(120s)
+  tab = open_blank_tab()
+  lock = each("", "locked")
+  tab.store(
+    :local,
+    "dashboard",
+    "wide 12 columns\ndepots at 1,1 size 2x4 min 2x2 {lock}\nnarrow 2 columns",
+  )
+  tab.visit("/")
+  tab.set_frame_rate(10)
+  before = labels(tab, "wide")
+  for part in [".order", "h3", ".lock", "table", "[data-grip=bottom_right]"] {
+    target = css("#tile-depots {part}")
+    if lock == "locked" and part.contains("grip") { continue }
+    tab.hover(tile_named("depots"))
+    steps.drag(tab, target, 0.1, 0.0)
+    expect labels(tab, "wide") == before
+
+    pull(tab, target, 2.0, 0.0)
+    wait(500ms)
+    tab.press("escape")
+    tab.pointer_up()
+    expect labels(tab, "wide") == before
+
+    // The keys take over from wherever that press left the focus, while the mouse wanders.
+    tab.press("right")
+    tab.hover(css("h1"))
+    wait(500ms)
+    tab.press("escape")
+    expect labels(tab, "wide") == before and tab.is_disabled("Undo")
+  }
+}
