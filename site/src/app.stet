@@ -25,6 +25,7 @@ view Page() {
     <p id="news" class="sr-only" role="status">{session.news}</p>
     <keys.Help/>
     <toasts.ToastList/>
-    <tooltips.Tooltips/>
+    // A tooltip would take the Escape that's meant to cancel a drag.
+    if session.editor.hold is none { <tooltips.Tooltips/> }
   </div>
 }

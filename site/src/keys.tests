@@ -125,13 +125,19 @@ test "the keys reach all of a dialog's controls, and then close it" {
   expect tab.count(css("dialog")) == 0
 }
 
-test "Escape cancels a move while the mouse rests on a lock" {
+test "Escape cancels a move while the mouse rests on something that has a tooltip" {
   tab = open_tab("/")
-  tab.press_in(tile_named("orders"), "right")
-  tab.hover("Lock Pick time")
+  for control in ["Lock Pick time", "Help"] {
+    tab.press_in(tile_named("orders"), "right")
+    tab.hover(control)
+    wait(1s)
+    tab.press("escape")
+    expect labels(tab, "wide") == briefing
+  }
+
+  tab.hover("Lock Backlog")
   wait(1s)
-  tab.press("escape")
-  expect labels(tab, "wide") == briefing
+  expect tab.is_visible("Lock in place")
 }
 
 test "Escape cancels the move of a thin tile that was unlocked with the mouse" {

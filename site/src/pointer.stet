@@ -44,6 +44,11 @@ fn in_cells(x: F64, y: F64) -> Cells {
 }
 
 fn lift(metric: Metric, grip: Grip) {
+  // Otherwise a drag that began on the tile's lock would end by clicking it.
+  if grip == :body and document.get_element_by_id("body-{metric.name}") is some(body) {
+    @drag.capture_in(body)
+  }
+
   session.grab(metric, grip)
   follow()
 }

@@ -42,9 +42,9 @@
 
 .lock :global(svg) { width: 1.05em; height: 1.05em }
 
-/* The thinnest tiles need the room for their titles. */
+/* The thinnest tiles need the room for their titles. Hiding what has the focus would drop a held tile. */
 @container tile (width < 11em) {
-  .tile:not(:hover, .locked) .lock { display: none }
+  .tile:not(:hover, .locked) .lock:not(:focus) { display: none }
 }
 
 .grip { --reach: max(0.9em, 9px); position: absolute; touch-action: none }

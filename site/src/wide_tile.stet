@@ -34,6 +34,7 @@ pub view WideTile(metric: Metric, tile: Tile) {
     on.focusout={if not pointer.is_dragging { session.drop() }}
   >
     <div
+      id="body-{metric.name}"
       class="body"
       role="presentation"
       on.pointerdown={pointer.press(metric, :body, event)}
