@@ -1,4 +1,4 @@
-import test_tabs { css, open_blank_tab, open_tab, wait }
+import test_tabs { BrowserTab, css, open_blank_tab, open_tab, wait }
 import ./steps { briefing, labels, place_of, pull, tile_named }
 
 with test_tabs
@@ -156,4 +156,22 @@ test "wherever a tile is pressed, a drag that's canceled or goes nowhere changes
     tab.press("escape")
     expect labels(tab, "wide") == before and tab.is_disabled("Undo")
   }
+}
+
+// The top bar never scrolls, so this is a place in the window.
+fn rest_pointer_at(tab: BrowserTab, y: F64, time: Duration) {
+  tab.point_at(css("header"), 130.0, y)
+  wait(time)
+}
+
+test "easing back from a long resize at the foot of the page doesn't collapse the tile" {
+  set_time_limit(120s)
+  tab = open_tab("/")
+  tab.resize(1280, 720)
+  tab.set_frame_rate(20)
+  pull(tab, edge("carriers", "bottom"), 0.0, 0.3)
+  rest_pointer_at(tab, 715.0, 2s)
+  expect place_of(tab, "carriers") == "column 1, row 7, 4 × 12"
+  rest_pointer_at(tab, 530.0, 1s)
+  expect place_of(tab, "carriers") == "column 1, row 7, 4 × 11"
 }
