@@ -175,3 +175,24 @@ test "easing back from a long resize at the foot of the page doesn't collapse th
   rest_pointer_at(tab, 530.0, 1s)
   expect place_of(tab, "carriers") == "column 1, row 7, 4 × 11"
 }
+
+test "the page never gets shorter during a drag, and gives the room back afterward" {
+  set_time_limit(120s)
+  tab = open_tab("/")
+  tab.set_frame_rate(10)
+  length_at_rest = tab.bounding_box(css("main")).height
+  for target in [tile_named("carriers"), edge("carriers", "right"), edge("throughput", "bottom")] {
+    pull(tab, target, 0.2, 0.2)
+    var lengths = List<F64>()
+    for (x, y) in [(400.0, 450.0), (150.0, 560.0), (280.0, 440.0), (500.0, 100.0), (145.0, 330.0)] {
+      tab.point_at(css("#wide .grid"), x, y)
+      lengths.push(tab.bounding_box(css("main")).height)
+    }
+
+    for i in 1..lengths.size { expect lengths[i] >= lengths[i - 1] }
+    expect lengths.any(length => length > length_at_rest)
+    tab.press("escape")
+    tab.pointer_up()
+    expect tab.bounding_box(css("main")).height == length_at_rest
+  }
+}
