@@ -13,10 +13,17 @@ const spare_rows = 2
 
 pub view Board() {
   live tiles = session.shown.wide.tiles
+  live used_rows = max(row_count(@tiles), row_count(session.editor.dashboard.wide.tiles))
 
   // The grid never gets shorter during a drag, or the page would scroll under the pointer.
-  live used_rows = max(row_count(@tiles), row_count(session.editor.dashboard.wide.tiles))
-  live rows = max(fewest_rows, @used_rows + spare_rows)
+  var rows_reached = 0
+  live rows = max(fewest_rows, max(@used_rows, @rows_reached) + spare_rows)
+
+  task keep_length {
+    restart on pointer.is_dragging, @used_rows
+
+    @rows_reached = if pointer.is_dragging { max(@rows_reached, @used_rows) } else { 0 }
+  }
 
   // The page scrolls after a tile that the keys take out of view, once it has finished sliding.
   task follow_held_tile {
