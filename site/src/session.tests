@@ -68,3 +68,22 @@ test "a tile can be locked in row 500, and below that the page says why it can't
   expect place_of(tab, "staff") == "column 1, row 500, 3 × 2, locked"
   expect place_of(tab, "returns") == "column 4, row 501, 3 × 2"
 }
+
+const other_tabs_work = "wide 12 columns\nstaff at 3,1 size 4x2 min 2x2\nnarrow 2 columns"
+
+test "clearing the browser's storage doesn't take the dashboard from an open page" {
+  tab = open_tab("/")
+  tab.press_in(tile_named("orders"), "delete")
+  tab.store(:local, "dashboard", none)
+  expect labels(tab, "wide") == briefing[1..] and tab.is_enabled("Undo")
+}
+
+test "a tab that slept through another's change doesn't write over it" {
+  tab = open_tab("/")
+  tab.hide()
+  tab.store(:local, "dashboard", other_tabs_work, is_heard: false)
+  tab.show()
+  tab.click("6 columns")
+  tab.reload()
+  expect labels(tab, "wide") == ["On shift: column 3, row 1, 4 × 2"]
+}
