@@ -87,3 +87,20 @@ test "a tab that slept through another's change doesn't write over it" {
   tab.reload()
   expect labels(tab, "wide") == ["On shift: column 3, row 1, 4 × 2"]
 }
+
+test "whatever happens to the storage, only a newer dashboard replaces the page's" {
+  set_time_limit(180s)
+  stored: Text? = each(none, some(""), some("wide 12 col"), some(other_tabs_work))
+  tab = open_tab("/")
+  tab.press_in(tile_named("orders"), "delete")
+  tab.hide()
+  tab.store(:local, "dashboard", stored, is_heard: each(true, false))
+  tab.show()
+
+  is_newer = stored == other_tabs_work
+  latest: List<Text> = if is_newer { ["On shift: column 3, row 1, 4 × 2"] } else { briefing[1..] }
+  expect labels(tab, "wide") == latest and tab.is_disabled("Undo") == is_newer
+  tab.click("6 columns")
+  tab.reload()
+  expect labels(tab, "wide") == latest
+}
