@@ -44,7 +44,18 @@ fn dashboard_in(text: Str) -> Dashboard {
   layout_text.read(text).dashboard catch _ { panic("the slot only gives readable text") }
 }
 
-fn take_kept() { @editor = Editor(dashboard_in(@kept.value)) }
+// If the storage has been cleared, this page has the only copy.
+fn take_kept() {
+  if @kept.found is some(text) { @editor = Editor(dashboard_in(text)) }
+}
+
+// A browser may freeze a hidden tab, which then doesn't hear the others.
+task catch_up {
+  loop {
+    await Window.wait_for(["visibilitychange"])
+    @kept.read_again()
+  }
+}
 
 task keep_in_browser {
   restart on @editor.dashboard

@@ -91,16 +91,33 @@ test "a tab that slept through another's change doesn't write over it" {
 test "whatever happens to the storage, only a newer dashboard replaces the page's" {
   set_time_limit(180s)
   stored: Text? = each(none, some(""), some("wide 12 col"), some(other_tabs_work))
-  tab = open_tab("/")
-  tab.press_in(tile_named("orders"), "delete")
+  tab = open_blank_tab()
+  tab.store(:local, "dashboard", other_tabs_work.replace("staff", "orders"))
+  tab.visit("/")
+  tab.press_in(tile_named("orders"), "l")
   tab.hide()
   tab.store(:local, "dashboard", stored, is_heard: each(true, false))
   tab.show()
 
   is_newer = stored == other_tabs_work
-  latest: List<Text> = if is_newer { ["On shift: column 3, row 1, 4 × 2"] } else { briefing[1..] }
-  expect labels(tab, "wide") == latest and tab.is_disabled("Undo") == is_newer
+  latest = if is_newer {
+    "On shift: column 3, row 1, 4 × 2"
+  } else {
+    "Orders today: column 3, row 1, 4 × 2, locked"
+  }
+
+  expect labels(tab, "wide") == [latest] and tab.is_disabled("Undo") == is_newer
   tab.click("6 columns")
   tab.reload()
-  expect labels(tab, "wide") == latest
+  expect labels(tab, "wide") == [latest]
+}
+
+test "a change and its Undo outlast a visit to another tab, even if it couldn't be kept" {
+  tab = open_tab("/")
+  tab.click("6 columns")
+  tab.set_storage_full(each(false, true))
+  tab.press_in(tile_named("orders"), "l")
+  tab.hide()
+  tab.show()
+  expect place_of(tab, "orders") == "column 1, row 1, 3 × 2, locked" and tab.is_enabled("Undo")
 }
