@@ -62,3 +62,12 @@ test "a tile is marked in both layouts until an empty cell is pressed" {
   tab.pointer_up()
   expect tab.count(css(".tile.selected, #dock")) == 0
 }
+
+test "the notice that says to unlock a tile doesn't hide the Unlock button" {
+  tab = open_tab("/")
+  tab.resize(1024, 768)
+  tab.click(tile_named("incidents"))
+  tab.press("right")
+  wait(500ms)
+  expect not tab.bounding_box(css("[data-kind]")).overlaps(tab.bounding_box(css("#dock .lock")))
+}
