@@ -71,3 +71,15 @@ test "the notice that says to unlock a tile doesn't hide the Unlock button" {
   wait(500ms)
   expect not tab.bounding_box(css("[data-kind]")).overlaps(tab.bounding_box(css("#dock .lock")))
 }
+
+test "a long notice is clear of a tile's controls at any width" {
+  set_time_limit(120s)
+  tab = open_tab("/")
+  tab.click(tile_named("throughput"))
+  for _ in 0..2 { tab.click("Increase min width") }
+  wait(500ms)
+  for width in 320..1700 by 60 {
+    tab.resize(width, 740)
+    expect not tab.bounding_box(css("[data-kind]")).overlaps(tab.bounding_box(css("#dock")))
+  }
+}
