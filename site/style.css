@@ -32,3 +32,10 @@ html { overflow-y: scroll }
   h2 small { margin-inline-start: 0.25rem; font-size: 0.8125rem; font-weight: 400; color: var(--muted-foreground) }
   p { margin: 0; font-size: 0.8125rem; color: var(--muted-foreground) }
 }
+
+/* Notices go above the dock where there's no room beside it. It gets taller as it wraps. */
+html:has(#dock) .toasts {
+  @media (width < 75rem) { --toasts-inset: auto 1rem 5.5rem auto }
+  @media (width < 48rem) { --toasts-inset: auto 1rem 7.25rem auto }
+  @media (width < 22.5rem) { --toasts-inset: auto 1rem 12.5rem auto }
+}
