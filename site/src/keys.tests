@@ -152,3 +152,15 @@ test "Escape cancels the move of a thin tile that was unlocked with the mouse" {
   tab.press("escape")
   expect place_of(tab, "orders") == "column 1, row 1, 2 × 2"
 }
+
+test "Tab stops once at each tile, of whatever kind" {
+  set_time_limit(120s)
+  tab = open_tab("/")
+  tab.click("Start from")
+  tab.click("Control room")
+  tab.focus("Save")
+  for label in labels(tab, "wide") {
+    tab.press("tab")
+    expect tab.name_of(css(":focus")) == label
+  }
+}
