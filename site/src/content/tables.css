@@ -1,6 +1,6 @@
 /* Two of a table's rows fit in one of the grid's, which `entries_that_fit` relies on. */
 .report { margin-top: -0.3em }
-.report :global(div) { overflow: visible; border: 0; background: none; box-shadow: none; font-size: inherit }
+.report :global(div) { overflow: visible; border: 0; outline: 0; background: none; box-shadow: none; font-size: inherit }
 .report :global(table) { width: 100%; min-width: 0; table-layout: fixed; font-size: 0.85em }
 .report :global(tr) { height: auto; background: none }
 

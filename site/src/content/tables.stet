@@ -14,7 +14,8 @@ pub view ReportTable(report: Report, label: Str, tile_rows: Int) {
   live table = data_table.table(report.entries[..@count], entry => entry.name, @columns)
 
   <div class="report">
-    <data_table.Table table={@table} label={label} cards={false}>
+    // It never scrolls, so Tab needn't stop at it.
+    <data_table.Table table={@table} label={label} cards={false} tabindex="-1">
       view cell(entry, field) {
         if field == "state" {
           <span class="pill" data-tone={entry.tone.name}>{entry.state}</span>
