@@ -59,6 +59,7 @@ pub type Editor {
   pub readonly hold: Hold? = none,
   history: History<Dashboard>,
 }
+  claim @history.max_steps > 0
   claim if @hold is some(hold) {
     is_rearrangement(@dashboard.wide, hold.start)
       and is_rearrangement(@dashboard.wide, hold.preview)
@@ -210,4 +211,24 @@ pub fn Editor.redo(edit self) {
 
   @hold = none
   @history.redo(edit @dashboard)
+}
+
+// No change loses the dashboard that it replaces, even Load or Start from.
+pub proof fn undo_takes_back(editor: Editor, dashboard: Dashboard) {
+  claim if dashboard != editor.dashboard { set_and_undone(editor, dashboard) == editor.dashboard }
+  claim if editor.shown() != editor.dashboard.wide {
+    dropped_and_undone(editor) == editor.dashboard
+  }
+}
+
+fn set_and_undone(take editor: Editor, dashboard: Dashboard) -> Dashboard {
+  editor.set(dashboard)
+  editor.undo()
+  editor.dashboard
+}
+
+fn dropped_and_undone(take editor: Editor) -> Dashboard {
+  editor.drop()
+  editor.undo()
+  editor.dashboard
 }
