@@ -16,6 +16,16 @@ test "the text has both layouts, in reading order" {
 
 fn expect_reads_back(dashboard: Dashboard) {
   expect read(write(dashboard)) == Reading { dashboard, closed_gaps: false, redid_narrow: false }
+
+  // Load works the narrow places out again, so it wouldn't notice if they were left out.
+  listed = write(dashboard).cut_text("\nnarrow").1 else ""
+  for metric, tile in dashboard.narrow() {
+    Area { x, y, width, height } = tile.area
+    expect listed.words()
+      .list()
+      .join(" ")
+      .contains("{metric.name} at {x + 1},{y + 1} size {width}x{height}")
+  }
 }
 
 test "any dashboard reads back exactly" (changes: List<Edit>, columns: NarrowColumns) {
