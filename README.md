@@ -16,7 +16,7 @@ It's written in Stet, whose pages are experimental. It has only been tried in Ch
 - **Add tile** offers fifteen tiles, one of each, and **Start from** has ready-made dashboards.
 - **Save** gives both layouts as text, and **Load** takes text or a file. The browser also keeps your latest dashboard. Undo goes back through every change since the page was opened, or since another tab changed it.
 
-The text can be edited by hand. Load closes any gaps and says so. It refuses overlaps and other mistakes, and names the line.
+The text can be edited by hand. Load closes any gaps and says so. It refuses overlaps and other mistakes in the wide layout, and any line that it can't read, and names the line. Tab indents there, so press Escape and then Tab to reach the buttons.
 
     wide 12 columns
       orders      at 1,1    size 3x2    min 2x2
@@ -31,6 +31,7 @@ The text can be edited by hand. Load closes any gaps and says so. It refuses ove
 - **A lock holds a place in the wide layout only.** In the narrow one, a locked tile takes its turn in the reading order, since its wide place may not exist there. Undo, Load and Start from replace the whole dashboard, locks and all.
 - **The narrow layout is always derived,** and can't be arranged by itself. Its tiles stretch to fill each row. Load keeps its number of columns, and works out its places again.
 - **Reading order** goes by top left corners, from the top down and then from left to right. Each tile shows its number. The Tab key doesn't follow it, and takes the tiles in a fixed order.
+- **With keys, going from moving to resizing starts from the preview,** and so does going back. Neighbors that have been pushed by then may stay pushed, even if the tile returns to its old place. Escape still takes it all back.
 - **A minimum wins over the number of columns.** Too few can't be chosen, and a tile that needs more widens the narrow layout.
 - **Limits:** a minimum is from 2 × 2 to 8 × 8, a tile is at most 12 rows high, and none can be locked below row 500.
 
@@ -40,9 +41,10 @@ These are **proved** for every input, of the functions in rules/ that the page c
 
 - **Both layouts.** Tiles take whole cells, never overlap, stay between the sides, and are at least their minimum size. No unlocked tile has free room directly above its whole width. That all holds for the preview during a drag too.
 - **Locks.** Nothing moves, resizes or removes a locked tile, short of unlocking it or replacing the whole dashboard. None is locked below row 500.
-- **Dragging.** The held tile gets the columns and the size that the pull asks for, as far as the sides and its limits allow, and a resize stops at a locked tile. No tile is lost, and no other changes size. The preview depends only on the layout when the tile was picked up, and on where it's wanted now.
+- **Dragging.** The held tile gets the columns and the size that the pull asks for, as far as the sides and its limits allow, and a resize stops at a locked tile. No tile is lost, and no other changes size. The preview depends only on the layout when that move or resize began, and on where the tile is wanted now.
 - **Ending a drag.** A drag changes only a preview, so canceling it or undoing it leaves every position as it was. A drop keeps exactly the preview, and the narrow layout's number of columns. Replacing the dashboard ends the drag, and gives just the new dashboard.
 - **Other edits.** Adding or locking a tile, or setting its minimum, does that and changes nothing else in the wide layout. After a removal or an unlock, tiles only go straight up.
+- **Undo** right after a change or a drop brings back the dashboard that it replaced.
 - **The narrow layout** has the same tiles as the wide one, in the same reading order.
 - **Saving and loading.** The text that's saved for any dashboard loads, and gives both layouts back exactly. Closing the gaps in other text only moves unlocked tiles straight up.
 - **No crash or hang.** Each of those edits, making the narrow layout, saving, and loading any text at all, ends without a panic, unless memory runs out.
@@ -50,10 +52,10 @@ These are **proved** for every input, of the functions in rules/ that the page c
 The proofs stop at rules/. These are **only tested:**
 
 - That the page calls the right rule with the right values: turning a pointer or a key into cells, which events drop or cancel a drag, and what the buttons do.
-- Which neighbor swaps, steps aside or slides down, which row a tile lands in, where a new tile goes, and the sizes that narrow tiles get above their minimums.
+- Which neighbor swaps, steps aside or slides down, which row a tile lands in, where a new tile goes, and the sizes that narrow tiles get above their minimums. Generated layouts check that a tile that's pulled straight up or down never goes the other way.
 - How text that's been edited by hand is read, that its mistakes are named, and that saved text lists the narrow places too.
-- Which dashboard Undo and Redo bring back, which is compared with a plain list of versions.
-- Files, the ready-made dashboards, and what the browser keeps.
+- Which dashboard Redo or a further Undo brings back, which is compared with a plain list of versions.
+- Files, the ready-made dashboards, and what the browser keeps, with several tabs or with storage that's cleared or full.
 - All that's drawn, including the figures. While it's held, a tile is drawn over the others, and tiles cross as they slide.
 
 One thing is **checked on every call,** and not proved: that the tile which the size buttons pass to `grown_by` fits the grid.
