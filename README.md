@@ -28,11 +28,12 @@ The text can be edited by hand. Load closes any gaps and says so. It refuses ove
 
 ## Where the brief was open
 
-- **A lock holds a place in the wide layout only.** In the narrow one, a locked tile takes its turn in the reading order, since its wide place may not exist there. Undo, Load and Start from replace the whole dashboard, locks and all.
-- **The narrow layout is always derived,** and can't be arranged by itself. Its tiles stretch to fill each row. Load keeps its number of columns, and works out its places again.
+- **A lock holds a place in the wide layout only.** In the narrow one the reading order wins, since a locked tile's wide place may not exist there. Undo, Load and Start from replace the whole dashboard, locks and all.
+- **The narrow layout is always derived,** and can't be arranged by itself. It has 2 to 8 columns, and its tiles stretch to fill each row. Load keeps its number of columns, and works out its places again.
 - **Reading order** goes by top left corners, from the top down and then from left to right. Each tile shows its number. The Tab key doesn't follow it, and takes the tiles in a fixed order.
 - **With keys, going from moving to resizing starts from the preview,** and so does going back. Neighbors that have been pushed by then may stay pushed, even if the tile returns to its old place. Escape still takes it all back.
 - **A minimum wins over the number of columns.** Too few can't be chosen, and a tile that needs more widens the narrow layout.
+- **There are no kept versions, and no prompts.** Another tab's change empties Undo, opening a file replaces Load's text, and a browser that's killed may lose the latest changes.
 - **Limits:** a minimum is from 2 × 2 to 8 × 8, a tile is at most 12 rows high, and none can be locked below row 500.
 
 ## The rules, and how they're kept
