@@ -164,3 +164,14 @@ test "Tab stops once at each tile, of whatever kind" {
     expect tab.name_of(css(":focus")) == label
   }
 }
+
+test "a tile that's moved, resized and put back leaves no other out of place" {
+  tab = open_tab("/")
+  narrow = labels(tab, "narrow")
+  tab.focus(tile_named("on_time"))
+  for key in ["right", "shift+right", "shift+left", "left"] { tab.press(key) }
+  expect labels(tab, "wide") == briefing and labels(tab, "narrow") == narrow
+  tab.press("enter")
+  expect labels(tab, "wide") == briefing and labels(tab, "narrow") == narrow
+  expect tab.is_disabled("Undo")
+}
