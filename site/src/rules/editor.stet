@@ -73,6 +73,15 @@ spec fn is_rearrangement(before: Layout, after: Layout) -> Bool {
     }
 }
 
+// Whether the held tile has just been steered to the place and size that it was picked up with.
+// That goes by where it's wanted, so one that only rises to its old place hasn't been.
+spec fn is_steered_back(before: Editor, after: Editor) -> Bool {
+  before.hold is some(was)
+    and after.hold is some(now)
+    and now.target != was.target
+    and before.dashboard.wide.tiles.get(was.metric)?.area == now.target
+}
+
 pub fn Editor.new(take dashboard: Dashboard) -> Editor {
   claim identical(result.dashboard, dashboard) and result.hold is none
 
@@ -117,6 +126,7 @@ pub fn Editor.drag(edit self, across: Pull, down: Pull) {
   claim terminates
   claim identical(@dashboard, old @dashboard) and identical(@history, old @history)
   claim goes_on(old @hold, @hold)
+  claim if is_steered_back(old self, self) { identical(@shown(), @dashboard.wide) }
   claim if @hold is some(now) {
     follows_pull(now.target, now.grip, now.start.tiles[now.metric], across, down, now.start.tiles)
   }
@@ -131,6 +141,7 @@ pub fn Editor.nudge(edit self, across: Pull, down: Pull) {
   claim terminates
   claim identical(@dashboard, old @dashboard) and identical(@history, old @history)
   claim goes_on(old @hold, @hold)
+  claim if is_steered_back(old self, self) { identical(@shown(), @dashboard.wide) }
   claim if old @hold is some(was) and @hold is some(now) {
     follows_pull(
       now.target,
@@ -164,6 +175,11 @@ pub fn Editor.drop(edit self) {
   // What's kept is exactly what was shown.
   claim @dashboard.wide == (old self).shown() and @hold is none
   claim @dashboard.narrow_columns == old @dashboard.narrow_columns
+
+  // If every tile is where it was, there's no step to undo.
+  claim if (old self).shown() == old @dashboard.wide {
+    identical(self, Editor { ..old self, hold: none })
+  }
 
   @set(Dashboard(@shown(), @dashboard.narrow_columns))
 }

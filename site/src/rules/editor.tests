@@ -80,6 +80,46 @@ test "undo goes back through every change, however many there were" {
 
 type Distance = Int where -14 <= it <= 14
 
+// Takes the held tile to the left side, where it has room, and then to this size and place. A lock
+// or the end of the layout may stop it short.
+fn steer(edit editor: Editor, metric: Metric, to: Area) {
+  editor.grab(metric, :body)
+  editor.nudge(-12, 0)
+  editor.grab(metric, :bottom_right)
+  sized = editor.shown().tiles[metric].area
+  editor.nudge(to.width - sized.width, to.height - sized.height)
+  editor.grab(metric, :body)
+  editor.nudge(0, 1)
+  from = editor.hold?.target else panic("the tile is held")
+  editor.nudge(to.x - from.x, to.y - from.y)
+}
+
+test "steering a tile back by any route puts every tile back" (
+  recipe: Recipe,
+  route: List<(Grip, Distance, Distance)>,
+) {
+  dashboard = Dashboard(recipe.layout(), 4)
+  for metric, tile in dashboard.wide.tiles {
+    if tile.is_locked { continue }
+    var editor = Editor(dashboard)
+    for (grip, across, down) in route {
+      editor.grab(metric, grip)
+      editor.nudge(across, down)
+    }
+
+    steer(edit editor, metric, tile.area)
+    if editor.hold?.target != tile.area { continue }
+    expect editor.shown() == dashboard.wide
+
+    // The route leaves no trace on the next step either.
+    var fresh = Editor(dashboard)
+    fresh.grab(metric, :body)
+    fresh.nudge(1, 1)
+    editor.nudge(1, 1)
+    expect editor.shown() == fresh.shown()
+  }
+}
+
 type Step =
   | drag(which: u8, grip: Grip, across: Distance, down: Distance)
   | nudge(across: Distance, down: Distance)
