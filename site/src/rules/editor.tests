@@ -2,6 +2,7 @@ import ./dashboard { NarrowColumns }
 import ./edits { Recipe }
 import ./grip { grown_by }
 import ./pictures { doubled, expect_sound, layout_of, named, picture }
+import ./presets { Preset }
 
 fn editor_of(rows: [Text]) -> Editor { Editor(Dashboard(layout_of(doubled(rows)), 4)) }
 
@@ -76,6 +77,39 @@ test "undo goes back through every change, however many there were" {
   for step in 0..1500 { editor.set(Dashboard(editor.dashboard.wide, 5 + step % 2)) }
   while editor.can_undo() { editor.undo() }
   expect editor.dashboard.narrow_columns == 4
+}
+
+// Each step is an arrow key, with Shift if its grip isn't the body.
+fn after_keys(dashboard: Dashboard, metric: Metric, keys: [(Grip, Int, Int)]) -> Layout {
+  var editor = Editor(dashboard)
+  for (grip, across, down) in keys {
+    if editor.hold?.grip != grip { editor.grab(metric, grip) }
+    editor.nudge(across, down)
+  }
+
+  editor.shown()
+}
+
+test "a tile that was pushed down a row on its way still puts the others back" {
+  dashboard = Preset.control_room.dashboard()
+  keys: List<(Grip, Int, Int)> = [
+    (:body, -1, 0), (:bottom_right, 1, 0), (:body, 1, 0), (:bottom_right, -1, 0),
+  ]
+  expect after_keys(dashboard, :carriers, keys) == dashboard.wide
+}
+
+test "a tile that passes a neighbor and rises to its old place swaps, and a resize keeps that" {
+  dashboard = editor_of(["...bbb", "aaaaaa", "ccc"]).dashboard
+  var keys: List<(Grip, Int, Int)> = []
+
+  // The second of these does nothing, since the tile is at its minimum.
+  for key in [(Grip.body, 0, 2), (:bottom_right, 0, -1), (:body, 0, 1)] {
+    keys.push(key)
+    expect picture(after_keys(dashboard, named('a'), keys).tiles) == doubled(["cccbbb", "aaaaaa"])
+  }
+
+  keys.push((:bottom_right, -1, 0))
+  expect picture(after_keys(dashboard, named('a'), keys).tiles) == doubled(["cccbbb", "aaaaa"])
 }
 
 type Distance = Int where -14 <= it <= 14
