@@ -31,7 +31,8 @@ The text can be edited by hand. Load closes any gaps and says so. It refuses ove
 - **A lock holds a place in the wide layout only.** In the narrow one the reading order wins, since a locked tile's wide place may not exist there. Undo, Load and Start from replace the whole dashboard, locks and all.
 - **The narrow layout is always derived,** and can't be arranged by itself. It has 2 to 8 columns, and its tiles stretch to fill each row. Load keeps its number of columns, and works out its places again.
 - **Reading order** goes by top left corners, from the top down and then from left to right. Each tile shows its number. The Tab key doesn't follow it, and takes the tiles in a fixed order.
-- **With keys, going from moving to resizing starts from the preview,** and so does going back. Neighbors that have been pushed by then may stay pushed, even if the tile returns to its old place. Escape still takes it all back.
+- **With keys, going from moving to resizing starts from the preview,** and so does going back, so a resize doesn't undo a swap.
+- **Steering a held tile back to its old place and size puts every tile back,** and dropping it there makes no Undo step. So does bringing it back a few rows off, if it lands there without passing a neighbor. A tile that's pulled past a neighbor, and only rises to its old place, still swaps.
 - **A minimum wins over the number of columns.** Too few can't be chosen, and a tile that needs more widens the narrow layout.
 - **There are no kept versions, and no prompts.** Another tab's change empties Undo, opening a file replaces Load's text, and a browser that's killed may lose the latest changes.
 - **Limits:** a minimum is from 2 × 2 to 8 × 8, a tile is at most 12 rows high, and none can be locked below row 500.
@@ -42,7 +43,8 @@ These are **proved** for every input, of the functions in rules/ that the page c
 
 - **Both layouts.** Tiles take whole cells, never overlap, stay between the sides, and are at least their minimum size. No unlocked tile has free room directly above its whole width. That all holds for the preview during a drag too.
 - **Locks.** Nothing moves, resizes or removes a locked tile, short of unlocking it or replacing the whole dashboard. None is locked below row 500.
-- **Dragging.** The held tile gets the columns and the size that the pull asks for, as far as the sides and its limits allow, and a resize stops at a locked tile. No tile is lost, and no other changes size. The preview depends only on the layout when that move or resize began, and on where the tile is wanted now.
+- **Dragging.** The held tile gets the columns and the size that the pull asks for, as far as the sides and its limits allow, and a resize stops at a locked tile. No tile is lost, and no other changes size. The preview depends only on where the tile is wanted now, and on the layout when that move or resize began, or when the tile last came back.
+- **Steering back.** When a key or the pointer takes the held tile to the very place and size that it has in the dashboard, the preview is that dashboard's wide layout. A drop with every tile where it was changes nothing, and leaves Undo and Redo as they were.
 - **Ending a drag.** A drag changes only a preview, so canceling it or undoing it leaves every position as it was. A drop keeps exactly the preview, and the narrow layout's number of columns. Replacing the dashboard ends the drag, and gives just the new dashboard.
 - **Other edits.** Adding or locking a tile, or setting its minimum, does that and changes nothing else in the wide layout. After a removal or an unlock, tiles only go straight up.
 - **Undo** right after a change or a drop brings back the dashboard that it replaced.
@@ -54,6 +56,7 @@ The proofs stop at rules/. These are **only tested:**
 
 - That the page calls the right rule with the right values: turning a pointer or a key into cells, which events drop or cancel a drag, and what the buttons do.
 - Which neighbor swaps, steps aside or slides down, which row a tile lands in, where a new tile goes, and the sizes that narrow tiles get above their minimums. Generated layouts check that a tile that's pulled straight up or down never goes the other way.
+- That a tile which comes back a few rows off puts the others back, and that one which has passed a neighbor doesn't.
 - How text that's been edited by hand is read, that its mistakes are named, and that saved text lists the narrow places too.
 - Which dashboard Redo or a further Undo brings back, which is compared with a plain list of versions.
 - Files, the ready-made dashboards, and what the browser keeps, with several tabs or with storage that's cleared or full.

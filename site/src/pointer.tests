@@ -196,3 +196,22 @@ test "the page never gets shorter during a drag, and gives the room back afterwa
     expect tab.bounding_box(css("main")).height == length_at_rest
   }
 }
+
+test "a tile that's dragged past a neighbor swaps, though it rises to its old place" {
+  tab = open_tab("/")
+  tab.click("Load")
+  tab.paste(
+    "Layout text",
+    """
+      wide 12 columns
+      delays at 7,1 size 6x4 min 3x3
+      backlog at 1,5 size 12x2 min 2x2
+      stock at 1,7 size 5x3 min 2x2
+      narrow 4 columns
+      """,
+  )
+  tab.click("Load text")
+  steps.drag(tab, tile_named("backlog"), 0.0, 3.0)
+  expect place_of(tab, "stock") == "column 1, row 1, 5 × 3"
+  expect place_of(tab, "backlog") == "column 1, row 5, 12 × 2"
+}

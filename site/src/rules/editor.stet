@@ -38,13 +38,24 @@ fn placed(start: Layout, metric: Metric, target: Area) -> Layout {
   layout
 }
 
-// Whether a tile is still held as it was, if one was at all.
-spec fn goes_on(before: Hold?, after: Hold?) -> Bool {
+// Whether a tile is still held as it was, if one was at all. It was picked up from `original`.
+spec fn goes_on(before: Hold?, after: Hold?, original: Layout) -> Bool {
   was = before else return after is none
   after is some(now)
     and now.metric == was.metric
     and now.grip == was.grip
-    and identical(now.start, was.start)
+    and (identical(now.start, was.start) or starts_over(was, now, original))
+}
+
+// A hold may start over only with every tile back, and its own wanted in its old place or bound to
+// land there.
+spec fn starts_over(was: Hold, now: Hold, original: Layout) -> Bool {
+  home = original.tiles.get(was.metric)?.area
+  identical(now.start, original)
+    and now.preview == original
+    and if placed(was.start, was.metric, now.target) returns onward {
+      home == now.target or home == onward.tiles.get(was.metric)?.area
+    }
 }
 
 // Where the tile would end up if it were dropped now.
@@ -52,6 +63,17 @@ pub fn Hold.landing(self) -> Area {
   claim never panics
 
   @preview.tiles[@metric].area
+}
+
+// Whether `target` takes the tile back to its place and size in `original`. A change of grip goes
+// on from where the tile lands, so it may come back a few rows off. That counts if it lands in its
+// old place, unless it has been pulled far enough to pass a neighbor.
+fn Hold.comes_back(self, target: Area, original: Layout) -> Bool {
+  home = original.tiles[@metric].area
+  target == home
+    or (@start.tiles[@metric].area != home
+      and placed(@start, @metric, target).tiles[@metric].area == home
+      and placed(original, @metric, target) == original)
 }
 
 pub type Editor {
@@ -125,10 +147,10 @@ pub fn Editor.drag(edit self, across: Pull, down: Pull) {
   claim never panics
   claim terminates
   claim identical(@dashboard, old @dashboard) and identical(@history, old @history)
-  claim goes_on(old @hold, @hold)
+  claim goes_on(old @hold, @hold, @dashboard.wide)
   claim if is_steered_back(old self, self) { identical(@shown(), @dashboard.wide) }
-  claim if @hold is some(now) {
-    follows_pull(now.target, now.grip, now.start.tiles[now.metric], across, down, now.start.tiles)
+  claim if old @hold is some(was) and @hold is some(now) {
+    follows_pull(now.target, was.grip, was.start.tiles[was.metric], across, down, was.start.tiles)
   }
 
   hold = @hold else return
@@ -140,7 +162,7 @@ pub fn Editor.nudge(edit self, across: Pull, down: Pull) {
   claim never panics
   claim terminates
   claim identical(@dashboard, old @dashboard) and identical(@history, old @history)
-  claim goes_on(old @hold, @hold)
+  claim goes_on(old @hold, @hold, @dashboard.wide)
   claim if is_steered_back(old self, self) { identical(@shown(), @dashboard.wide) }
   claim if old @hold is some(was) and @hold is some(now) {
     follows_pull(
@@ -160,12 +182,14 @@ pub fn Editor.nudge(edit self, across: Pull, down: Pull) {
 
 fn Editor.aim(edit self, target: Area) {
   proved require if @hold is some(it) { may_take(it.start.tiles[it.metric], target) }
-  claim identical(self, Editor { ..old self, hold: @hold }) and goes_on(old @hold, @hold)
+  claim identical(self, Editor { ..old self, hold: @hold })
+    and goes_on(old @hold, @hold, @dashboard.wide)
   claim if @hold is some(now) { now.target == target }
 
   hold = @hold else return
   if target == hold.target { return }
-  @hold = Hold { ..hold, target, preview: placed(hold.start, hold.metric, target) }
+  start = if hold.comes_back(target, @dashboard.wide) { @dashboard.wide } else { copy hold.start }
+  @hold = Hold { ..hold, start, target, preview: placed(start, hold.metric, target) }
 }
 
 pub fn Editor.drop(edit self) {
