@@ -175,3 +175,40 @@ test "a tile that's moved, resized and put back leaves no other out of place" {
   expect labels(tab, "wide") == briefing and labels(tab, "narrow") == narrow
   expect tab.is_disabled("Undo")
 }
+
+test "Tab follows Control room's numbers, and Shift+Tab comes back" {
+  set_time_limit(120s)
+  tab = open_tab("/")
+  tab.click("Start from")
+  tab.click("Control room")
+  tab.focus(tile_named("orders"))
+  var titles = List<Text>()
+  for number in 2..=15 {
+    tab.press("tab")
+    expect tab.texts(css(".tile:focus .order")) == ["{number}"]
+    titles += tab.texts(css(".tile:focus h3"))
+  }
+
+  expect titles[..4] == ["Parcels per hour", "Backlog", "On time", "Pick time"]
+  for number in reverse 1..15 {
+    tab.press("shift+tab")
+    expect tab.texts(css(".tile:focus .order")) == ["{number}"]
+  }
+}
+
+test "a tile keeps the focus through a swap and a resize, and Tab takes the new order" {
+  tab = open_tab("/")
+  tab.focus(tile_named("orders"))
+  for key in ["right", "right", "right", "shift+left", "enter"] {
+    tab.press(key)
+    expect tab.is_focused(tile_named("orders"))
+  }
+
+  expect place_of(tab, "on_time") == "column 1, row 1, 3 × 2"
+  expect place_of(tab, "orders") == "column 4, row 1, 2 × 2"
+  expect labels(tab, "wide")[2..] == briefing[2..]
+  for (key, name) in [("shift+tab", "on_time"), ("tab", "orders"), ("tab", "backlog")] {
+    tab.press(key)
+    expect tab.is_focused(tile_named(name))
+  }
+}
