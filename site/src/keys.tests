@@ -1,4 +1,5 @@
 import test_tabs { css, open_tab, wait }
+import ./rules/presets { Preset }
 import ./steps { briefing, labels, place_of, tile_named }
 
 with test_tabs
@@ -211,4 +212,42 @@ test "a tile keeps the focus through a swap and a resize, and Tab takes the new 
     tab.press(key)
     expect tab.is_focused(tile_named(name))
   }
+}
+
+test "Tab stops once at each tile, in reading order, after any kind of change" {
+  set_time_limit(180s)
+  tab = open_tab("/")
+  tab.focus(tile_named("throughput"))
+  for key in ["up", "up", "enter"] { tab.press(key) }
+  match each("move", "drag", "cancel", "undo", "replace", "other tab") {
+    "drag" => steps.drag(tab, tile_named("throughput"), 0.0, 5.0)
+    "cancel" => for key in ["down", "down", "escape"] { tab.press(key) }
+    "undo" => tab.press("ctrl+z")
+    "replace" => {
+      tab.press_in(tile_named("pick_time"), "delete")
+      tab.click("Add tile")
+      tab.click("Add Returns")
+    }
+    "other tab" => tab.store(:local, "dashboard", Preset.glance.text())
+    else => {}
+  }
+
+  tab.focus("Save")
+  for number in 1..=tab.count(css("#wide .tile")) {
+    tab.press("tab")
+    expect tab.texts(css(".tile:focus .order")) == ["{number}"]
+  }
+
+  tab.press("tab")
+  expect tab.count(css("#wide :focus")) == 0
+}
+
+test "Tab drops a held tile, and goes on from its new place" {
+  (key, neighbor) = each(("tab", "backlog"), ("shift+tab", "on_time"))
+  tab = open_tab("/")
+  tab.focus(tile_named("orders"))
+  for _ in 0..3 { tab.press("right") }
+  tab.press(key)
+  expect tab.texts(css("#news")) == ["Dropped Orders today at column 4, row 1, 3 × 2."]
+  expect tab.is_focused(tile_named(neighbor))
 }
