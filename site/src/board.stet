@@ -3,7 +3,6 @@ import widgets/menus
 import ./grid { Frame, Grid, Slot, slide_time }
 import ./pointer
 import ./rules/area { Area }
-import ./rules/catalog { Metric }
 import ./rules/tile { row_count, wide_columns }
 import ./session
 import ./wide_tile { WideTile }
@@ -14,6 +13,14 @@ const spare_rows = 2
 pub view Board() {
   live tiles = session.shown.wide.tiles
   live used_rows = max(row_count(@tiles), row_count(session.editor.dashboard.wide.tiles))
+
+  // Tab follows the elements. They wait for the end of a pointer's drag, since in some browsers an
+  // element that's moved stops sliding, and lets go of the pointer.
+  live tab_order = if pointer.is_dragging {
+    session.editor.dashboard.wide.reading_order()
+  } else {
+    session.reading_order
+  }
 
   // The grid never gets shorter during a drag, or the page would scroll under the pointer.
   var rows_reached = 0
@@ -52,8 +59,7 @@ pub view Board() {
       on.pointerdown={if event.target_is_self { session.select(none) }}
       on.touchmove={if pointer.is_dragging { event.prevent_default() }}
     >
-      // The order never changes, since moving an element would interrupt its slide and its focus.
-      for metric in Metric.all {
+      for metric in @tab_order {
         tile = @tiles.get(metric) else continue
         <WideTile metric={metric} tile={tile}/>
       }

@@ -23,7 +23,7 @@ test "choosing columns rearranges the narrow layout, and leaves the wide one alo
 test "both layouts number their tiles in reading order" {
   tab = open_tab("/")
   expect tab.texts(css("#wide h2")) == ["Wide 12 columns, 9 tiles"]
-  expect tab.texts(css("#wide .order")).join(" ") == "1 2 3 4 5 8 7 9 6"
+  expect tab.texts(css("#wide .order")).join(" ") == "1 2 3 4 5 6 7 8 9"
   expect tab.texts(css("#narrow .order")).join(" ") == "1 2 3 4 5 6 7 8 9"
 }
 

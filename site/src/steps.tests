@@ -7,10 +7,10 @@ pub const briefing: List<Text> = [
   "Backlog: column 7, row 1, 3 × 2",
   "Pick time: column 10, row 1, 3 × 2",
   "Parcels per hour: column 1, row 3, 7 × 4",
-  "Daily orders: column 5, row 7, 4 × 4",
-  "Carriers: column 1, row 7, 4 × 4",
-  "Dock traffic: column 9, row 7, 4 × 4",
   "Open incidents: column 8, row 3, 5 × 4, locked",
+  "Carriers: column 1, row 7, 4 × 4",
+  "Daily orders: column 5, row 7, 4 × 4",
+  "Dock traffic: column 9, row 7, 4 × 4",
 ]
 
 pub fn tile_named(name: Str) -> Text { css("#tile-{name}") }

@@ -13,7 +13,7 @@ test "a dashboard can be built from nothing, and undone back to the one before" 
   tab.click("Add tile")
   tab.click("Add Returns")
   expect labels(tab, "wide")
-    == ["Returns: column 6, row 1, 3 × 2", "Depots: column 1, row 1, 5 × 4"]
+    == ["Depots: column 1, row 1, 5 × 4", "Returns: column 6, row 1, 3 × 2"]
   expect not tab.is_visible("The grid is empty")
 
   for _ in 0..3 { tab.click("Undo") }
