@@ -1,4 +1,5 @@
 import test_tabs { css, open_tab, role }
+import ./rules/presets { Preset }
 import ./steps { briefing, labels, tile_named }
 
 with test_tabs
@@ -86,4 +87,23 @@ test "text can be loaded with the keys alone" {
   tab.paste("Layout text", one_tile)
   for key in ["escape", "tab", "tab", "tab", "enter"] { tab.press(key) }
   expect labels(tab, "wide") == ["On shift: column 3, row 1, 4 × 2"]
+}
+
+test "text whose spaces were changed in the mail loads, and is saved with plain ones" {
+  spaces: List<Text> = each(["\u{a0}"], [" ", "\u{a0}", "\u{2007}", "\u{202f}"])
+  saved = layout_text.write(Preset.control_room.dashboard())
+  var mailed = ""
+  for i, part in saved.split_text(" ") {
+    if i > 0 { mailed.add(spaces[i % spaces.size]) }
+    mailed.add(part)
+  }
+
+  tab = open_tab("/")
+  tab.click("Load")
+  tab.paste("Layout text", mailed)
+  tab.click("Load text")
+  expect tab.is_visible("Loaded 15 tiles.")
+  tab.click("Save")
+  tab.click("Download")
+  expect tab.downloads()[0].text() == saved
 }
