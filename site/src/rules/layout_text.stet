@@ -39,6 +39,19 @@ pub proof fn loads_back(dashboard: Dashboard) {
   narrows_alike(loaded.dashboard, dashboard)
 }
 
+// Texts that differ only in their kinds of space give the same reading, or the same mistake.
+pub proof fn spaces_load_alike(one: Str, other: Str) {
+  require differ_only_in_spaces(one.char_list(), other.char_list())
+  claim if read(one) returns reading { read(other) returns same and same == reading }
+  claim if read(one) fails mistake { read(other) fails mistake }
+}
+
+spec fn differ_only_in_spaces(one: [Char], other: [Char]) -> Bool {
+  one.size == other.size and every i, c in one {
+    c == other[i] or (c.is_space() and other[i].is_space() and c != '\n' and other[i] != '\n')
+  }
+}
+
 // `line` counts from 1, and is none if the fault isn't in any one line.
 pub data Mistake { message: Text, line: Size? = none }
 

@@ -105,3 +105,29 @@ expect complaint("wide 12 columns\norders at 1,1 size 3x2 min 2x2").ends_with("I
 expect about("staff at 4,1 size 2 min 2x2").starts_with("3: A size is two whole numbers")
 expect about("narrow four columns") == "3: The narrow layout has from 2 to 8 columns."
 expect about("narrow 3 columns\norders at 1,1").starts_with("4: A narrow tile is written as")
+
+// Unicode's space separators, and then the other white space that doesn't end a line.
+const spaces = " \u{a0}\u{1680}\u{2000}\u{2001}\u{2002}\u{2003}\u{2004}\u{2005}\u{2006}\u{2007}"
+  + "\u{2008}\u{2009}\u{200a}\u{202f}\u{205f}\u{3000}\t\u{b}\u{c}\u{85}\u{2028}\u{2029}"
+
+test "the kind of space never changes what's loaded, or what's complained of" (
+  recipe: Recipe,
+  stray_spaces: List<u16>,
+  choices: List<u8>,
+) {
+  var plain = write(Dashboard(recipe.layout(), 4))
+  for stray in stray_spaces {
+    at = Int(stray) % plain.size
+    plain = "{plain.first_bytes(at)} {plain.last_bytes(plain.size - at)}"
+  }
+
+  kinds = spaces.char_list()
+  var mixed = ""
+  for i, c in plain.char_list() {
+    choice = if choices.is_empty() { i } else { Int(choices[i % choices.size]) }
+    mixed.push_char(if c == ' ' { kinds[choice % kinds.size] } else { c })
+  }
+
+  expect complaint(mixed) == complaint(plain)
+  if complaint(plain) == "none" { expect read(mixed) == read(plain) }
+}
