@@ -16,7 +16,7 @@ It's written in Stet, whose pages are experimental. It has only been tried in Ch
 - **Add tile** offers fifteen tiles, one of each, and **Start from** has ready-made dashboards.
 - **Save** gives both layouts as text, and **Load** takes text or a file. The browser also keeps your latest dashboard. Undo goes back through every change since the page was opened, or since another tab changed it.
 
-The text can be edited by hand. Load closes any gaps and says so. It refuses overlaps and other mistakes in the wide layout, and any line that it can't read, and names the line. Tab indents there, so press Escape and then Tab to reach the buttons.
+The text can be edited by hand, and any Unicode space counts as a plain one. Load closes any gaps and says so. It refuses overlaps and other mistakes in the wide layout, and any line that it can't read, and names the line. Tab indents there, so press Escape and then Tab to reach the buttons.
 
     wide 12 columns
       orders      at 1,1    size 3x2    min 2x2
@@ -35,7 +35,7 @@ The text can be edited by hand. Load closes any gaps and says so. It refuses ove
 - **Steering a held tile back to its old place and size puts every tile back,** and dropping it there makes no Undo step. So does bringing it back a few rows off, if it lands there without passing a neighbor. A tile that's pulled past a neighbor, and only rises to its old place, still swaps.
 - **A minimum wins over the number of columns.** Too few can't be chosen, and a tile that needs more widens the narrow layout.
 - **There are no kept versions, and no prompts.** Another tab's change empties Undo, opening a file replaces Load's text, and a browser that's killed may lose the latest changes.
-- **Limits:** a minimum is from 2 × 2 to 8 × 8, a tile is at most 12 rows high, and none can be locked below row 500.
+- **Limits:** a minimum is from 2 × 2 to 8 × 8, a tile is at most 12 rows high, and none can be locked below row 500. Load opens no file of over 100,000 bytes.
 
 ## The rules, and how they're kept
 
@@ -49,7 +49,7 @@ These are **proved** for every input, of the functions in rules/ that the page c
 - **Other edits.** Adding or locking a tile, or setting its minimum, does that and changes nothing else in the wide layout. After a removal or an unlock, tiles only go straight up.
 - **Undo** right after a change or a drop brings back the dashboard that it replaced.
 - **The narrow layout** has the same tiles as the wide one, in the same reading order.
-- **Saving and loading.** The text that's saved for any dashboard loads, and gives both layouts back exactly. Closing the gaps in other text only moves unlocked tiles straight up.
+- **Saving and loading.** The text that's saved for any dashboard loads, and gives both layouts back exactly. Two texts that differ only in their kinds of space give the same dashboard, or the same mistake. Closing the gaps in other text only moves unlocked tiles straight up.
 - **No crash or hang.** Each of those edits, making the narrow layout, saving, and loading any text at all, ends without a panic, unless memory runs out.
 
 The proofs stop at rules/. These are **only tested:**

@@ -15,7 +15,7 @@ import ./promises {
   are_apart, are_sound, end_by, gaps_are_closed, have_same_metrics, locked_tiles_stay, may_take,
   tiles_only_rise,
 }
-import ./spelling { words_in }
+import ./spelling { is_printable_ascii, words_in }
 import ./tile { Minimum, Tile, Tiles, max_height, wide_columns }
 
 pub fn write(dashboard: Dashboard) -> Text {
@@ -89,6 +89,27 @@ spec fn Draft.has_read(self, saved: Listing, count: Int) -> Bool {
 }
 
 pub fn read(text: Str) -> Reading {
+  claim never panics
+  claim terminates
+  claim every saved: Listing {
+    if saved.is_written_as(text) { succeeds and result.is_exactly(saved) }
+  }
+
+  read_plain(with_plain_spaces(text))
+}
+
+// Mail can turn a space into a no-break one, or some other kind.
+fn with_plain_spaces(text: Str) -> Text {
+  claim if is_printable_ascii(text) { result == text }
+
+  Text.from_chars(text.char_list().map(plain))
+}
+
+fn plain(c: Char) -> Char {
+  if c.is_space() and c != '\n' { ' ' } else { c }
+}
+
+fn read_plain(text: Str) -> Reading {
   claim never panics
   claim terminates
   claim every saved: Listing {

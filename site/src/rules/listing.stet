@@ -4,7 +4,7 @@ import ./catalog { Metric }
 import ./dashboard { Dashboard }
 import ./line { Line }
 import ./promises { are_between_sides, end_by }
-import ./spelling { add_line, words_in }
+import ./spelling { add_line, is_printable_ascii, words_in }
 import ./tile { Tiles }
 
 pub type Listing {
@@ -55,9 +55,9 @@ spec fn Listing.begins_with(self, lines: [List<u8>], count: Int) -> Bool {
     and every index in 0..count { words_in(lines[index]) == @line(index).words() }
 }
 
-// It's all ASCII, so it can't begin with a byte order mark.
+// It's all printable ASCII, so its spaces are plain, and it can't begin with a byte order mark.
 pub spec fn Listing.is_written_as(self, text: [u8]) -> Bool {
-  @begins_with(text.line_list(), @line_count()) and every c in text { c <= '~' }
+  @begins_with(text.line_list(), @line_count()) and is_printable_ascii(text)
 }
 
 pub fn Listing.text(self) -> Text {

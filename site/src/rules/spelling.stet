@@ -20,6 +20,10 @@ pub spec fn is_one_line(text: [u8]) -> Bool {
   every c in text { ' ' <= c <= '~' }
 }
 
+pub spec fn is_printable_ascii(text: [u8]) -> Bool {
+  every c in text { ' ' <= c <= '~' or c == '\n' }
+}
+
 pub fn followed_by(text: Str, word: Str) -> Text {
   proved require is_plain(text) and is_word(word)
   claim is_plain(result) and words_in(result) == words_in(text) + [word.bytes]
