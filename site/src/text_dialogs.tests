@@ -1,4 +1,4 @@
-import test_tabs { css, open_tab, role }
+import test_tabs { BrowserTab, css, open_tab, role }
 import ./rules/presets { Preset }
 import ./steps { briefing, labels, tile_named }
 
@@ -106,4 +106,32 @@ test "text whose spaces were changed in the mail loads, and is saved with plain 
   tab.click("Save")
   tab.click("Download")
   expect tab.downloads()[0].text() == saved
+}
+
+// Makes Orders today narrower in Load's text, and leaves by Escape. It returns that text.
+fn edit_and_escape(tab: BrowserTab) -> Text {
+  tab.click("Load")
+  edited = tab.value("Layout text").replace_first("size 3x2", "size 2x2")
+  tab.paste("Layout text", edited)
+  for _ in 0..2 { tab.press("escape") }
+  edited
+}
+
+test "Load reopens with the text that Escape left, until Cancel or a removal" {
+  set_time_limit(120s)
+  tab = open_tab("/")
+  edited = edit_and_escape(tab)
+  expect labels(tab, "wide") == briefing
+  tab.click("Load")
+  expect tab.value("Layout text") == edited
+  tab.click("Cancel")
+  tab.click("Load")
+  expect tab.value("Layout text").contains("orders      at 1,1    size 3x2")
+  tab.click("Cancel")
+
+  _ = edit_and_escape(tab)
+  tab.press_in(tile_named("docks"), "delete")
+  tab.click("Load")
+  tiles = layout_text.read(tab.value("Layout text")).dashboard.wide.tiles
+  expect tiles.size == 8 and tiles[:orders].area.width == 3
 }
