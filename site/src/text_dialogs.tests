@@ -135,3 +135,56 @@ test "Load reopens with the text that Escape left, until Cancel or a removal" {
   tiles = layout_text.read(tab.value("Layout text")).dashboard.wide.tiles
   expect tiles.size == 8 and tiles[:orders].area.width == 3
 }
+
+test "the text that Escape left outlasts whatever doesn't change the dashboard" {
+  set_time_limit(120s)
+  tab = open_tab("/")
+  edited = edit_and_escape(tab)
+  tab.focus(tile_named("orders"))
+  for key in ["right", "escape", "right", "left", "enter", "ctrl+z"] { tab.press(key) }
+  for control in ["4 columns", "Start from", "Morning briefing", "Save", "Close"] {
+    tab.click(control)
+  }
+
+  tab.store(:local, "dashboard", "junk")
+
+  // Escape closes it from the text, and from a button.
+  for focus in ["Layout text", "Cancel", "Load text"] {
+    tab.click("Load")
+    expect tab.value("Layout text") == edited
+    tab.press_in(focus, "escape")
+    tab.press("escape")
+  }
+}
+
+test "a load, a reload or any change discards the text that Escape left" {
+  set_time_limit(180s)
+  tab = open_tab("/")
+  _ = edit_and_escape(tab)
+  var current = Preset.briefing.dashboard()
+  match each("same dashboard loaded", "change undone", "other tab", "reload") {
+    "same dashboard loaded" => {
+      tab.click("Load")
+      tab.paste("Layout text", Preset.briefing.text())
+      tab.click("Load text")
+    }
+    "change undone" => for control in ["6 columns", "Undo"] { tab.click(control) }
+    "other tab" => {
+      tab.store(:local, "dashboard", Preset.glance.text())
+      current = Preset.glance.dashboard()
+    }
+    else => tab.reload()
+  }
+
+  tab.click("Load")
+  expect tab.value("Layout text") == layout_text.write(current)
+}
+
+test "text that nobody edited isn't kept over another tab's change" {
+  tab = open_tab("/")
+  tab.click("Load")
+  tab.store(:local, "dashboard", Preset.glance.text())
+  for _ in 0..2 { tab.press("escape") }
+  tab.click("Load")
+  expect tab.value("Layout text") == layout_text.write(Preset.glance.dashboard())
+}
