@@ -16,7 +16,7 @@ It's written in Stet, whose pages are experimental. It has only been tried in Ch
 - **Add tile** offers fifteen tiles, one of each, and **Start from** has ready-made dashboards.
 - **Save** gives both layouts as text, and **Load** takes text or a file. The browser also keeps your latest dashboard. Undo goes back through every change since the page was opened, or since another tab changed it.
 
-The text can be edited by hand, and any Unicode space counts as a plain one. Load closes any gaps and says so. It refuses overlaps and other mistakes in the wide layout, and any line that it can't read, and names the line. Tab indents there, so press Escape and then Tab to reach the buttons.
+The text can be edited by hand, and any Unicode space counts as a plain one. Load closes any gaps and says so. It refuses overlaps and other mistakes in the wide layout, and any line that it can't read, and names the line. Tab indents there, so press Escape and then Tab to reach the buttons. If Escape closes Load, it reopens with your text, until Cancel, a successful load, any change to the dashboard or a reload discards that.
 
     wide 12 columns
       orders      at 1,1    size 3x2    min 2x2

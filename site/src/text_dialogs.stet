@@ -11,6 +11,15 @@ import ./session
 // A full dashboard is about 1,500 bytes, and a file that's far larger would stall the field.
 const largest_file = 100_000
 
+// The edited text that Load had when Escape closed it.
+var unfinished_text: Text? = none
+
+task discard_unfinished_text {
+  restart on session.editor.dashboard
+
+  @unfinished_text = none
+}
+
 pub view SaveDialog(on.close) {
   live text = layout_text.write(session.editor.dashboard)
 
@@ -29,9 +38,20 @@ pub view SaveDialog(on.close) {
 }
 
 pub view LoadDialog(on.close) {
-  var text = layout_text.write(session.editor.dashboard)
+  var unedited_text = layout_text.write(session.editor.dashboard)
+  var text = @unfinished_text else @unedited_text
   var mistake: Mistake? = none
   var last_key = ""
+
+  fn close_for_now() {
+    @unfinished_text = if @text != @unedited_text { @text } else { none }
+    on.close()
+  }
+
+  fn finish() {
+    @unfinished_text = none
+    on.close()
+  }
 
   fn load() {
     reading = layout_text.read(@text) catch found {
@@ -41,7 +61,7 @@ pub view LoadDialog(on.close) {
 
     session.load(reading.dashboard)
     toasts.show(summary(reading), kind: :success)
-    on.close()
+    finish()
   }
 
   action open(file: File) {
@@ -70,8 +90,8 @@ pub view LoadDialog(on.close) {
     }
   }
 
-  // A stray click outside doesn't close this one, since that would lose what was typed.
-  <dialog.AlertDialog class="text" aria-label="Load from text" on.close={on.close()}>
+  // A stray click outside doesn't close this one, so its on.close is always an Escape.
+  <dialog.AlertDialog class="text" aria-label="Load from text" on.close={close_for_now()}>
     <h2>"Load from text"</h2>
     <p>"Paste a saved layout over this one, edit it by hand, or drop a file on it."</p>
     <uploads.DropZone on.files={if value.first() is some(file) { open(file) }}>
@@ -104,7 +124,7 @@ pub view LoadDialog(on.close) {
       >
         "Open a file"
       </uploads.FileButton>
-      <button on.click={on.close()}>"Cancel"</button>
+      <button on.click={finish()}>"Cancel"</button>
       <button class="primary" on.click={load()}>"Load text"</button>
     </footer>
   </dialog.AlertDialog>
