@@ -251,3 +251,19 @@ test "Tab drops a held tile, and goes on from its new place" {
   expect tab.texts(css("#news")) == ["Dropped Orders today at column 4, row 1, 3 × 2."]
   expect tab.is_focused(tile_named(neighbor))
 }
+
+test "Redo with nothing to redo leaves a move alone, and Undo and Redo are announced" {
+  tab = open_tab("/")
+  tab.focus(tile_named("orders"))
+  for key in ["right", "right", "right", "ctrl+shift+z", "enter"] { tab.press(key) }
+  expect place_of(tab, "on_time") == "column 1, row 1, 3 × 2"
+
+  tab.press("ctrl+z")
+  expect labels(tab, "wide") == briefing
+  expect tab.texts(css("#news"))
+    == ["Undone. Orders today: column 1, row 1, 3 × 2. 1 other tile changed."]
+  tab.press("ctrl+shift+z")
+  expect place_of(tab, "orders") == "column 4, row 1, 3 × 2"
+  expect tab.texts(css("#news"))
+    == ["Redone. Orders today: column 4, row 1, 3 × 2. 1 other tile changed."]
+}
