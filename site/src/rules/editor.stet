@@ -246,8 +246,7 @@ pub fn Editor.undo(edit self) {
 pub fn Editor.redo(edit self) {
   claim never panics
   claim terminates
-  claim @hold is none
-  claim if not (old self).can_redo() { identical(@dashboard, old @dashboard) }
+  claim if (old self).can_redo() { @hold is none } else { identical(self, old self) }
 
   @hold = none
   @history.redo(edit @dashboard)
