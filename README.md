@@ -14,7 +14,7 @@ It's written in Stet, whose pages are experimental. It has only been tried in Ch
 - **Click** a tile to lock it, remove it, or set its size and its minimum size.
 - **With keys,** arrows move the focused tile, Shift and arrows resize it, and Enter drops it. `?` lists the rest.
 - **Add tile** offers fifteen tiles, one of each, and **Start from** has ready-made dashboards.
-- **Save** gives both layouts as text, and **Load** takes text or a file. The browser also keeps your latest dashboard. Undo goes back through every change since the page was opened, or since another tab changed it.
+- **Save** gives both layouts as text, and **Load** takes text or a file. The browser also keeps your latest dashboard. Undo goes back through every change since the page was opened, or since another tab changed it. A screen reader is told what each Undo or Redo changed.
 
 The text can be edited by hand, and any Unicode space counts as a plain one. Load closes any gaps and says so. It refuses overlaps and other mistakes in the wide layout, and any line that it can't read, and names the line. Tab indents there, so press Escape and then Tab to reach the buttons. If Escape closes Load, it reopens with your text, until Cancel, a successful load, any change to the dashboard or a reload discards that.
 
@@ -47,7 +47,7 @@ These are **proved** for every input, of the functions in rules/ that the page c
 - **Steering back.** When a key or the pointer takes the held tile to the very place and size that it has in the dashboard, the preview is that dashboard's wide layout. A drop with every tile where it was changes nothing, and leaves Undo and Redo as they were.
 - **Ending a drag.** A drag changes only a preview, so canceling it or undoing it leaves every position as it was. A drop keeps exactly the preview, and the narrow layout's number of columns. Replacing the dashboard ends the drag, and gives just the new dashboard.
 - **Other edits.** Adding or locking a tile, or setting its minimum, does that and changes nothing else in the wide layout. After a removal or an unlock, tiles only go straight up.
-- **Undo** right after a change or a drop brings back the dashboard that it replaced.
+- **Undo** right after a change or a drop brings back the dashboard that it replaced. Redo with nothing to redo does nothing, even during a drag.
 - **The narrow layout** has the same tiles as the wide one, in the same reading order.
 - **Saving and loading.** The text that's saved for any dashboard loads, and gives both layouts back exactly. Two texts that differ only in their kinds of space give the same dashboard, or the same mistake. Closing the gaps in other text only moves unlocked tiles straight up.
 - **No crash or hang.** Each of those edits, making the narrow layout, saving, and loading any text at all, ends without a panic, unless memory runs out.

@@ -28,6 +28,9 @@ pub var selected: Metric? = none
 // What has just happened, for a screen reader.
 pub var news = ""
 
+// Two Undos can have the same words. This counts them and the Redos, so that each is drawn afresh.
+pub var news_key = 0
+
 // During a drag, both layouts show what a drop would give.
 pub live shown = Dashboard(@editor.shown(), @editor.dashboard.narrow_columns)
 pub live narrow_tiles = @shown.narrow()
@@ -154,12 +157,29 @@ pub fn drop() {
   @editor.drop()
 }
 
+const canceled = "Canceled. Every tile is back where it was."
+
 pub fn cancel() {
   if @editor.hold is none { return }
   @editor.cancel()
-  @news = "Canceled. Every tile is back where it was."
+  @news = canceled
 }
 
-pub fn undo() { @editor.undo() }
+pub fn undo() {
+  if @editor.hold is not none { @news = canceled }
+  before = copy @editor.dashboard
+  @editor.undo()
+  announce_change("Undone", before)
+}
 
-pub fn redo() { @editor.redo() }
+pub fn redo() {
+  before = copy @editor.dashboard
+  @editor.redo()
+  announce_change("Redone", before)
+}
+
+fn announce_change(verb: Str, before: Dashboard) {
+  if @editor.dashboard == before { return }
+  @news = "{verb}. {wording.change(before, @editor.dashboard)}"
+  @news_key += 1
+}

@@ -1,6 +1,7 @@
 // Phrases that several parts of the page use.
 import ./rules/area { Area }
 import ./rules/catalog { Metric }
+import ./rules/dashboard { Dashboard }
 import ./rules/tile { Tile }
 
 pub fn place_and_size(area: Area) -> Text {
@@ -11,4 +12,26 @@ pub fn place_and_size(area: Area) -> Text {
 pub fn tile_label(metric: Metric, tile: Tile) -> Text {
   lock = if tile.is_locked { ", locked" } else { "" }
   "{metric.title}: {place_and_size(tile.area)}{lock}"
+}
+
+// How `after` differs from `before`. Only the first tile that differs is named.
+pub fn change(before: Dashboard, after: Dashboard) -> Text {
+  (was, now) = (before.wide.tiles, after.wide.tiles)
+  changed = Metric.all.filter(metric => was.get(metric) != now.get(metric))
+  first = changed.first() else return "The narrow layout has {after.narrow_columns} columns."
+  var text = tile_change(first, was.get(first), now.get(first))
+  if changed.size > 1 {
+    text.add(" {(changed.size - 1).with_noun("other tile", "other tiles")} changed.")
+  }
+
+  text
+}
+
+fn tile_change(metric: Metric, before: Tile?, after: Tile?) -> Text {
+  now = after else return "{metric.title} is gone."
+  if before is some(was) and tile_label(metric, was) == tile_label(metric, now) {
+    return "{metric.title} has a minimum of {now.min_width} × {now.min_height}."
+  }
+
+  "{tile_label(metric, now)}."
 }

@@ -248,6 +248,7 @@ pub fn Editor.redo(edit self) {
   claim terminates
   claim if (old self).can_redo() { @hold is none } else { identical(self, old self) }
 
+  if not @can_redo() { return }
   @hold = none
   @history.redo(edit @dashboard)
 }
