@@ -83,3 +83,17 @@ test "a long notice is clear of a tile's controls at any width" {
     expect not tab.bounding_box(css("[data-kind]")).overlaps(tab.bounding_box(css("#dock")))
   }
 }
+
+test "Decrease width keeps the focus at the minimum, where it does nothing" {
+  tab = open_tab("/")
+  tab.click(tile_named("orders"))
+  tab.focus("Decrease width")
+  for _ in 0..2 {
+    tab.press("enter")
+    wait(100ms)
+  }
+
+  expect place_of(tab, "orders") == "column 1, row 1, 2 × 2" and tab.is_focused("Decrease width")
+  tab.click("Undo")
+  expect labels(tab, "wide") == briefing and tab.is_disabled("Undo")
+}
