@@ -1,4 +1,4 @@
-import test_tabs { css, open_tab, wait }
+import test_tabs { BrowserTab, css, open_blank_tab, open_tab, wait }
 import ./rules/presets { Preset }
 import ./steps { briefing, labels, place_of, tile_named }
 
@@ -266,4 +266,37 @@ test "Redo with nothing to redo leaves a move alone, and Undo and Redo are annou
   expect place_of(tab, "orders") == "column 4, row 1, 3 × 2"
   expect tab.texts(css("#news"))
     == ["Redone. Orders today: column 4, row 1, 3 × 2. 1 other tile changed."]
+}
+
+test "any button that turns off keeps the focus, does nothing, and is then skipped by Tab" {
+  set_time_limit(180s)
+  tab = open_blank_tab()
+  tab.store(:local, "dashboard", "wide 12 columns\nstaff at 1,1 size 3x3 min 3x3\nnarrow 8 columns")
+  tab.visit("/")
+  tab.press_in(tile_named("staff"), "enter")
+  for measure in ["min width", "min height", "width", "height"] {
+    press_until_off(tab, "Decrease {measure}", "enter")
+  }
+
+  press_until_off(tab, "2 columns", "ctrl+z")
+  for button in ["Redo", "Undo"] { press_until_off(tab, button, "enter") }
+  for measure in ["width", "height", "min width", "min height"] {
+    press_until_off(tab, "Increase {measure}", "space")
+  }
+
+  for _ in 0..2 { tab.press_in(tile_named("staff"), "l") }
+  press_until_off(tab, "Remove", "ctrl+z")
+}
+
+fn press_until_off(tab: BrowserTab, button: Str, key: Str) {
+  expect tab.is_enabled(button)
+  tab.focus(button)
+  while tab.is_enabled(button) { tab.press(key) }
+  (shown, notices) = (tab.texts(css("main, #news")), tab.count(css("[data-kind]")))
+  for again in ["enter", "space"] { tab.press(again) }
+  expect tab.texts(css("main, #news")) == shown and tab.count(css("[data-kind]")) <= notices
+  wait(100ms)
+  expect tab.is_focused(button) and tab.name_of(css(":focus-visible")) == button
+  for away_and_back in ["tab", "shift+tab"] { tab.press(away_and_back) }
+  expect not tab.is_focused(button)
 }
