@@ -12,7 +12,7 @@ It's written in Stet, whose pages are experimental. It has only been tried in Ch
 
 - **Move** a tile by dragging it, and **resize** it by its sides or bottom. An outline shows where it will land, and Escape cancels. A finger rests on a tile to lift it, and taps it to get its grips.
 - **Click** a tile to lock it, remove it, or set its size and its minimum size.
-- **With keys,** arrows move the focused tile, Shift and arrows resize it, and Enter drops it. `?` lists the rest.
+- **With keys,** arrows move the focused tile, Shift and arrows resize it, and Enter drops it. `?` lists the rest. A button that turns off keeps the focus until you leave it.
 - **Add tile** offers fifteen tiles, one of each, and **Start from** has ready-made dashboards.
 - **Save** gives both layouts as text, and **Load** takes text or a file. The browser also keeps your latest dashboard. Undo goes back through every change since the page was opened, or since another tab changed it. A screen reader is told what each Undo or Redo changed.
 

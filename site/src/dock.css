@@ -36,7 +36,7 @@
 
   small { grid-column: 1 / -1; color: var(--muted-foreground); font-size: 0.6875rem }
   output { font-weight: 600 }
-  button { width: var(--button); min-width: 0; height: var(--button); min-height: 0; padding: 0 }
+  :global(button) { width: var(--button); min-width: 0; height: var(--button); min-height: 0; padding: 0 }
 }
 
 /* Its word changes, and the buttons beside it shouldn't shift when it does. */

@@ -1,6 +1,7 @@
 // The bar at the bottom of the window, with the selected tile's controls.
 import icons { Icon }
 import page
+import ./button { Button }
 import ./pointer
 import ./rules/catalog { Metric }
 import ./rules/editor { Hold }
@@ -39,15 +40,15 @@ view Controls(metric: Metric, tile: Tile) {
       <Icon name={if tile.is_locked { icons.lock_open } else { icons.lock }}/>
       if tile.is_locked { "Unlock" } else { "Lock" }
     </button>
-    <button
+    <Button
       class="ghost icon"
       aria-label="Remove"
       data-tip="Remove"
-      disabled={tile.is_locked}
-      on.click={session.remove(metric)}
+      is_off={tile.is_locked}
+      on.press={session.remove(metric)}
     >
       <Icon name={icons.trash}/>
-    </button>
+    </Button>
     <button class="ghost icon" aria-label="Done" data-tip="Done" on.click={close()}>
       <Icon name={icons.x}/>
     </button>
@@ -108,22 +109,22 @@ view Stepper(metric: Metric, tile: Tile, measure: Measure) {
 
   <div class="stepper">
     <small>{measure.label}</small>
-    <button
+    <Button
       class="icon"
       aria-label="Decrease {name}"
-      disabled={measure.stepped(tile, -1) is none}
-      on.click={take_step(-1)}
+      is_off={measure.stepped(tile, -1) is none}
+      on.press={take_step(-1)}
     >
       <Icon name={icons.minus}/>
-    </button>
+    </Button>
     <output aria-label={measure.label}>{measure.of(tile)}</output>
-    <button
+    <Button
       class="icon"
       aria-label="Increase {name}"
-      disabled={measure.stepped(tile, 1) is none}
-      on.click={take_step(1)}
+      is_off={measure.stepped(tile, 1) is none}
+      on.press={take_step(1)}
     >
       <Icon name={icons.plus}/>
-    </button>
+    </Button>
   </div>
 }

@@ -1,4 +1,4 @@
-import test_tabs { BrowserTab, css, open_blank_tab, open_tab, wait }
+import test_tabs { BrowserTab, css, open_blank_tab, open_tab, role, wait }
 import ./rules/presets { Preset }
 import ./steps { briefing, labels, place_of, tile_named }
 
@@ -288,7 +288,8 @@ test "any button that turns off keeps the focus, does nothing, and is then skipp
   press_until_off(tab, "Remove", "ctrl+z")
 }
 
-fn press_until_off(tab: BrowserTab, button: Str, key: Str) {
+fn press_until_off(tab: BrowserTab, name: Str, key: Str) {
+  button = role(:button, name)
   expect tab.is_enabled(button)
   tab.focus(button)
   while tab.is_enabled(button) { tab.press(key) }
@@ -296,7 +297,7 @@ fn press_until_off(tab: BrowserTab, button: Str, key: Str) {
   for again in ["enter", "space"] { tab.press(again) }
   expect tab.texts(css("main, #news")) == shown and tab.count(css("[data-kind]")) <= notices
   wait(100ms)
-  expect tab.is_focused(button) and tab.name_of(css(":focus-visible")) == button
+  expect tab.is_focused(button) and tab.name_of(css(":focus-visible")) == name
   for away_and_back in ["tab", "shift+tab"] { tab.press(away_and_back) }
   expect not tab.is_focused(button)
 }

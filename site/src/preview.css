@@ -1,7 +1,7 @@
 section { --largest-text: clamp(0.8125rem, 1vw, 1rem); display: flex; flex-direction: column }
 
-.segmented button { min-width: 0; width: 1.75rem; padding-inline: 0 }
-.segmented button[aria-pressed="true"] { background: var(--primary); color: var(--primary-foreground) }
+.segmented :global(button) { min-width: 0; width: 1.75rem; padding-inline: 0 }
+.segmented :global(button[aria-pressed="true"]) { background: var(--primary); color: var(--primary-foreground) }
 
 #narrow-note { margin: 0.25rem 0 0.4375rem; color: var(--muted-foreground); font-size: 0.75rem; line-height: 1.125rem }
 

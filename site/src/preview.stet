@@ -1,6 +1,7 @@
 // The narrow layout, which follows the wide one.
 import browser
 import page
+import ./button { Button }
 import ./card { Card }
 import ./grid { Frame, Grid, Slot, slide_time }
 import ./rules/dashboard { NarrowColumns, fewest_columns, most_columns }
@@ -60,14 +61,14 @@ fn reveal_on_screen(selector: Str) {
 }
 
 view ColumnChoice(columns: NarrowColumns) {
-  <button
+  <Button
     aria-label="{columns} columns"
     aria-pressed={columns == session.shown.narrow_columns}
-    disabled={not session.shown.too_wide_for(columns).is_empty()}
-    on.click={session.set_narrow_columns(columns)}
+    is_off={not session.shown.too_wide_for(columns).is_empty()}
+    on.press={session.set_narrow_columns(columns)}
   >
     {columns}
-  </button>
+  </Button>
 }
 
 // Says why the smallest choices are off, if any are.

@@ -1,6 +1,7 @@
 import icons { Icon }
 import widgets/menus
 import widgets/toasts
+import ./button { Button }
 import ./keys
 import ./rules/catalog { Kind, Metric }
 import ./rules/presets { Preset }
@@ -13,24 +14,24 @@ pub view Toolbar() {
   var open_dialog: TextDialog? = none
 
   <div class="toolbar">
-    <button
+    <Button
       class="ghost icon"
       aria-label="Undo"
       data-tip="Undo"
-      disabled={not session.editor.can_undo()}
-      on.click={session.undo()}
+      is_off={not session.editor.can_undo()}
+      on.press={session.undo()}
     >
       <Icon name={icons.undo_2}/>
-    </button>
-    <button
+    </Button>
+    <Button
       class="ghost icon"
       aria-label="Redo"
       data-tip="Redo"
-      disabled={not session.editor.can_redo()}
-      on.click={session.redo()}
+      is_off={not session.editor.can_redo()}
+      on.press={session.redo()}
     >
       <Icon name={icons.redo_2}/>
-    </button>
+    </Button>
     <button
       class="ghost icon"
       aria-label="Help"
