@@ -188,3 +188,21 @@ test "text that nobody edited isn't kept over another tab's change" {
   tab.click("Load")
   expect tab.value("Layout text") == layout_text.write(Preset.glance.dashboard())
 }
+
+test "Load says that it redid a wrong narrow line, though a right one follows" {
+  tab = open_tab("/")
+  tab.click("Load")
+  tab.paste(
+    "Layout text",
+    """
+      wide 12 columns
+      orders at 1,1 size 3x2 min 2x2
+      narrow 4 columns
+      orders at 1,1 size 2x2
+      orders at 1,1 size 4x2
+      """,
+  )
+  tab.click("Load text")
+  expect labels(tab, "narrow") == ["Orders today: column 1, row 1, 4 × 2"]
+  expect tab.is_visible("Loaded 1 tile. The narrow layout was redone to match the wide one.")
+}
