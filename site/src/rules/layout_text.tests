@@ -1,4 +1,4 @@
-import ./edits { Edit, Recipe, layout_after, longest_layout }
+import ./edits { Edit, Extent, Recipe, layout_after, longest_layout }
 import ./pictures { doubled, layout_of, picture }
 
 test "the text has both layouts, in reading order" {
@@ -130,4 +130,27 @@ test "the kind of space never changes what's loaded, or what's complained of" (
 
   expect complaint(mixed) == complaint(plain)
   if complaint(plain) == "none" { expect read(mixed) == read(plain) }
+}
+
+// A line is a tile's own narrow place, unless it's given another or isn't on the dashboard.
+test "the narrow layout is said to be redone just if some line differs from it" (
+  changes: List<Edit>,
+  lines: List<(Metric, (Extent, Extent)?)>,
+) {
+  dashboard = Dashboard(layout_after(changes), 4)
+  narrow = dashboard.narrow()
+  (head, some(saved_lines)) =
+    write(dashboard).cut_last_text("columns\n") else panic("it has a heading")
+  var added = "", differs = false
+  for (metric, moved_to) in lines {
+    var area = narrow.get(metric)?.area else Area(0, 0, 2, 2)
+    if moved_to is some((column, row)) { area = Area { ..area, x: column - 1, y: row - 1 } }
+    added.add("{metric.name} at {area.x + 1},{area.y + 1} size {area.width}x{area.height}\n")
+    differs = differs or narrow.get(metric)?.area != area
+  }
+
+  for listed in [added, added + saved_lines, saved_lines + added] {
+    expect read("{head}columns\n{listed}")
+      == Reading { dashboard, closed_gaps: false, redid_narrow: differs }
+  }
 }
