@@ -29,7 +29,7 @@ The text can be edited by hand, and any Unicode space counts as a plain one. Loa
 ## Where the brief was open
 
 - **A lock holds a place in the wide layout only.** In the narrow one the reading order wins, since a locked tile's wide place may not exist there. Undo, Load and Start from replace the whole dashboard, locks and all.
-- **The narrow layout is always derived,** and can't be arranged by itself. It has 2 to 8 columns, and its tiles stretch to fill each row. Load keeps its number of columns, and works out its places again.
+- **The narrow layout is always derived,** and can't be arranged by itself. It has 2 to 8 columns, and its tiles stretch to fill each row. Load keeps its number of columns, works out its places again, and says so if any narrow line differs from them.
 - **Reading order** goes by top left corners, from the top down and then from left to right. Each tile shows its number. Tab stops once at each wide tile in that order, and drops a held one. In a browser that lacks `moveBefore`, a tile whose number changes may jump and not slide, except during a pointer's drag.
 - **With keys, going from moving to resizing starts from the preview,** and so does going back, so a resize doesn't undo a swap.
 - **Steering a held tile back to its old place and size puts every tile back,** and dropping it there makes no Undo step. So does bringing it back a few rows off, if it lands there without passing a neighbor. A tile that's pulled past a neighbor, and only rises to its old place, still swaps.

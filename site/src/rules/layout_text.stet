@@ -69,7 +69,7 @@ spec fn Reading.is_exactly(self, saved: Listing) -> Bool {
 
 type Section = top | wide | narrow(columns: NarrowColumns)
 
-type Draft { section: Section = :top, wide: Tiles = Map(), narrow: Map<Metric, Area> = Map() }
+type Draft { section: Section = :top, wide: Tiles = Map(), narrow: List<(Metric, Area)> = [] }
   claim are_sound(@wide) and end_by(@wide, farthest_row)
 
 // Whether this is the draft that the first `count` lines of a saved dashboard give.
@@ -84,7 +84,7 @@ spec fn Draft.has_read(self, saved: Listing, count: Int) -> Bool {
 
   @section == section
     and (every metric, tile in @wide { saved.dashboard.wide.tiles.get(metric) == tile })
-    and (every metric, area in @narrow { saved.narrow.get(metric)?.area == area })
+    and (every (metric, area) in @narrow { saved.narrow.get(metric)?.area == area })
     and (every i, metric in saved.order { @wide.has(metric) == (i + 2 < count) })
 }
 
@@ -171,7 +171,7 @@ fn Draft.finish(self, columns: NarrowColumns) -> Reading {
   wide = Layout.settled(@wide) else panic("each tile was checked as it was read")
   dashboard = Dashboard(wide, columns)
   narrow = dashboard.narrow()
-  redid_narrow = @narrow.any((metric, area) => narrow.get(metric)?.area != area)
+  redid_narrow = @narrow.any(((metric, area)) => narrow.get(metric)?.area != area)
   Reading { closed_gaps: dashboard.wide.tiles != @wide, redid_narrow, dashboard }
 }
 
@@ -203,7 +203,7 @@ fn Draft.read_line(edit self, words: [Str]) {
       @add_wide(read_metric(words[0]), tile)
     }
     (:narrow(_), [name, "at", place, "size", size]) =>
-      @narrow[read_metric(name)] = read_area(place, size)
+      @narrow.push((read_metric(name), read_area(place, size)))
     (:narrow(_), _) => refuse("A narrow tile is written as “orders at 1,1 size 2x2”.")
   }
 }
