@@ -150,3 +150,15 @@ test "Undo and Redo announce each kind of change, and nothing if there's none" {
     expect tab.texts(css("#news")) == [news]
   }
 }
+
+const stayed_warning = "The copy that this browser kept can't be read any more. Your dashboard is still here, and will be kept again at the next change."
+
+test "the warning doesn't call a dashboard new when it has stayed" {
+  tab = open_tab("/")
+  tab.click("Load")
+  tab.paste("Layout text", "wide 12 columns\norders at 1,1 size 3x2 min 2x2\nnarrow 4 columns")
+  tab.click("Load text")
+  tab.store(:local, "dashboard", "junk")
+  expect labels(tab, "wide") == briefing[..1]
+  expect tab.texts(css("[data-kind=warning]")) == [stayed_warning]
+}
