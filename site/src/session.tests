@@ -1,4 +1,4 @@
-import test_tabs { css, open_blank_tab, open_tab }
+import test_tabs { css, open_blank_tab, open_tab, wait }
 import ./steps { briefing, labels, place_of, tile_named }
 
 with test_tabs
@@ -161,4 +161,27 @@ test "the warning doesn't call a dashboard new when it has stayed" {
   tab.store(:local, "dashboard", "junk")
   expect labels(tab, "wide") == briefing[..1]
   expect tab.texts(css("[data-kind=warning]")) == [stayed_warning]
+}
+
+test "whatever the page opened with, later junk gets a warning that's true" {
+  set_time_limit(180s)
+  tab = open_blank_tab()
+  tab.store(:local, "dashboard", each(none, some("wide 12 col"), some(other_tabs_work)))
+  tab.visit("/")
+  opened_with = labels(tab, "narrow")
+  for is_heard in [true, false] {
+    tab.click("6 columns")
+    wait(10s)
+    tab.hide()
+    tab.store(:local, "dashboard", "junk", is_heard: is_heard)
+    tab.show()
+    expect tab.texts(css("[data-kind=warning]")) == [stayed_warning]
+
+    // The next change is kept, even if it goes back to the dashboard that a fresh page has.
+    tab.click("Undo")
+    expect tab.stored(:local, "dashboard") != "junk"
+  }
+
+  tab.reload()
+  expect labels(tab, "narrow") == opened_with and tab.count(css("[data-kind=warning]")) == 0
 }
