@@ -14,7 +14,7 @@ It's written in Stet, whose pages are experimental. It has only been tried in Ch
 - **Click** a tile to lock it, remove it, or set its size and its minimum size.
 - **With keys,** arrows move the focused tile, Shift and arrows resize it, and Enter drops it. `?` lists the rest. A button that turns off keeps the focus until you leave it.
 - **Add tile** offers fifteen tiles, one of each, and **Start from** has ready-made dashboards.
-- **Save** gives both layouts as text, and **Load** takes text or a file. The browser also keeps your latest dashboard. Undo goes back through every change since the page was opened, or since another tab changed it. A screen reader is told what each Undo or Redo changed.
+- **Save** gives both layouts as text, and **Load** takes text or a file. The browser also keeps your latest dashboard. If that copy turns unreadable, an open page warns you, keeps its dashboard and saves it at the next change. Undo goes back through every change since the page was opened, or since another tab changed it. A screen reader is told what each Undo or Redo changed.
 
 The text can be edited by hand, and any Unicode space counts as a plain one. Load closes any gaps and says so. It refuses overlaps and other mistakes in the wide layout, and any line that it can't read, and names the line. Tab indents there, so press Escape and then Tab to reach the buttons. If Escape closes Load, it reopens with your text, until Cancel, a successful load, any change to the dashboard or a reload discards that.
 

@@ -68,13 +68,19 @@ task keep_in_browser {
   }
 }
 
-task warn_if_unreadable {
-  run while @kept.is_unreadable
+var is_opening = true
 
-  toasts.show(
-    "The dashboard that this browser kept couldn't be read, so this is a new one.",
-    kind: :warning,
-  )
+task warn_if_unreadable {
+  restart on @kept.is_unreadable
+
+  warning = if @is_opening {
+    "The dashboard that this browser kept couldn't be read, so this is a new one."
+  } else {
+    "The copy that this browser kept can't be read any more. Your dashboard is still here, and will be kept again at the next change."
+  }
+
+  if @kept.is_unreadable { toasts.show(warning, kind: :warning) }
+  @is_opening = false
 }
 
 pub fn set_narrow_columns(columns: NarrowColumns) {

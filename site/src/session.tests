@@ -160,7 +160,7 @@ test "the warning doesn't call a dashboard new when it has stayed" {
   tab.click("Load text")
   tab.store(:local, "dashboard", "junk")
   expect labels(tab, "wide") == briefing[..1]
-  expect tab.texts(css("[data-kind=warning]")) == [stayed_warning]
+  expect tab.texts(css("[data-kind=warning]")) == ["{stayed_warning} ×"]
 }
 
 test "whatever the page opened with, later junk gets a warning that's true" {
@@ -175,7 +175,7 @@ test "whatever the page opened with, later junk gets a warning that's true" {
     tab.hide()
     tab.store(:local, "dashboard", "junk", is_heard: is_heard)
     tab.show()
-    expect tab.texts(css("[data-kind=warning]")) == [stayed_warning]
+    expect tab.texts(css("[data-kind=warning]")) == ["{stayed_warning} ×"]
 
     // The next change is kept, even if it goes back to the dashboard that a fresh page has.
     tab.click("Undo")
