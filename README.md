@@ -57,10 +57,11 @@ The proofs stop at rules/. These are **only tested:**
 - That the page calls the right rule with the right values: turning a pointer or a key into cells, which events drop or cancel a drag, and what the buttons do.
 - Which neighbor swaps, steps aside or slides down, which row a tile lands in, where a new tile goes, and the sizes that narrow tiles get above their minimums. Generated layouts check that a tile that's pulled straight up or down never goes the other way.
 - That a tile which comes back a few rows off puts the others back, and that one which has passed a neighbor doesn't.
-- How text that's been edited by hand is read, that its mistakes are named, and that saved text lists the narrow places too.
+- How text that's been edited by hand is read, that its mistakes are named, that Load says when it redid the narrow layout, and that saved text lists the narrow places too.
 - Which dashboard Redo or a further Undo brings back, which is compared with a plain list of versions.
+- Tab's order, where the focus stays, what's announced, and when Load keeps or discards its text.
 - Files, the ready-made dashboards, and what the browser keeps, with several tabs or with storage that's cleared or full.
-- All that's drawn, including the figures. While it's held, a tile is drawn over the others, and tiles cross as they slide.
+- All that's drawn, including the figures. While it's held, a tile is drawn over the others, and tiles cross as they slide. The tests can't see a slide, so that's checked by hand.
 
 One thing is **checked on every call,** and not proved: that the tile which the size buttons pass to `grown_by` fits the grid.
 
