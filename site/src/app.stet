@@ -22,7 +22,9 @@ view Page() {
       </div>
       <Preview/>
     </main>
-    <p id="news" class="sr-only" role="status"><span key={session.news_key}>{session.news}</span></p>
+    <p id="news" class="sr-only" role="status">
+      <span key={session.news_key}>{session.news}</span>
+    </p>
     <keys.Help/>
     <toasts.ToastList/>
     // A tooltip would take the Escape that's meant to cancel a drag.
