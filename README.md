@@ -44,7 +44,7 @@ These are **proved** for every input, of the functions in rules/ that the page c
 - **Both layouts.** Tiles take whole cells, never overlap, stay between the sides, and are at least their minimum size. No unlocked tile has free room directly above its whole width. That all holds for the preview during a drag too.
 - **Locks.** Nothing moves, resizes or removes a locked tile, short of unlocking it or replacing the whole dashboard. None is locked below row 500.
 - **Dragging.** The held tile gets the columns and the size that the pull asks for, as far as the sides and its limits allow, and a resize stops at a locked tile. No tile is lost, and no other changes size. The preview depends only on where the tile is wanted now, and on the layout when that move or resize began, or when the tile last came back.
-- **Steering back.** When a key or the pointer takes the held tile to the very place and size that it has in the dashboard, the preview is that dashboard's wide layout. A drop with every tile where it was changes nothing, and leaves Undo and Redo as they were.
+- **Steering back.** When a key or the pointer pulls the held tile back to the very place and size that it was picked up with, every tile is back. Just rising to that place doesn't count. A drop with every tile where it was changes nothing, and leaves Undo and Redo as they were.
 - **Ending a drag.** A drag changes only a preview, so canceling it or undoing it leaves every position as it was. A drop keeps exactly the preview, and the narrow layout's number of columns. Replacing the dashboard ends the drag, and gives just the new dashboard.
 - **Other edits.** Adding or locking a tile, or setting its minimum, does that and changes nothing else in the wide layout. After a removal or an unlock, tiles only go straight up.
 - **Undo** right after a change or a drop brings back the dashboard that it replaced. Redo with nothing to redo does nothing, even during a drag.
