@@ -11,7 +11,7 @@ It's written in Stet, whose pages are experimental. It has only been tried in Ch
 ## Using it
 
 - **Move** a tile by dragging it, and **resize** it by its sides or bottom. An outline shows where it will land, and Escape cancels. A finger rests on a tile to lift it, and taps it to get its grips.
-- **Click** a tile to lock it, remove it, or set its size and its minimum size.
+- **Click** a tile, in either layout, to lock it, remove it, or set its size, its minimum size and its narrow settings.
 - **With keys,** arrows move the focused tile, Shift and arrows resize it, and Enter drops it. `?` lists the rest. A button that turns off keeps the focus until you leave it.
 - **Add tile** offers fifteen tiles, one of each, and **Start from** has ready-made dashboards.
 - **Save** gives both layouts as text, and **Load** takes text or a file. The browser also keeps your latest dashboard. If that copy turns unreadable, an open page warns you, keeps its dashboard and saves it at the next change. Undo goes back through every change since the page was opened, or since another tab changed it. A screen reader is told what each Undo or Redo changed.
@@ -26,14 +26,32 @@ The text can be edited by hand, and any Unicode space counts as a plain one. Loa
       orders      at 1,1    size 4x2
       incidents   at 1,3    size 4x4
 
+## Tailoring the narrow layout
+
+Each tile has three settings, which go with its other controls. None of them moves or resizes a wide tile.
+
+- **Wide only** leaves it out of the narrow layout, where the others keep their wide numbers. Its minimum then doesn't limit the narrow columns. Leaving it out never changes their number, and bringing it back widens them if it must, and says so. It keeps its other two settings.
+- **Full width** gives it all of the narrow columns.
+- **Narrow height** is Automatic, or a number from its minimum height to 12, which stands in for its wide height. Raising the minimum past that number raises it too, and lowering the minimum doesn't.
+
+Narrow tiles that are side by side fill the width and share one height, and none may ask to be more than half again as tall as another. An automatic tile may stretch to match its neighbor. One with a set height never does, so the later tile goes below.
+
+Settings can be changed on a locked tile, and last through every edit but removing it. Added tiles and the ready-made dashboards have none. Each change is one Undo step, with all that it caused, and is announced. A wide tile that has settings is marked. The narrow pane gives its size, and lists the wide-only tiles, each with a button that brings it back.
+
+In the text, settings end a tile's wide line:
+
+    stock at 7,1 size 6x4 min 4x3 locked wide-only full-width narrow-height 5
+
+Save writes those that are set, in that order, and gives a wide-only tile no narrow line. Load takes them and `locked` in any order. It refuses an unknown or repeated word, and a height that's missing or out of range. Narrow lines set nothing, and one for a wide-only tile counts as differing from the result.
+
 ## Where the brief was open
 
 - **A lock holds a place in the wide layout only.** In the narrow one the reading order wins, since a locked tile's wide place may not exist there. Undo, Load and Start from replace the whole dashboard, locks and all.
-- **The narrow layout is always derived,** and can't be arranged by itself. It has 2 to 8 columns, and its tiles stretch to fill each row. Load keeps its number of columns, works out its places again, and says so if any narrow line differs from them.
+- **The narrow layout is always derived,** from the wide one and the tiles' settings, and can't be dragged. It has 2 to 8 columns, and its tiles stretch to fill each row. Load keeps its number of columns, works out its places again, and says so if any narrow line differs from them.
 - **Reading order** goes by top left corners, from the top down and then from left to right. Each tile shows its number. Tab stops once at each wide tile in that order, and drops a held one. In a browser that lacks `moveBefore`, a tile whose number changes may jump and not slide, except during a pointer's drag.
 - **With keys, going from moving to resizing starts from the preview,** and so does going back, so a resize doesn't undo a swap.
 - **Steering a held tile back to its old place and size puts every tile back,** and dropping it there makes no Undo step. So does bringing it back a few rows off, if it lands there without passing a neighbor. A tile that's pulled past a neighbor, and only rises to its old place, still swaps.
-- **A minimum wins over the number of columns.** Too few can't be chosen, and a tile that needs more widens the narrow layout.
+- **A minimum wins over the number of columns.** Too few can't be chosen, and a shown tile that needs more widens the narrow layout.
 - **There are no kept versions, and no prompts.** Another tab's change empties Undo, opening a file replaces Load's text, and a browser that's killed may lose the latest changes.
 - **Limits:** a minimum is from 2 × 2 to 8 × 8, a tile is at most 12 rows high, and none can be locked below row 500. Load opens no file of over 100,000 bytes.
 
