@@ -89,8 +89,8 @@ fn Measure.stepped(self, tile: Tile, step: Int) -> Tile? {
     :width | :height if tile.is_locked => return none
     :width => Tile { ..tile, area: grown_by(tile, step, 0, wide) }
     :height => Tile { ..tile, area: grown_by(tile, 0, step, wide) }
-    :min_width => Tile { ..tile, min_width: try Minimum.of(tile.min_width + step) }
-    :min_height => Tile { ..tile, min_height: try Minimum.of(tile.min_height + step) }
+    :min_width => tile.with_minimum(try Minimum.of(tile.min_width + step), tile.min_height)
+    :min_height => tile.with_minimum(tile.min_width, try Minimum.of(tile.min_height + step))
   }
 
   if changed != tile and changed.fits(wide_columns) { changed } else { none }

@@ -9,7 +9,7 @@ import ./promises {
   locked_tiles_stay, none_overlap, tiles_only_rise,
 }
 import ./push
-import ./tile { Minimum, Tile, Tiles, max_height, reading_order, wide_columns, without }
+import ./tile { Minimum, Settings, Tile, Tiles, max_height, reading_order, wide_columns, without }
 
 // Tiles can leapfrog down the page by way of locks, so something has to limit its length.
 pub const lockable_rows = 500
@@ -143,6 +143,7 @@ pub fn Layout.add(edit self, metric: Metric) {
       and not it.is_locked
       and (it.area.width, it.area.height) == metric.size
       and (it.min_width, it.min_height) == metric.minimum
+      and it.settings == Settings { is_wide_only: false, is_full_width: false, narrow_height: none }
   }
 
   if @tiles.has(metric) { return }
@@ -215,20 +216,51 @@ pub fn Layout.unlock(edit self, metric: Metric) {
   @tiles = settle(wanted)
 }
 
-// It does nothing if the tile is smaller than that now.
+// It does nothing if the tile is smaller than that now. A set narrow height rises if it has to.
 pub fn Layout.set_minimum(edit self, metric: Metric, min_width: Minimum, min_height: Minimum) {
   claim never panics
   claim terminates
   claim have_same_metrics(old @tiles, @tiles)
   claim every other, tile in old @tiles {
     if other == metric and min_width <= tile.area.width and min_height <= tile.area.height {
-      @tiles.get(other) == Tile { ..tile, min_width, min_height }
+      @tiles.get(other) is some(it)
+        and it == Tile { ..tile, min_width, min_height, settings: it.settings }
+        and is_raised_to(min_height, tile.settings, it.settings)
     } else {
       @tiles.get(other) == tile
     }
   }
 
   tile = @tiles.get(metric) else return
-  changed = Tile { ..tile, min_width, min_height }
+  changed = tile.with_minimum(min_width, min_height)
   if changed.fits(wide_columns) { @tiles[metric] = changed }
+}
+
+spec fn is_raised_to(minimum: Minimum, before: Settings, after: Settings) -> Bool {
+  if before.narrow_height is some(height) and height < minimum {
+    after == Settings { ..before, narrow_height: minimum }
+  } else {
+    after == before
+  }
+}
+
+// It does nothing if the narrow height is below the tile's minimum. A lock doesn't stop it.
+pub fn Layout.tailor(edit self, metric: Metric, settings: Settings) {
+  claim never panics
+  claim terminates
+  claim have_same_metrics(old @tiles, @tiles)
+  claim every other, tile in old @tiles {
+    if other == metric and (settings.narrow_height else 12) >= tile.min_height {
+      @tiles.get(other) == Tile { ..tile, settings }
+    } else {
+      @tiles.get(other) == tile
+    }
+  }
+
+  // Improving the narrow layout never spoils the wide one.
+  claim every other, tile in old @tiles { @tiles.get(other)?.area == tile.area }
+
+  tile = @tiles.get(metric) else return
+  if settings.narrow_height is some(height) and height < tile.min_height { return }
+  @tiles[metric] = Tile { ..tile, settings }
 }

@@ -45,3 +45,29 @@ test "a lock below row 500 makes no layout" {
   tiles[named('a')].area.y = 500
   expect Layout.settled(tiles) is none
 }
+
+test "a narrow height is never below the minimum, and stays up when that goes down again" {
+  var layout = layout_of(["AA", "AA", "AA", "AA"])
+  layout.tailor(named('a'), Settings { narrow_height: 3 })
+  for (minimum, height) in [(3, 3), (4, 4), (3, 4)] {
+    layout.set_minimum(named('a'), 2, minimum)
+    layout.tailor(named('a'), Settings { narrow_height: 2 })
+    expect layout.tiles[named('a')].settings.narrow_height == height
+  }
+}
+
+test "settings last through a swap, a resize and a lock, but not a removal" {
+  settings = Settings { is_wide_only: true, is_full_width: true, narrow_height: 5 }
+  var layout = layout_of(["aabb", "aabb"])
+  layout.tailor(named('a'), settings)
+  layout.place(named('b'), Area(0, 0, 2, 2))
+  layout.place(named('a'), Area(2, 0, 3, 7))
+  layout.lock(named('a'))
+  layout.unlock(named('a'))
+  expect layout.tiles[named('a')].settings == settings
+  expect layout.tiles[named('b')].settings == Settings {}
+
+  layout.remove(named('a'))
+  layout.add(named('a'))
+  expect layout.tiles[named('a')].settings == Settings {}
+}

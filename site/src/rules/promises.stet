@@ -81,6 +81,7 @@ pub spec fn are_alike(a: Tile, b: Tile) -> Bool {
     and a.min_width == b.min_width
     and a.min_height == b.min_height
     and a.is_locked == b.is_locked
+    and a.settings == b.settings
 }
 
 // Whether a tile is as it was, or has gone straight up.

@@ -7,7 +7,22 @@ pub const max_height = 12
 // Nothing can be read in less than two cells, and the widest narrow layout has eight columns.
 pub type Minimum = Int where 2 <= it <= 8
 
-pub data Tile { area: Area, min_width: Minimum, min_height: Minimum, is_locked: Bool = false }
+pub type NarrowHeight = Int where 2 <= it <= max_height
+
+// How a tile is tailored in the narrow layout. A height of none is automatic.
+pub data Settings {
+  is_wide_only: Bool = false,
+  is_full_width: Bool = false,
+  narrow_height: NarrowHeight? = none,
+}
+
+pub data Tile {
+  area: Area,
+  min_width: Minimum,
+  min_height: Minimum,
+  is_locked: Bool = false,
+  settings: Settings = Settings {},
+} where min_height <= (settings.narrow_height else max_height)
 
 pub type Tiles = Map<Metric, Tile>
 
@@ -27,6 +42,12 @@ pub fn Tile.fits(self, columns: Int) -> Bool {
 
 pub fn Tile.can_shrink_to(self, width: Int, height: Int) -> Bool {
   @min_width <= width and @min_height <= height
+}
+
+// A set narrow height rises with the minimum if it has to.
+pub fn Tile.with_minimum(self, min_width: Minimum, min_height: Minimum) -> Tile {
+  narrow_height: NarrowHeight? = @settings.narrow_height.map(height => max(height, min_height))
+  Tile { ..self, min_width, min_height, settings: Settings { ..@settings, narrow_height } }
 }
 
 pub fn Tile.in_row(self, y: Size) -> Tile { Tile { ..self, area: Area { ..@area, y } } }
