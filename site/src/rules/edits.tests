@@ -4,7 +4,7 @@ import ./catalog { Metric }
 import ./gravity { sink }
 import ./layout { Layout }
 import ./pictures { expect_sound }
-import ./tile { Minimum, Tile, Tiles }
+import ./tile { Minimum, Settings, Tile, Tiles }
 
 pub type Column = Int where 0 <= it < 12
 pub type Row = Int where 0 <= it < 30
@@ -18,6 +18,7 @@ pub type Edit =
   | add(Metric)
   | remove(Metric)
   | limit(Metric, Minimum, Minimum)
+  | tailor(Metric, Settings)
 
 // Most tiles start near the top, where they meet. Some start around the last row that can be
 // locked.
@@ -30,6 +31,7 @@ pub data Seed {
   size: (Extent, Extent),
   minimum: (Minimum, Minimum),
   is_locked: Bool,
+  settings: Settings?,
 }
 
 // Any tiles at any sizes, as loaded text could give, and then some edits.
@@ -45,10 +47,11 @@ fn seeded_layout(seeds: [Seed]) -> Layout {
     area = sink(Area(min(seed.x, 12 - width), y, width, height), tiles)
     tiles[seed.metric] = Tile {
       area,
-      min_width,
-      min_height,
+      min_width: 2,
+      min_height: 2,
       is_locked: seed.is_locked and area.y < 500,
-    }
+      settings: seed.settings else Settings {},
+    }.with_minimum(min_width, min_height)
   }
 
   Layout.settled(tiles) else panic("each tile was put in free room")
@@ -69,6 +72,7 @@ pub fn longest_layout() -> Layout {
     size: (12, 12),
     minimum: (8, 8),
     is_locked: true,
+    settings: none,
   }))
 }
 
@@ -93,12 +97,18 @@ fn apply(edit layout: Layout, change: Edit) {
     :add(metric) => layout.add(metric)
     :remove(metric) => layout.remove(metric)
     :limit(metric, width, height) => layout.set_minimum(metric, width, height)
+    :tailor(metric, settings) => layout.tailor(metric, settings)
   }
 }
 
 pub fn layout_after(changes: [Edit]) -> Layout {
   var layout = full_layout()
   for change in changes { apply(edit layout, change) }
+  layout
+}
+
+pub fn untailored(take layout: Layout) -> Layout {
+  for metric in Metric.all { layout.tailor(metric, Settings {}) }
   layout
 }
 
@@ -122,4 +132,14 @@ test "every edit returns, and keeps the rules cell by cell" (changes: List<Edit>
 
 test "edits keep the rules whatever tiles they begin with" (recipe: Recipe) {
   expect_edits_keep_rules(seeded_layout(recipe.seeds), recipe.changes)
+}
+
+test "edits do the same to the wide layout, with or without settings" (recipe: Recipe) {
+  var tailored = seeded_layout(recipe.seeds)
+  for change in recipe.changes {
+    var plain = untailored(tailored)
+    if change is not :tailor(_, _) { apply(edit plain, change) }
+    apply(edit tailored, change)
+    expect untailored(tailored) == plain
+  }
 }

@@ -1,7 +1,7 @@
 // A dashboard as text that people can read and edit. Places count from 1, as they do on the page.
 //
 //     wide 12 columns
-//       orders      at 4,1    size 3x2    min 2x2  locked
+//       orders      at 4,1    size 3x2    min 2x2  locked full-width
 //     narrow 4 columns
 //       orders      at 1,1    size 4x2
 import ./area { Area }
@@ -9,14 +9,14 @@ import ./bounds { farthest_row }
 import ./catalog { Metric }
 import ./dashboard { Dashboard, NarrowColumns, fewest_columns, most_columns, narrows_alike }
 import ./layout { Layout, lockable_rows }
-import ./line { pair, wide_words }
+import ./line { ending_words, pair, wide_words }
 import ./listing { Listing }
 import ./promises {
   are_apart, are_sound, end_by, gaps_are_closed, have_same_metrics, locked_tiles_stay, may_take,
   tiles_only_rise,
 }
 import ./spelling { is_printable_ascii, words_in }
-import ./tile { Minimum, Tile, Tiles, max_height, wide_columns }
+import ./tile { Minimum, NarrowHeight, Settings, Tile, Tiles, max_height, wide_columns }
 
 pub fn write(dashboard: Dashboard) -> Text {
   claim never panics
@@ -268,12 +268,51 @@ fn read_wide_tile(words: [Str]) -> Tile {
     }
   }
 
-  is_locked = words.last() == "locked"
-  description = if is_locked { words[..words.size - 1] } else { words }
-  [_, "at", place, "size", size, "min", minimum] =
-    description else refuse("A wide tile is written as “orders at 1,1 size 3x2 min 2x2”.")
+  [_, "at", place, "size", size, "min", minimum, ..] =
+    words else refuse("A wide tile is written as “orders at 1,1 size 3x2 min 2x2”.")
   (min_width, min_height) = read_minimum(minimum)
-  Tile { area: read_area(place, size), min_width, min_height, is_locked }
+  (is_locked, settings) = read_ending(words[7..], min_height)
+  Tile { area: read_area(place, size), min_width, min_height, is_locked, settings }
+}
+
+// Reads the words that end a wide tile's line, which say whether it's locked and give its settings.
+fn read_ending(words: [Str], min_height: Minimum) -> (Bool, Settings) {
+  claim if succeeds { min_height <= (result.1.narrow_height else 12) }
+  claim every saved: (Bool, Settings) {
+    if words == ending_words(saved.0, saved.1) and min_height <= (saved.1.narrow_height else 12) {
+      succeeds and result == saved
+    }
+  }
+
+  var settings = Settings {
+    is_wide_only: words.has("wide-only"),
+    is_full_width: words.has("full-width"),
+  }
+
+  if words.find("narrow-height") is some(at) {
+    settings.narrow_height = read_narrow_height(words.get(at + 1), min_height)
+  }
+
+  refuse_stray_words(words)
+  (words.has("locked"), settings)
+}
+
+fn read_narrow_height(word: Str?, min_height: Minimum) -> NarrowHeight {
+  if word?.to_int() is some(height) and min_height <= height <= max_height { return height }
+  refuse("“narrow-height” needs a number from {min_height} to {max_height} for this tile.")
+}
+
+fn refuse_stray_words(words: [Str]) {
+  for i, word in words {
+    if i > 0 and words[i - 1] == "narrow-height" { continue }
+    if word is not "locked" | "wide-only" | "full-width" | "narrow-height" {
+      refuse(
+        "“{word.first_bytes(30)}” isn't one of locked, wide-only, full-width and narrow-height."
+      )
+    }
+
+    if words[..i].has(word) { refuse("“{word}” is given twice.") }
+  }
 }
 
 fn read_metric(name: Str) -> Metric {

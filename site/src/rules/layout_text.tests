@@ -98,7 +98,8 @@ expect about("weather at 4,1 size 2x2 min 2x2").starts_with("3: There's no tile 
 expect about("staff at {each("0,1", "4.5,1", "4,-1", "4,99999999999999999999")} size 2x2 min 2x2")
   .starts_with("3: A place")
 
-expect about("staff at 4,1 size 2x2 min 2x2 lockd").starts_with("3: A wide tile is written as")
+expect about("staff at 4,1 size 2x2 locked").starts_with("3: A wide tile is written as")
+expect about("staff at 4,1 size 2x2 min 2x2 lockd").starts_with("3: “lockd” isn't one of locked,")
 expect complaint("").starts_with("0: There's no layout here.")
 expect complaint("\n[1, 2]").starts_with("2: A layout begins with")
 expect complaint("wide 12 columns\norders at 1,1 size 3x2 min 2x2").ends_with("It may be cut off.")
@@ -153,4 +154,27 @@ test "the narrow layout is said to be redone just if some line differs from it" 
     expect read("{head}columns\n{listed}")
       == Reading { dashboard, closed_gaps: false, redid_narrow: differs }
   }
+}
+
+test "the lock and the settings load in any order, and are saved in one" {
+  var unused: List<Text> = ["locked", "wide-only", "Full-Width", "narrow-height 5"], ending = ""
+  while not unused.is_empty() { ending.add(" {unused.remove(each(0..unused.size))}") }
+  loaded = read("wide 12 columns\nstock at 7,1 size 6x4 min 4x3{ending}\nnarrow 4 columns")
+  expect write(loaded.dashboard).lines()[2]
+    == "  stock       at 7,1    size 6x4    min 4x3  locked wide-only full-width narrow-height 5"
+}
+
+fn about_ending(ending: Str) -> Text { about("staff at 4,1 size 2x4 min 2x3 {ending}") }
+
+expect about_ending("narrow-height {each(3, 12)}") == "none"
+
+expect about_ending("narrow-height {each("", "2", "13", "-4", "4.5", "locked", "# 4")}")
+  == "3: “narrow-height” needs a number from 3 to 12 for this tile."
+
+expect about_ending("narrow-height 4 4").starts_with("3: “4” isn't one of")
+
+test "a word that's repeated is refused" {
+  part = each("locked", "wide-only", "full-width", "narrow-height 4")
+  expect about_ending("locked wide-only full-width narrow-height 4 {part}")
+    == "3: “{part.cut(' ').0}” is given twice."
 }

@@ -3,7 +3,7 @@ import ./area { Area }
 import ./catalog { Metric }
 import ./dashboard { NarrowColumns }
 import ./spelling { followed_by, padded, is_one_line, is_plain, is_word, words_in }
-import ./tile { Tile, wide_columns }
+import ./tile { Settings, Tile, wide_columns }
 
 pub type Line =
   | legend
@@ -25,8 +25,21 @@ pub spec fn Line.words(self) -> List<List<u8>> {
 }
 
 pub spec fn wide_words(metric: Metric, tile: Tile) -> List<List<u8>> {
-  words = placement_words(metric, tile.area) + ["min", pair(tile.min_width, 'x', tile.min_height)]
-  if tile.is_locked { words + ["locked"] } else { words }
+  placement_words(metric, tile.area)
+    + ["min", pair(tile.min_width, 'x', tile.min_height)]
+    + ending_words(tile.is_locked, tile.settings)
+}
+
+pub spec fn ending_words(is_locked: Bool, settings: Settings) -> List<List<u8>> {
+  flags = word_if(is_locked, "locked")
+    + word_if(settings.is_wide_only, "wide-only")
+    + word_if(settings.is_full_width, "full-width")
+  height = settings.narrow_height else return flags
+  flags + ["narrow-height", signed_decimal(height)]
+}
+
+spec fn word_if(is_set: Bool, word: [u8]) -> List<List<u8>> {
+  if is_set { [word] } else { [] }
 }
 
 spec fn placement_words(metric: Metric, area: Area) -> List<List<u8>> {
@@ -91,7 +104,21 @@ fn wide_placement(metric: Metric, tile: Tile) -> Text {
 
   text =
     with_pair(padded(placement(metric, tile.area), 35), "min", tile.min_width, 'x', tile.min_height)
-  if tile.is_locked { followed_by(padded(text, 44), "locked") } else { text }
+  if not tile.is_locked and tile.settings == Settings {} { return text }
+  with_ending(padded(text, 44), tile.is_locked, tile.settings)
+}
+
+fn with_ending(start: Str, is_locked: Bool, settings: Settings) -> Text {
+  proved require is_plain(start)
+  claim is_plain(result)
+  claim words_in(result) == words_in(start) + ending_words(is_locked, settings)
+
+  var text: Text = start
+  if is_locked { text = followed_by(text, "locked") }
+  if settings.is_wide_only { text = followed_by(text, "wide-only") }
+  if settings.is_full_width { text = followed_by(text, "full-width") }
+  height = settings.narrow_height else return text
+  followed_by(followed_by(text, "narrow-height"), "{height}")
 }
 
 fn with_pair(text: Str, label: Str, first: Int, separator: Ascii, second: Int) -> Text {

@@ -8,12 +8,12 @@ pub spec fn words_in(line: [u8]) -> List<List<u8>> {
 }
 
 pub spec fn is_word(text: [u8]) -> Bool {
-  text.size > 0 and every c in text { c is 'a'..='z' | '0'..='9' | '_' | ',' }
+  text.size > 0 and every c in text { c is 'a'..='z' | '0'..='9' | '_' | ',' | '-' }
 }
 
 // Whether `text` has only such words and spaces.
 pub spec fn is_plain(text: [u8]) -> Bool {
-  every c in text { c is 'a'..='z' | '0'..='9' | '_' | ',' | ' ' }
+  every c in text { c is 'a'..='z' | '0'..='9' | '_' | ',' | '-' | ' ' }
 }
 
 pub spec fn is_one_line(text: [u8]) -> Bool {
