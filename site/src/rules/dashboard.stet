@@ -5,7 +5,7 @@ import ./layout { Layout }
 import ./narrow
 import ./promises {
   are_between_sides, end_by, gaps_are_closed, have_same_metrics, keep_their_minimums, none_overlap,
-  read_in_same_order,
+  obey_their_settings, read_in_same_order,
 }
 import ./tile { Tiles }
 
@@ -38,6 +38,7 @@ pub fn Dashboard.narrow(self) -> Tiles {
   claim none_overlap(result) and are_between_sides(result, @narrow_columns)
   claim keep_their_minimums(@wide.tiles, result) and end_by(result, most_rows)
   claim have_same_metrics(@wide.tiles, result) and read_in_same_order(@wide.tiles, result)
+  claim obey_their_settings(@wide.tiles, result, @narrow_columns)
 
   // No lock excuses a gap here.
   claim gaps_are_closed(result) and every _, tile in result { not tile.is_locked }

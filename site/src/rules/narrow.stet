@@ -4,8 +4,9 @@ import ./catalog { Metric }
 import ./dashboard { NarrowColumns }
 import ./layout { Layout }
 import ./promises {
-  are_between_sides, end_by, gaps_are_closed, have_same_metrics, is_read_before, is_reading_order,
-  keep_their_minimums, may_take, none_overlap, read_in_same_order,
+  are_between_sides, end_by, gaps_are_closed, have_same_metrics, is_as_set, is_read_before,
+  is_reading_order, keep_their_minimums, may_take, none_overlap, obey_their_settings,
+  read_in_same_order,
 }
 import ./narrow_sizes { Proposal }
 import ./shelves { Shelves }
@@ -19,6 +20,7 @@ pub fn reflow(wide: Layout, columns: NarrowColumns) -> Tiles {
   claim have_same_metrics(wide.tiles, result)
   claim read_in_same_order(wide.tiles, result)
   claim keep_their_minimums(wide.tiles, result)
+  claim obey_their_settings(wide.tiles, result, columns)
   claim none_overlap(result)
   claim are_between_sides(result, columns)
   claim gaps_are_closed(result) and end_by(result, most_rows)
@@ -45,6 +47,7 @@ fn shelve(order: [Metric], tiles: [Tile], columns: NarrowColumns) -> Tiles {
     result.get(order[i]) is some(it)
       and it.area.width >= tile.min_width
       and it.area.height >= tile.min_height
+      and is_as_set(it.area, tile, columns)
   }
 
   claim none_overlap(result) and are_between_sides(result, columns)
@@ -62,6 +65,7 @@ fn shelve(order: [Metric], tiles: [Tile], columns: NarrowColumns) -> Tiles {
       shelves.tiles.get(order[done]) is some(it)
         and it.area.width >= tiles[done].min_width
         and it.area.height >= tiles[done].min_height
+        and is_as_set(it.area, tiles[done], columns)
     }
 
     invariant every later in 0..i {
@@ -125,23 +129,34 @@ proof fn has_one_order(one: Tiles, order: [Metric], other: Tiles, other_order: [
   same_members_sorted(order, other_order, (a, b) => comes_first(one, a, b))
 }
 
-// Brings a proposed size up to the tile's minimum. If the next tile wouldn't fit beside it, it
-// takes the rest of the shelf.
+// Holds a proposed size to the tile's minimum and its settings. If the next tile couldn't go beside
+// it, it takes the rest of the shelf.
 fn corrected(proposal: Proposal, tile: Tile, next: Tile?, shelves: Shelves) -> Proposal {
   proved require shelves.has_room_for(tile)
-  claim tile.can_shrink_to(result.width, result.height) and result.width <= shelves.room()
+  claim tile.suits(result.width, result.height, shelves.columns) and result.width <= shelves.room()
   claim result.height
-    == if shelves.is_shelf_empty() { max(proposal.height, tile.min_height) } else { shelves.height }
-  claim result.width == shelves.room()
-    or (next is some(it) and it.can_shrink_to(shelves.room() - result.width, result.height))
+    == if shelves.is_shelf_empty() {
+      tile.settings.narrow_height else max(proposal.height, tile.min_height)
+    } else {
+      shelves.height
+    }
 
-  width = max(proposal.width, tile.min_width)
+  claim result.width == shelves.room()
+    or (next is some(it)
+      and it.suits(shelves.room() - result.width, result.height, shelves.columns))
+
+  width = if tile.settings.is_full_width {
+    shelves.columns
+  } else {
+    max(proposal.width, tile.min_width)
+  }
+
   height = if shelves.is_shelf_empty() {
-    max(proposal.height, tile.min_height)
+    tile.settings.narrow_height else max(proposal.height, tile.min_height)
   } else {
     shelves.height
   }
 
-  next_fits = next is some(it) and it.can_shrink_to(shelves.room() - width, height)
+  next_fits = next is some(it) and it.suits(shelves.room() - width, height, shelves.columns)
   Proposal { width: if next_fits { width } else { shelves.room() }, height }
 }

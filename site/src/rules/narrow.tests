@@ -1,8 +1,11 @@
 import ./edits { Edit, Recipe, layout_after }
 import ./pictures { doubled, expect_sound, layout_of, picture }
+import ./tile { Settings }
 
-fn narrowed(rows: [Text], columns: Int) -> List<Text> {
-  layout = layout_of(rows)
+// `settings` are for "a", "b" and so on.
+fn narrowed(rows: [Text], columns: Int, settings: [Settings] = []) -> List<Text> {
+  var layout = layout_of(rows)
+  for i, its in settings { layout.tailor(Metric.all[i], its) }
   if layout.tiles.any((_, tile) => tile.min_width > columns) { panic("too few columns") }
   picture(reflow(layout, columns))
 }
@@ -24,6 +27,20 @@ test "a short tile is stretched to its neighbor's height, but not to twice its o
 
 test "a locked tile takes its turn in the reading order, and leaves no gap" {
   expect narrowed(doubled(["....bb", "", "AA"]), 2) == doubled(["bb", "aa"])
+}
+
+test "a full-width tile has its rows to itself" {
+  expect narrowed(doubled(["bbaaccdd"]), 4, [Settings { is_full_width: true }])
+    == doubled(["bbbb", "aaaa", "ccdd"])
+}
+
+test "an automatic tile stretches to a set height, but one that's set never stretches" {
+  (two, three) = (Settings { narrow_height: 2 }, Settings { narrow_height: 3 })
+  expect narrowed(doubled(["aabb"]), 4, [three]) == ["aabb", "aabb", "aabb"]
+  expect narrowed(doubled(["bbaa"]), 4, [three]) == ["bbaa", "bbaa", "bbaa"]
+  expect narrowed(doubled(["aabb"]), 4, [three, three]) == ["aabb", "aabb", "aabb"]
+  expect narrowed(doubled(["aabb"]), 4, [three, two]) == ["aaaa", "aaaa", "aaaa", "bbbb", "bbbb"]
+  expect narrowed(["aabb", "aabb", "aabb"], 4, [two]) == ["aaaa", "aaaa", "bbbb", "bbbb", "bbbb"]
 }
 
 expect narrowed([], 2).is_empty()

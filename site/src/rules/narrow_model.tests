@@ -7,13 +7,19 @@ import ./layout { Layout }
 import ./tile { Tiles }
 
 // The size that a tile asks for, before it's stretched.
-data Wish { metric: Metric, wide: Area, width: Int, height: Int }
+data Wish { metric: Metric, wide: Area, width: Int, height: Int, may_stretch: Bool }
 
 fn wishes(tiles: Tiles, columns: Int) -> List<Wish> {
   var all = List<Wish>()
   for metric, tile in tiles {
     width = max(tile.min_width, tile.area.width * columns / 12)
-    all.push(Wish { metric, wide: tile.area, width, height: tile.area.height })
+    var wish = Wish { metric, wide: tile.area, width, height: tile.area.height, may_stretch: true }
+    if tile.settings.is_full_width { wish.width = columns }
+    if tile.settings.narrow_height is some(height) {
+      wish = Wish { ..wish, height, may_stretch: false }
+    }
+
+    all.push(wish)
   }
 
   all.sorted_by(wish => (wish.wide.y, wish.wide.x))
@@ -24,7 +30,9 @@ fn tallest(row: [Wish]) -> Int {
 }
 
 fn may_share(row: [Wish], columns: Int) -> Bool {
-  row.sum(wish => wish.width) <= columns and row.all(wish => tallest(row) * 2 <= wish.height * 3)
+  row.sum(wish => wish.width) <= columns
+    and row.all(wish => tallest(row) * 2 <= wish.height * 3)
+    and row.all(wish => wish.may_stretch or wish.height == tallest(row))
 }
 
 fn rows_of(all: [Wish], columns: Int) -> List<List<Wish>> {

@@ -37,18 +37,25 @@ spec fn are_shelves(shelves: [List<Tile>], tile_count: Int) -> Bool {
   shelves.sum(shelf => shelf.size) == tile_count and every shelf in shelves { is_shelf(shelf) }
 }
 
-// A tile has the same share of the narrow grid as of the wide one, unless that's below its minimum.
+// A tile has the same share of the narrow grid as of the wide one, unless that's below its minimum
+// or it's set to the full width.
 fn scaled_width(tile: Tile, columns: NarrowColumns) -> Int {
+  if tile.settings.is_full_width { return columns }
   max(tile.min_width, tile.area.width * columns / wide_columns)
 }
 
-// Tiles on a shelf get one height, so none may be more than half again as tall as another.
+fn wanted_height(tile: Tile) -> Int { tile.settings.narrow_height else tile.area.height }
+
+// An automatic tile may stretch to half again its height. One with a set height never does.
+fn greatest_height(tile: Tile) -> Int { tile.settings.narrow_height else (tile.area.height * 3 / 2) }
+
+// Tiles on a shelf get one height, so each has to be able to match the others.
 fn can_share_shelf(tiles: [Tile], columns: NarrowColumns) -> Bool {
   proved require is_shelf(tiles)
   claim never panics
 
   tiles.sum(tile => scaled_width(tile, columns)) <= columns
-    and tiles.all(a => tiles.all(b => a.area.height * 2 <= b.area.height * 3))
+    and tiles.all(a => tiles.all(b => wanted_height(a) <= greatest_height(b)))
 }
 
 fn fill_shelves(tiles: [Tile], columns: NarrowColumns) -> List<List<Tile>> {
@@ -96,7 +103,7 @@ fn stretch(shelf: [Tile], columns: NarrowColumns) -> List<Proposal> {
   claim never panics
   claim result.size == shelf.size and every it in result { is_modest(it) }
 
-  height = shelf.map(tile => tile.area.height).max() else return []
+  height = shelf.map(wanted_height).max() else return []
   var widths = shelf.map(tile => scaled_width(tile, columns))
   prove widths.size <= most_tiles and every width in widths { 0 <= width <= 8 }
   for used in widths.sum()..columns {

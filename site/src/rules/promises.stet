@@ -124,3 +124,13 @@ pub spec fn keep_their_minimums(wide: Tiles, narrow: Tiles) -> Bool {
     tile.area.width >= wide[metric].min_width and tile.area.height >= wide[metric].min_height
   }
 }
+
+// Whether `area` has just the height and the full width that were set for `tile`, if they were.
+pub spec fn is_as_set(area: Area, tile: Tile, columns: Int) -> Bool {
+  (if tile.settings.is_full_width { area.width == columns })
+    and (if tile.settings.narrow_height is some(height) { area.height == height })
+}
+
+pub spec fn obey_their_settings(wide: Tiles, narrow: Tiles, columns: Int) -> Bool {
+  every metric, tile in narrow { is_as_set(tile.area, wide[metric], columns) }
+}

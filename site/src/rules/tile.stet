@@ -44,6 +44,13 @@ pub fn Tile.can_shrink_to(self, width: Int, height: Int) -> Bool {
   @min_width <= width and @min_height <= height
 }
 
+// Whether the tile can go in so much room, at just that height, in a narrow grid of `columns`.
+pub fn Tile.suits(self, room: Int, height: Int, columns: Int) -> Bool {
+  @can_shrink_to(room, height)
+    and (room == columns or not @settings.is_full_width)
+    and height == (@settings.narrow_height else height)
+}
+
 // A set narrow height rises with the minimum if it has to.
 pub fn Tile.with_minimum(self, min_width: Minimum, min_height: Minimum) -> Tile {
   narrow_height: NarrowHeight? = @settings.narrow_height.map(height => max(height, min_height))
