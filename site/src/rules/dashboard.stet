@@ -4,7 +4,7 @@ import ./catalog { Metric }
 import ./layout { Layout }
 import ./narrow
 import ./promises {
-  are_between_sides, end_by, gaps_are_closed, have_same_metrics, keep_their_minimums, none_overlap,
+  are_between_sides, are_enough_columns, end_by, gaps_are_closed, is_shown, keep_their_minimums, leaves_out_just_wide_only, none_overlap,
   obey_their_settings, read_in_same_order,
 }
 import ./tile { Tiles }
@@ -16,18 +16,21 @@ pub type NarrowColumns = Int where fewest_columns <= it <= most_columns
 
 pub type Dashboard { pub readonly wide: Layout, pub readonly narrow_columns: NarrowColumns }
   // Otherwise a tile would have to go below its minimum, or past the narrow grid's side.
-  claim every _, tile in @wide.tiles { tile.min_width <= @narrow_columns }
+  claim are_enough_columns(@narrow_columns, @wide.tiles)
 
-// It has more columns than were asked for only if a tile needs them.
+// It has more columns than were asked for only if a shown tile needs them.
 pub fn Dashboard.new(take wide: Layout, columns: NarrowColumns) -> Dashboard {
   claim never panics
   claim terminates
   claim identical(result.wide, wide) and result.narrow_columns >= columns
   claim result.narrow_columns == columns
-    or any _, tile in wide.tiles { tile.min_width == result.narrow_columns }
+    or any _, tile in wide.tiles { not tile.settings.is_wide_only and tile.min_width == result.narrow_columns }
 
   var narrow_columns = columns
-  for _, tile in wide.tiles { narrow_columns = max(narrow_columns, tile.min_width) }
+  for _, tile in wide.tiles {
+    if tile.is_too_wide_for(narrow_columns) { narrow_columns = tile.min_width }
+  }
+
   Dashboard { wide, narrow_columns }
 }
 
@@ -37,7 +40,7 @@ pub fn Dashboard.narrow(self) -> Tiles {
   claim terminates
   claim none_overlap(result) and are_between_sides(result, @narrow_columns)
   claim keep_their_minimums(@wide.tiles, result) and end_by(result, most_rows)
-  claim have_same_metrics(@wide.tiles, result) and read_in_same_order(@wide.tiles, result)
+  claim leaves_out_just_wide_only(@wide.tiles, result) and read_in_same_order(@wide.tiles, result)
   claim obey_their_settings(@wide.tiles, result, @narrow_columns)
 
   // No lock excuses a gap here.
@@ -58,8 +61,8 @@ pub fn Dashboard.too_wide_for(self, columns: Int) -> List<Metric> {
   claim never panics
   claim terminates
   claim every metric: Metric {
-    result.has(metric) == (@wide.tiles.get(metric) is some(tile) and tile.min_width > columns)
+    result.has(metric) == (is_shown(@wide.tiles, metric) and @wide.tiles[metric].min_width > columns)
   }
 
-  @wide.reading_order().filter(metric => @wide.tiles[metric].min_width > columns)
+  @wide.reading_order().filter(metric => @wide.tiles[metric].is_too_wide_for(columns))
 }

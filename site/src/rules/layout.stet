@@ -6,7 +6,7 @@ import ./gravity { is_free, settle, sink }
 import ./promises {
   are_alike, are_apart, are_between_sides, are_big_enough, are_sound, are_within_limits,
   cannot_rise, end_by, gaps_are_closed, has_only_risen, have_same_metrics, is_reading_order,
-  locked_tiles_stay, none_overlap, tiles_only_rise,
+  is_shown_order, locked_tiles_stay, none_overlap, tiles_only_rise,
 }
 import ./push
 import ./tile { Minimum, Settings, Tile, Tiles, max_height, reading_order, wide_columns, without }
@@ -55,6 +55,16 @@ pub fn Layout.reading_order(self) -> List<Metric> {
 
   proof has_few_tiles(@tiles)
   reading_order(@tiles)
+}
+
+// The tiles that the narrow layout shows, in reading order.
+pub fn Layout.shown_order(self) -> List<Metric> {
+  claim never panics
+  claim terminates
+  claim result.size <= most_tiles
+  claim is_shown_order(result, @tiles)
+
+  @reading_order().filter(metric => not @tiles[metric].settings.is_wide_only)
 }
 
 // Moves or resizes a tile, and the others make room. It lands in the target's columns with the

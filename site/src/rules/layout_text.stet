@@ -12,8 +12,8 @@ import ./layout { Layout, lockable_rows }
 import ./line { ending_words, pair, wide_words }
 import ./listing { Listing }
 import ./promises {
-  are_apart, are_sound, end_by, gaps_are_closed, have_same_metrics, locked_tiles_stay, may_take,
-  tiles_only_rise,
+  are_apart, are_enough_columns, are_sound, end_by, gaps_are_closed, have_same_metrics,
+  locked_tiles_stay, may_take, tiles_only_rise,
 }
 import ./spelling { is_printable_ascii, words_in }
 import ./tile { Minimum, NarrowHeight, Settings, Tile, Tiles, max_height, wide_columns }
@@ -243,7 +243,7 @@ fn Draft.add_wide(edit self, metric: Metric, tile: Tile) {
 fn Draft.begin_narrow(edit self, count: Str) {
   claim identical(@wide, old @wide)
   claim every saved: NarrowColumns {
-    if count == signed_decimal(saved) and (every _, tile in @wide { tile.min_width <= saved }) {
+    if count == signed_decimal(saved) and are_enough_columns(saved, @wide) {
       succeeds and @section == :narrow(saved)
     }
   }
@@ -251,7 +251,7 @@ fn Draft.begin_narrow(edit self, count: Str) {
   columns = NarrowColumns.of(count.to_int() else 0)
     else refuse("The narrow layout has from {fewest_columns} to {most_columns} columns.")
   for metric, tile in @wide {
-    if tile.min_width > columns {
+    if tile.is_too_wide_for(columns) {
       refuse("“{metric.name}” needs at least {tile.min_width} columns.")
     }
   }

@@ -178,3 +178,24 @@ test "a word that's repeated is refused" {
   expect about_ending("locked wide-only full-width narrow-height 4 {part}")
     == "3: “{part.cut(' ').0}” is given twice."
 }
+
+const tailored = """
+  wide 12 columns
+  orders at 1,1 size 3x2 min 2x2 narrow-height 3
+  on_time at 4,1 size 3x2 min 2x2
+  stock at 7,1 size 6x4 min 4x3 narrow-height 5 wide-only locked full-width
+  narrow 2 columns
+  """
+
+test "a wide-only tile needs no narrow columns, and gets no narrow line" {
+  expect write(read(tailored).dashboard).cut_text("\nnarrow 2 columns\n").1
+    == "  orders      at 1,1    size 2x3\n  on_time     at 1,4    size 2x2\n"
+  expect complaint(tailored.replace("wide-only", "")) == "5: “stock” needs at least 4 columns."
+}
+
+test "a narrow line doesn't bring a tile back, and a missing one doesn't leave it out" {
+  reading = read(tailored)
+  expect not reading.redid_narrow
+  expect read("{tailored}\norders at 1,1 size 2x3") == reading
+  expect read("{tailored}\nstock at 1,6 size 2x5") == Reading { ..reading, redid_narrow: true }
+}

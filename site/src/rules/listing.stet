@@ -10,24 +10,26 @@ import ./tile { Tiles }
 pub type Listing {
   pub readonly dashboard: Dashboard,
   pub readonly order: List<Metric>,
+  shown_order: List<Metric>,
   pub readonly narrow: Tiles,
 }
-  claim @order.size <= most_tiles
+  claim @order.size <= most_tiles and @shown_order.size <= most_tiles
   claim every metric: Metric { @order.has(metric) == @dashboard.wide.tiles.has(metric) }
   claim every later in 0..@order.size {
     every earlier in 0..later { @order[earlier] != @order[later] }
   }
-  claim every metric in @order { @dashboard.wide.tiles.has(metric) and @narrow.has(metric) }
+  claim every metric in @order { @dashboard.wide.tiles.has(metric) }
+  claim every metric in @shown_order { @narrow.has(metric) }
   claim are_between_sides(@narrow, 8) and end_by(@narrow, most_rows)
 
 pub fn Listing.new(dashboard: Dashboard) -> Listing {
   claim never panics
   claim identical(result.dashboard, dashboard) and identical(result.narrow, dashboard.narrow())
 
-  Listing { dashboard, order: dashboard.wide.reading_order(), narrow: dashboard.narrow() }
+  Listing { dashboard, order: dashboard.wide.reading_order(), shown_order: dashboard.wide.shown_order(), narrow: dashboard.narrow() }
 }
 
-pub fn Listing.line_count(self) -> Int { 2 * @order.size + 5 }
+pub fn Listing.line_count(self) -> Int { @order.size + @shown_order.size + 5 }
 
 pub fn Listing.line(self, index: Int) -> Line {
   require 0 <= index < @line_count()
@@ -44,7 +46,7 @@ pub fn Listing.line(self, index: Int) -> Line {
   if index == count + 2 { return :blank }
   if index == count + 3 { return :reminder }
   if index == count + 4 { return :narrow_heading(@dashboard.narrow_columns) }
-  metric = @order[index - count - 5]
+  metric = @shown_order[index - count - 5]
   :narrow_tile(metric, @narrow[metric].area)
 }
 

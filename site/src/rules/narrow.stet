@@ -4,9 +4,9 @@ import ./catalog { Metric }
 import ./dashboard { NarrowColumns }
 import ./layout { Layout }
 import ./promises {
-  are_between_sides, end_by, gaps_are_closed, have_same_metrics, is_as_set, is_read_before,
-  is_reading_order, keep_their_minimums, may_take, none_overlap, obey_their_settings,
-  read_in_same_order,
+  are_between_sides, are_enough_columns, end_by, gaps_are_closed, is_as_set, is_read_before,
+  is_reading_order, is_shown_order, keep_their_minimums, leaves_out_just_wide_only, may_take,
+  none_overlap, obey_their_settings, read_in_same_order,
 }
 import ./narrow_sizes { Proposal }
 import ./shelves { Shelves }
@@ -14,10 +14,10 @@ import ./tile { Tile, Tiles }
 
 // Sets the tiles out in reading order, on shelves that each fill the grid's width.
 pub fn reflow(wide: Layout, columns: NarrowColumns) -> Tiles {
-  proved require every _, tile in wide.tiles { tile.min_width <= columns }
+  proved require are_enough_columns(columns, wide.tiles)
   claim never panics
   claim terminates
-  claim have_same_metrics(wide.tiles, result)
+  claim leaves_out_just_wide_only(wide.tiles, result)
   claim read_in_same_order(wide.tiles, result)
   claim keep_their_minimums(wide.tiles, result)
   claim obey_their_settings(wide.tiles, result, columns)
@@ -26,7 +26,7 @@ pub fn reflow(wide: Layout, columns: NarrowColumns) -> Tiles {
   claim gaps_are_closed(result) and end_by(result, most_rows)
   claim every _, tile in result { not tile.is_locked }
 
-  order = wide.reading_order()
+  order = wide.shown_order()
   prove every metric in order { wide.tiles.has(metric) }
   narrow = shelve(order, order.map(metric => wide.tiles[metric]), columns)
   proof keeps_order(wide.tiles, narrow, order)
@@ -93,10 +93,10 @@ fn shelve(order: [Metric], tiles: [Tile], columns: NarrowColumns) -> Tiles {
 }
 
 proof fn keeps_order(wide: Tiles, narrow: Tiles, order: [Metric]) {
-  require is_reading_order(order, wide) and is_reading_order(order, narrow)
-  claim have_same_metrics(wide, narrow) and read_in_same_order(wide, narrow)
+  require is_shown_order(order, wide) and is_reading_order(order, narrow)
+  claim leaves_out_just_wide_only(wide, narrow) and read_in_same_order(wide, narrow)
 
-  prove have_same_metrics(wide, narrow)
+  prove leaves_out_just_wide_only(wide, narrow)
   prove every i, one in order {
     every j, other in order {
       is_read_before(narrow[one].area, narrow[other].area) == (i < j)
@@ -108,11 +108,10 @@ proof fn keeps_order(wide: Tiles, narrow: Tiles, order: [Metric]) {
 // Layouts with the same tiles have the same narrow version, whichever tile was added first.
 pub proof fn reflows_alike(one: Layout, other: Layout, columns: NarrowColumns) {
   require one == other
-  require every _, tile in one.tiles { tile.min_width <= columns }
-  require every _, tile in other.tiles { tile.min_width <= columns }
+  require are_enough_columns(columns, one.tiles) and are_enough_columns(columns, other.tiles)
   claim identical(reflow(one, columns), reflow(other, columns))
 
-  (order, other_order) = (one.reading_order(), other.reading_order())
+  (order, other_order) = (one.shown_order(), other.shown_order())
   has_one_order(one.tiles, order, other.tiles, other_order)
 }
 
@@ -121,7 +120,7 @@ spec fn comes_first(tiles: Tiles, one: Metric, other: Metric) -> Bool {
 }
 
 proof fn has_one_order(one: Tiles, order: [Metric], other: Tiles, other_order: [Metric]) {
-  require one == other and is_reading_order(order, one) and is_reading_order(other_order, other)
+  require one == other and is_shown_order(order, one) and is_shown_order(other_order, other)
   claim order == other_order
 
   prove every metric: Metric { one.get(metric) == other.get(metric) }

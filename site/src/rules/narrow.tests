@@ -29,6 +29,12 @@ test "a locked tile takes its turn in the reading order, and leaves no gap" {
   expect narrowed(doubled(["....bb", "", "AA"]), 2) == doubled(["bb", "aa"])
 }
 
+test "the tiles on either side of a wide-only one close up" {
+  wide_only = Settings { is_wide_only: true, is_full_width: true, narrow_height: 9 }
+  expect narrowed(doubled(["bbaacc"]), 4, [wide_only]) == doubled(["bbcc"])
+  expect narrowed(doubled(["aa"]), 4, [wide_only]).is_empty()
+}
+
 test "a full-width tile has its rows to itself" {
   expect narrowed(doubled(["bbaaccdd"]), 4, [Settings { is_full_width: true }])
     == doubled(["bbbb", "aaaa", "ccdd"])
@@ -56,11 +62,12 @@ fn letters_as_read(tiles: Tiles) -> List<u8> {
 }
 
 fn expect_narrows_well(wide: Layout) {
+  shown = wide.tiles.filter((_, tile) => not tile.settings.is_wide_only)
   for columns in 2..=8 {
-    if wide.tiles.any((_, tile) => tile.min_width > columns) { continue }
+    if shown.any((_, tile) => tile.min_width > columns) { continue }
     narrow = reflow(wide, columns)
     expect_sound(narrow, columns)
-    expect letters_as_read(narrow) == letters_as_read(wide.tiles)
+    expect letters_as_read(narrow) == letters_as_read(shown)
     expect picture(narrow).all(row => row.size == columns and not row.has('.'))
   }
 }

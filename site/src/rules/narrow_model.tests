@@ -2,7 +2,7 @@
 import ./area { Area }
 import ./catalog { Metric }
 import ./dashboard { Dashboard }
-import ./edits { Edit, Recipe, layout_after }
+import ./edits { Edit, Recipe, layout_after, untailored }
 import ./layout { Layout }
 import ./tile { Tiles }
 
@@ -78,11 +78,12 @@ fn modeled(tiles: Tiles, columns: Int) -> Map<Metric, Area> {
 }
 
 fn expect_as_modeled(wide: Layout) {
+  shown = wide.tiles.filter((_, tile) => not tile.settings.is_wide_only)
   for asked in 2..=8 {
     var columns = asked
-    for _, tile in wide.tiles { columns = max(columns, tile.min_width) }
+    for _, tile in shown { columns = max(columns, tile.min_width) }
     dashboard = Dashboard(wide, asked)
-    (narrow, model) = (dashboard.narrow(), modeled(wide.tiles, columns))
+    (narrow, model) = (dashboard.narrow(), modeled(shown, columns))
     expect dashboard.narrow_columns == columns and narrow.size == model.size
     for metric, area in model { expect narrow.get(metric)?.area == area }
   }
@@ -94,4 +95,5 @@ test "a full dashboard narrows as the model does" (changes: List<Edit>) {
 
 test "any tiles at any sizes narrow as the model does" (recipe: Recipe) {
   expect_as_modeled(recipe.layout())
+  expect_as_modeled(untailored(recipe.layout()))
 }

@@ -1,6 +1,7 @@
 // Dashboards to start from.
 import ./dashboard { Dashboard }
 import ./layout_text
+import ./tile { Settings }
 
 const briefing_text: Str = embed "presets/briefing.txt"
 const control_room_text: Str = embed "presets/control_room.txt"
@@ -25,3 +26,4 @@ pub fn Preset.dashboard(self) -> Dashboard {
 }
 
 expect not layout_text.read(each(Preset.all).text()).closed_gaps
+expect each(Preset.all).dashboard().wide.tiles.all((_, tile) => tile.settings == Settings {})

@@ -104,11 +104,34 @@ pub spec fn is_read_before(a: Area, b: Area) -> Bool { a.y < b.y or (a.y == b.y 
 // Whether `order` names each of the tiles once, as they're read.
 pub spec fn is_reading_order(order: [catalog.Metric], tiles: Tiles) -> Bool {
   (every metric: catalog.Metric { order.has(metric) == tiles.has(metric) })
-    and every later in 0..order.size {
-      every earlier in 0..later {
-        is_read_before(tiles[order[earlier]].area, tiles[order[later]].area)
-      }
+    and are_read_in_turn(order, tiles)
+}
+
+pub spec fn are_read_in_turn(order: [catalog.Metric], tiles: Tiles) -> Bool {
+  every later in 0..order.size {
+    every earlier in 0..later {
+      is_read_before(tiles[order[earlier]].area, tiles[order[later]].area)
     }
+  }
+}
+
+pub spec fn is_shown(wide: Tiles, metric: catalog.Metric) -> Bool {
+  wide.get(metric) is some(tile) and not tile.settings.is_wide_only
+}
+
+// Whether `order` names each tile that isn't wide only once, as they're read.
+pub spec fn is_shown_order(order: [catalog.Metric], wide: Tiles) -> Bool {
+  (every metric: catalog.Metric { order.has(metric) == is_shown(wide, metric) })
+    and are_read_in_turn(order, wide)
+}
+
+pub spec fn leaves_out_just_wide_only(wide: Tiles, narrow: Tiles) -> Bool {
+  every metric: catalog.Metric { narrow.has(metric) == is_shown(wide, metric) }
+}
+
+// Whether a narrow layout of so many columns has room for each tile that it shows.
+pub spec fn are_enough_columns(columns: Int, wide: Tiles) -> Bool {
+  every _, tile in wide { tile.settings.is_wide_only or tile.min_width <= columns }
 }
 
 pub spec fn read_in_same_order(wide: Tiles, narrow: Tiles) -> Bool {

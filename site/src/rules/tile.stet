@@ -44,6 +44,10 @@ pub fn Tile.can_shrink_to(self, width: Int, height: Int) -> Bool {
   @min_width <= width and @min_height <= height
 }
 
+pub fn Tile.is_too_wide_for(self, narrow_columns: Int) -> Bool {
+  @min_width > narrow_columns and not @settings.is_wide_only
+}
+
 // Whether the tile can go in so much room, at just that height, in a narrow grid of `columns`.
 pub fn Tile.suits(self, room: Int, height: Int, columns: Int) -> Bool {
   @can_shrink_to(room, height)
