@@ -10,12 +10,17 @@
   --lock: light-dark(#a35f00, #f2b457);
   --lock-soft: light-dark(#fdf1dc, #3a2f1d);
   --bar-height: 3.5rem;
+  --dock-room: 8.5rem;
+
+  /* The dock gets taller as it wraps. */
+  @media (width < 48rem) { --dock-room: 12rem }
+  @media (width < 22.5rem) { --dock-room: 17rem }
 }
 
 html, body { background: var(--desk) }
 
 /* A tile that's scrolled into view stays clear of the top bar and the dock. */
-html { scroll-padding-block: 5rem 7rem }
+html { scroll-padding-block: 5rem var(--dock-room) }
 
 /* A scroll bar that came and went would resize the grid in the middle of a drag. */
 html { overflow-y: scroll }
@@ -33,9 +38,7 @@ html { overflow-y: scroll }
   p { margin: 0; font-size: 0.8125rem; color: var(--muted-foreground) }
 }
 
-/* Notices go above the dock where there's no room beside it. It gets taller as it wraps. */
+/* Notices go above the dock where there's no room beside it. */
 html:has(#dock) .toasts {
-  @media (width < 75rem) { --toasts-inset: auto 1rem 5.5rem auto }
-  @media (width < 48rem) { --toasts-inset: auto 1rem 7.25rem auto }
-  @media (width < 22.5rem) { --toasts-inset: auto 1rem 12.5rem auto }
+  @media (width < 75rem) { --toasts-inset: auto 1rem var(--dock-room) auto }
 }

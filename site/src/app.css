@@ -26,10 +26,15 @@ main {
   padding: 1rem 1.5rem 1.25rem 1.25rem;
 }
 
+/* The last tiles can be scrolled clear of the dock. In a wider window, the grid's spare rows see to that. */
+@media (60rem <= width < 75rem) {
+  main > div { padding-bottom: 2rem }
+}
+
 @media (width < 60rem) {
   header { padding-inline: 0.75rem }
   header p { display: none }
-  main { grid-template-columns: minmax(0, 1fr); padding-inline: 0.5rem }
+  main { grid-template-columns: minmax(0, 1fr); padding: 1rem 0.5rem var(--dock-room) }
 }
 
 @media (width < 32rem) {

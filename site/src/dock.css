@@ -15,6 +15,10 @@
   white-space: nowrap;
 }
 
+#dock { bottom: 0.5rem; flex-direction: column; align-items: stretch; gap: 0.25rem; padding-inline: 0.5rem }
+
+.wide-controls { display: flex; align-items: center; gap: 0.25rem; padding-inline: 0.625rem 0.125rem }
+
 .progress {
   flex-wrap: wrap;
   justify-content: center;
@@ -47,7 +51,8 @@
 }
 
 @media (width < 48rem) {
-  #dock { flex-wrap: wrap; bottom: 0.5rem; width: auto; max-width: 28rem; padding-inline: 0.625rem }
+  #dock { width: auto; max-width: 28rem }
+  .wide-controls { flex-wrap: wrap; padding-inline: 0.125rem }
   #dock strong { flex: 1 }
   .steppers { order: 1; flex-wrap: wrap; justify-content: space-between; gap: 0.25rem; width: 100%; margin: 0; padding: 0; border: 0 }
   .stepper { grid-template-columns: auto 1.25rem auto }

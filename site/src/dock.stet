@@ -2,6 +2,7 @@
 import icons { Icon }
 import page
 import ./button { Button }
+import ./narrow_settings { NarrowSettings }
 import ./pointer
 import ./rules/catalog { Metric }
 import ./rules/editor { Hold }
@@ -30,28 +31,31 @@ view Progress(hold: Hold) {
 
 view Controls(metric: Metric, tile: Tile) {
   <div id="dock" class="dock" role="group" aria-label="Selected tile" tabindex="-1">
-    <strong>{metric.title}</strong>
-    <div class="steppers">
-      for measure in Measure.all {
-        <Stepper metric={metric} tile={tile} measure={measure}/>
-      }
+    <div class="wide-controls">
+      <strong>{metric.title}</strong>
+      <div class="steppers">
+        for measure in Measure.all {
+          <Stepper metric={metric} tile={tile} measure={measure}/>
+        }
+      </div>
+      <button class="ghost lock" on.click={session.toggle_lock(metric)}>
+        <Icon name={if tile.is_locked { icons.lock_open } else { icons.lock }}/>
+        if tile.is_locked { "Unlock" } else { "Lock" }
+      </button>
+      <Button
+        class="ghost icon"
+        aria-label="Remove"
+        data-tip="Remove"
+        is_off={tile.is_locked}
+        on.press={session.remove(metric)}
+      >
+        <Icon name={icons.trash}/>
+      </Button>
+      <button class="ghost icon" aria-label="Done" data-tip="Done" on.click={close()}>
+        <Icon name={icons.x}/>
+      </button>
     </div>
-    <button class="ghost lock" on.click={session.toggle_lock(metric)}>
-      <Icon name={if tile.is_locked { icons.lock_open } else { icons.lock }}/>
-      if tile.is_locked { "Unlock" } else { "Lock" }
-    </button>
-    <Button
-      class="ghost icon"
-      aria-label="Remove"
-      data-tip="Remove"
-      is_off={tile.is_locked}
-      on.press={session.remove(metric)}
-    >
-      <Icon name={icons.trash}/>
-    </Button>
-    <button class="ghost icon" aria-label="Done" data-tip="Done" on.click={close()}>
-      <Icon name={icons.x}/>
-    </button>
+    <NarrowSettings metric={metric} tile={tile}/>
   </div>
 }
 

@@ -9,7 +9,7 @@ import ./rules/grip { Grip, Pull }
 import ./rules/layout { Layout, lockable_rows }
 import ./rules/layout_text
 import ./rules/presets { Preset }
-import ./rules/tile { Minimum }
+import ./rules/tile { Minimum, Settings }
 import ./wording
 
 // The browser keeps the same text that Save gives. When another tab changes it, the history starts
@@ -28,7 +28,7 @@ pub var selected: Metric? = none
 // What has just happened, for a screen reader.
 pub var news = ""
 
-// Two Undos can have the same words. This counts them and the Redos, so that each is drawn afresh.
+// Two changes can have the same words. This counts them, so that each is drawn afresh.
 pub var news_key = 0
 
 // During a drag, both layouts show what a drop would give.
@@ -137,7 +137,20 @@ pub fn remove(metric: Metric) {
 pub fn resize(metric: Metric, area: Area) { change_wide(wide => wide.place(metric, area)) }
 
 pub fn set_minimum(metric: Metric, width: Minimum, height: Minimum) {
-  change_wide(wide => wide.set_minimum(metric, width, height))
+  change_tile(metric, wide => wide.set_minimum(metric, width, height))
+}
+
+pub fn tailor(metric: Metric, settings: Settings) {
+  change_tile(metric, wide => wide.tailor(metric, settings))
+}
+
+// Makes a change, and announces it if it has altered the tile's settings.
+fn change_tile(metric: Metric, change: fn(edit Layout)) {
+  before = copy @editor.dashboard
+  change_wide(change)
+  if @editor.dashboard.wide.tiles.get(metric)?.settings != before.wide.tiles.get(metric)?.settings {
+    announce(wording.change(before, @editor.dashboard))
+  }
 }
 
 pub fn grab(metric: Metric, grip: Grip) {
@@ -186,6 +199,10 @@ pub fn redo() {
 
 fn announce_change(verb: Str, before: Dashboard) {
   if @editor.dashboard == before { return }
-  @news = "{verb}. {wording.change(before, @editor.dashboard)}"
+  announce("{verb}. {wording.change(before, @editor.dashboard)}")
+}
+
+fn announce(text: Str) {
+  @news = text
   @news_key += 1
 }

@@ -27,6 +27,12 @@ pub fn place_of(tab: BrowserTab, name: Str) -> Text {
   tab.name_of(tile_named(name)).cut_text(": ").1 else ""
 }
 
+// A narrow tile's place and size, as in "1,3 4 × 2".
+pub fn narrow_place(tab: BrowserTab, name: Str) -> Text {
+  place = tab.name_of(css("#narrow-{name}")).cut_text(": column ").1 else ""
+  place.replace(", row ", ",").replace(", ", " ")
+}
+
 // Presses the middle of `target`, and moves the pointer by so many cells without letting go.
 pub fn pull(tab: BrowserTab, target: Str, across: F64, down: F64) {
   wait(400ms)

@@ -2,7 +2,7 @@
 import ./rules/area { Area }
 import ./rules/catalog { Metric }
 import ./rules/dashboard { Dashboard }
-import ./rules/tile { Tile }
+import ./rules/tile { Settings, Tile }
 
 pub fn place_and_size(area: Area) -> Text {
   "column {area.x + 1}, row {area.y + 1}, {area.width} × {area.height}"
@@ -12,6 +12,14 @@ pub fn place_and_size(area: Area) -> Text {
 pub fn tile_label(metric: Metric, tile: Tile) -> Text {
   lock = if tile.is_locked { ", locked" } else { "" }
   "{metric.title}: {place_and_size(tile.area)}{lock}"
+}
+
+// What's announced when a tile's settings change.
+pub fn all_settings(metric: Metric, settings: Settings) -> Text {
+  shown = if settings.is_wide_only { "wide only" } else { "in both layouts" }
+  width = if settings.is_full_width { "full width" } else { "not full width" }
+  height = settings.narrow_height.map(rows => "{rows}") else "automatic"
+  "{metric.title}: {shown}, {width}, narrow height {height}."
 }
 
 // How `after` differs from `before`. Only the first tile that differs is named.
@@ -29,8 +37,14 @@ pub fn change(before: Dashboard, after: Dashboard) -> Text {
 
 fn tile_change(metric: Metric, before: Tile?, after: Tile?) -> Text {
   now = after else return "{metric.title} is gone."
-  if before is some(was) and tile_label(metric, was) == tile_label(metric, now) {
-    return "{metric.title} has a minimum of {now.min_width} × {now.min_height}."
+  if before is some(was) and was.area == now.area and was.is_locked == now.is_locked {
+    var parts = List<Text>()
+    if (was.min_width, was.min_height) != (now.min_width, now.min_height) {
+      parts.push("{metric.title} has a minimum of {now.min_width} × {now.min_height}.")
+    }
+
+    if was.settings != now.settings { parts.push(all_settings(metric, now.settings)) }
+    return parts.join(" ")
   }
 
   "{tile_label(metric, now)}."
