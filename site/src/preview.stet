@@ -40,7 +40,7 @@ pub view Preview() {
               id="narrow-{metric.name}"
               class.selected={session.selected == metric}
               role="group"
-              aria-label={wording.tile_label(metric, tile)}
+              aria-label="{metric.title}: {wording.place_and_size(tile.area)}"
             >
               <Card metric={metric} rows={tile.area.height}/>
             </Slot>

@@ -42,6 +42,22 @@
 
 .lock :global(svg) { width: 1.05em; height: 1.05em }
 
+.mark {
+  display: grid;
+  flex: none;
+  place-content: center;
+  width: 1.6em;
+  height: 1.6em;
+  border-radius: 0.5em;
+  background: color-mix(in srgb, var(--ring) 16%, transparent);
+  color: var(--ring);
+  font-size: max(1em, 8px);
+
+  &.left-out { background: var(--foreground); color: var(--tile) }
+}
+
+.mark :global(svg) { width: 1.05em; height: 1.05em }
+
 /* The thinnest tiles need the room for their titles. Hiding what has the focus would drop a held tile. */
 @container tile (width < 11em) {
   .tile:not(:hover, .locked) .lock:not(:focus) { display: none }

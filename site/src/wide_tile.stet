@@ -6,7 +6,7 @@ import ./keys
 import ./pointer
 import ./rules/catalog { Metric }
 import ./rules/grip { Grip }
-import ./rules/tile { Tile }
+import ./rules/tile { Settings, Tile }
 import ./session
 import ./wording
 
@@ -41,6 +41,7 @@ pub view WideTile(metric: Metric, tile: Tile) {
       on.click={session.select(metric)}
     >
       <Card metric={metric} rows={tile.area.height}>
+        <SettingsMark settings={tile.settings}/>
         <button
           class="plain lock"
           tabindex="-1"
@@ -62,4 +63,18 @@ pub view WideTile(metric: Metric, tile: Tile) {
       ></div>
     }
   </Slot>
+}
+
+// A screen reader gets the settings from the tile's label instead.
+view SettingsMark(settings: Settings) {
+  if settings == Settings {} { return }
+
+  <span
+    class="mark"
+    class.left-out={settings.is_wide_only}
+    aria-hidden="true"
+    data-tip="Set to {wording.set_among(settings).join(", ")}"
+  >
+    <Icon name={if settings.is_wide_only { icons.monitor } else { icons.smartphone }}/>
+  </span>
 }
