@@ -41,6 +41,7 @@ pub view Preview() {
               class.selected={session.selected == metric}
               role="group"
               aria-label="{metric.title}: {wording.place_and_size(tile.area)}"
+              on.click={session.select(metric)}
             >
               <Card metric={metric} rows={tile.area.height}/>
             </Slot>

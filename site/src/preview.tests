@@ -1,5 +1,5 @@
-import test_tabs { css, open_tab, wait }
-import ./steps { briefing, labels }
+import test_tabs { css, open_blank_tab, open_tab, wait }
+import ./steps { briefing, labels, narrow_place, tile_named }
 
 with test_tabs
 
@@ -52,4 +52,33 @@ test "tiles are drawn in the cells that their labels name" {
     ]
     expect measured.map(it => it.to_fixed(1)).join(" ").replace(".0", "") == cells
   }
+}
+
+test "a narrow tile can be clicked and made full width, which a drag's preview obeys" {
+  tab = open_tab("/")
+  for control in [css("#narrow-on_time"), "Full width"] { tab.click(control) }
+  counters = ["orders", "on_time", "backlog", "pick_time"]
+  expect counters.map(name => narrow_place(tab, name))
+    == ["1,1 4 × 2", "1,3 4 × 2", "1,5 2 × 2", "3,5 2 × 2"]
+  tailored = labels(tab, "narrow")
+
+  tab.focus(tile_named("orders"))
+  for _ in 0..3 { tab.press("right") }
+  expect counters.map(name => narrow_place(tab, name))
+    == ["1,3 2 × 2", "1,1 4 × 2", "3,3 2 × 2", "1,5 4 × 2"]
+  tab.press("escape")
+  expect labels(tab, "narrow") == tailored
+}
+
+test "on a phone, the last narrow tile can be tapped, and scrolled clear of its controls" {
+  tab = open_blank_tab()
+  tab.add_touch_screen()
+  tab.resize(390, 740)
+  tab.visit("/")
+  tab.tap(css("#narrow-docks"))
+  expect tab.texts(css("#dock strong")) == ["Dock traffic"]
+  tab.scroll_by(css("html"), 0.0, 5000.0)
+  wait(500ms)
+  last = tab.bounding_box(css("#narrow-docks"))
+  expect last.y + last.height <= tab.bounding_box(css("#dock")).y
 }
