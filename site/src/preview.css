@@ -3,7 +3,24 @@ section { --largest-text: clamp(0.8125rem, 1vw, 1rem); display: flex; flex-direc
 .segmented :global(button) { min-width: 0; width: 1.75rem; padding-inline: 0 }
 .segmented :global(button[aria-pressed="true"]) { background: var(--primary); color: var(--primary-foreground) }
 
-#narrow-note { margin: 0.25rem 0 0.4375rem; color: var(--muted-foreground); font-size: 0.75rem; line-height: 1.125rem }
+#narrow-note, #narrow-size, small { font-size: 0.75rem; line-height: 1.125rem }
+#narrow-note { margin: 0.25rem 0 0; color: var(--muted-foreground) }
+#narrow-size { margin: 0 0 0.4375rem; font-weight: 600 }
+
+/* Its padding leaves room for a button's focus ring. */
+#left-out {
+  display: flex;
+  flex: none;
+  flex-wrap: wrap;
+  align-items: center;
+  gap: 0.25rem;
+  margin: -0.25rem -0.25rem 0.25rem;
+  padding: 0.25rem;
+
+  small { color: var(--muted-foreground) }
+  button { gap: 0.25rem; padding-inline: 0.5rem; border: 1px solid var(--tile-edge); font-size: 0.75rem }
+  button:not(:hover) { background: var(--tile) }
+}
 
 .device {
   display: flex;
@@ -29,6 +46,8 @@ section { --largest-text: clamp(0.8125rem, 1vw, 1rem); display: flex; flex-direc
     top: calc(var(--bar-height) + 1rem);
     height: calc(100dvh - var(--bar-height) - 2.25rem);
   }
+
+  #left-out { max-height: 30%; overflow-y: auto; scrollbar-width: thin }
 }
 
 @media (width < 60rem) {

@@ -1,15 +1,20 @@
 // The narrow layout, which follows the wide one.
 import browser
+import icons { Icon }
 import page
 import ./button { Button }
 import ./card { Card }
 import ./grid { Frame, Grid, Slot, slide_time }
+import ./rules/catalog { Metric }
 import ./rules/dashboard { NarrowColumns, fewest_columns, most_columns }
-import ./rules/tile { row_count }
+import ./rules/tile { Settings, row_count }
 import ./session
 import ./wording
 
 pub view Preview() {
+  live tile_count = session.shown.wide.tiles.size
+  live rows = row_count(session.narrow_tiles)
+
   task follow_selected_tile {
     restart on session.selected, session.narrow_tiles
 
@@ -26,12 +31,19 @@ pub view Preview() {
       </div>
     </div>
     <p id="narrow-note">{note()}</p>
+    <p id="narrow-size">
+      "{session.narrow_tiles.size} of {@tile_count.with_noun("tile", "tiles")}, "
+      {@rows.with_noun("row", "rows")}
+    </p>
+    <LeftOut/>
     <div class="device">
       <div id="screen" class="screen" tabindex="0" role="group" aria-label="Narrow preview">
-        if session.narrow_tiles.is_empty() {
+        if @tile_count == 0 {
           <p class="nothing">"Tiles that you add will show up here too."</p>
+        } else if session.narrow_tiles.is_empty() {
+          <p class="nothing">"Every tile is left out. Bring one back from the list above."</p>
         }
-        <Grid columns={session.shown.narrow_columns} rows={row_count(session.narrow_tiles)}>
+        <Grid columns={session.shown.narrow_columns} rows={@rows}>
           for metric in session.reading_order {
             tile = session.narrow_tiles.get(metric) else continue
             <Slot
@@ -59,6 +71,36 @@ fn reveal_on_screen(selector: Str) {
   box = screen.get_bounding_client_rect()
   hidden_below = max(0.0, tile.y + tile.height - box.bottom)
   screen.scroll_top += min(tile.y - box.top, hidden_below)
+}
+
+view LeftOut() {
+  live metrics = session.reading_order.filter(metric => not session.narrow_tiles.has(metric))
+
+  // The button goes, so the focus passes to its neighbor, or else to the preview.
+  fn bring_back(metric: Metric, position: Int) {
+    settings = session.shown.wide.tiles[metric].settings
+    session.tailor(metric, Settings { ..settings, is_wide_only: false })
+    neighbor = @metrics.get(min(position, @metrics.size - 1)) else return Window.focus("screen")
+    Window.focus("bring-back-{neighbor.name}")
+  }
+
+  if @metrics.is_empty() { return }
+
+  <div id="left-out" role="group" aria-label="Wide-only tiles">
+    <small>"Wide only:"</small>
+    for position, metric in @metrics key metric {
+      <button
+        id="bring-back-{metric.name}"
+        class="small"
+        aria-label="Bring back {metric.title}"
+        data-tip="Bring back"
+        on.click={bring_back(metric, position)}
+      >
+        <Icon name={icons.plus}/>
+        {metric.title}
+      </button>
+    }
+  </div>
 }
 
 view ColumnChoice(columns: NarrowColumns) {

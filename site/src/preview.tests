@@ -1,4 +1,4 @@
-import test_tabs { css, open_blank_tab, open_tab, wait }
+import test_tabs { BrowserTab, css, open_blank_tab, open_tab, wait }
 import ./steps { briefing, labels, narrow_place, tile_named }
 
 with test_tabs
@@ -81,4 +81,98 @@ test "on a phone, the last narrow tile can be tapped, and scrolled clear of its 
   wait(500ms)
   last = tab.bounding_box(css("#narrow-docks"))
   expect last.y + last.height <= tab.bounding_box(css("#dock")).y
+}
+
+fn leave_out(tab: BrowserTab, names: [Text]) {
+  for name in names {
+    tab.press_in(tile_named(name), "enter")
+    tab.click("Wide only")
+  }
+}
+
+fn wide_places(tab: BrowserTab) -> List<Text> {
+  labels(tab, "wide").map(label => label.replace(", wide only", ""))
+}
+
+const six: List<Text> = ["stock", "docks", "capacity", "volume", "delays", "depots"]
+
+test "the pane gives its size and lists the wide-only tiles, and the rest keep their numbers" {
+  set_time_limit(120s)
+  tab = open_tab("/")
+  for control in ["Start from", "Control room"] { tab.click(control) }
+  expect tab.texts(css("#narrow-size, #left-out")) == ["15 of 15 tiles, 46 rows"]
+  wide = wide_places(tab)
+  leave_out(tab, six)
+  expect wide_places(tab) == wide
+  expect tab.texts(css("#narrow-size")) == ["9 of 15 tiles, 22 rows"]
+  expect tab.texts(css("#left-out button"))
+    == ["Storage", "Dock traffic", "Causes of delay", "Depots", "Daily orders", "Low stock"]
+  expect narrow_place(tab, "incidents") == "1,11 4 × 5"
+  expect tab.texts(css("#narrow-incidents .order")) == ["8"]
+
+  leave_out(tab, ["orders"])
+  expect labels(tab, "narrow")[..3] == [
+    "Parcels per hour: column 1, row 1, 4 × 4",
+    "Backlog: column 1, row 5, 2 × 2",
+    "On time: column 3, row 5, 2 × 2",
+  ]
+}
+
+test "a wide-only tile allows fewer columns, and bringing it back widens them in the same step" {
+  set_time_limit(120s)
+  tab = open_tab("/")
+  for control in ["Start from", "Control room"] { tab.click(control) }
+  leave_out(tab, six)
+  expect tab.is_disabled("2 columns")
+  tab.click("3 columns")
+  expect tab.texts(css("#narrow-size")) == ["9 of 15 tiles, 27 rows"]
+  tab.click("Bring back Low stock")
+  expect tab.is_visible("The narrow layout now has 4 columns, so that this tile fits.")
+  expect narrow_place(tab, "stock") == "1,23 4 × 4"
+
+  tab.click("Undo")
+  expect tab.texts(css("#narrow [aria-pressed=true]")) == ["3"]
+  expect tab.is_visible("Bring back Low stock")
+  expect tab.texts(css("#news")) == [
+    "Undone. Low stock: wide only, not full width, narrow height automatic. The narrow layout has 3 columns.",
+  ]
+}
+
+test "every tile can be left out, and saved and loaded that way" {
+  set_time_limit(120s)
+  tab = open_tab("/")
+  for control in ["Start from", "At a glance"] { tab.click(control) }
+  wide = wide_places(tab)
+  leave_out(tab, ["orders", "on_time", "backlog", "carriers", "capacity", "pick_time", "staff"])
+  expect wide_places(tab) == wide and tab.count(css("#left-out button")) == 7
+  expect tab.texts(css("#narrow-size, #screen"))
+    == ["0 of 7 tiles, 0 rows", "Every tile is left out. Bring one back from the list above."]
+
+  for control in ["Save", "Download", "Close", "Start from", "Blank grid"] { tab.click(control) }
+  expect tab.texts(css("#screen")) == ["Tiles that you add will show up here too."]
+  tab.click("Load")
+  tab.paste("Layout text", tab.downloads()[0].text())
+  tab.click("Load text")
+  expect wide_places(tab) == wide and tab.count(css("#left-out button")) == 7
+}
+
+test "the keys bring tiles back one after another, and never lose the focus" {
+  tab = open_tab("/")
+  leave_out(tab, ["orders", "backlog", "docks"])
+  tab.focus("Bring back Backlog")
+  for next in ["Bring back Dock traffic", "Bring back Orders today", "Narrow preview"] {
+    tab.press("enter")
+    expect tab.is_focused(next)
+  }
+
+  expect tab.texts(css("#news"))
+    == ["Orders today: in both layouts, not full width, narrow height automatic."]
+}
+
+test "a tile that the keys hold is dropped, and not lost, when another is brought back" {
+  tab = open_tab("/")
+  leave_out(tab, ["docks"])
+  tab.press_in(tile_named("orders"), "shift+left")
+  tab.click("Bring back Dock traffic")
+  expect labels(tab, "wide") == ["Orders today: column 1, row 1, 2 × 2"] + briefing[1..]
 }

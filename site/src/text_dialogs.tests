@@ -1,6 +1,6 @@
 import test_tabs { BrowserTab, css, open_tab, role }
 import ./rules/presets { Preset }
-import ./steps { briefing, labels, tile_named }
+import ./steps { briefing, labels, narrow_place, tile_named }
 
 with test_tabs
 
@@ -205,4 +205,60 @@ test "Load says that it redid a wrong narrow line, though a right one follows" {
   tab.click("Load text")
   expect labels(tab, "narrow") == ["Orders today: column 1, row 1, 4 × 2"]
   expect tab.is_visible("Loaded 1 tile. The narrow layout was redone to match the wide one.")
+}
+
+const tailored = """
+  wide 12 columns
+  orders at 1,1 size 3x2 min 2x2 narrow-height 3
+  on_time at 4,1 size 3x2 min 2x2
+  stock at 7,1 size 6x4 min 4x3 narrow-height 5 wide-only locked full-width
+  narrow 2 columns
+  """
+
+const tailored_narrow: List<Text> = [
+  "Orders today: column 1, row 1, 2 × 3",
+  "On time: column 1, row 4, 2 × 2",
+]
+
+test "settings are loaded, saved and kept by the browser" {
+  tab = open_tab("/")
+  tab.click("Load")
+  tab.paste("Layout text", tailored)
+  tab.click("Load text")
+  expect labels(tab, "narrow") == tailored_narrow
+  for control in ["Save", "Download"] { tab.click(control) }
+  saved = tab.downloads()[0].text()
+  expect saved.lines().filter(line => line.contains("stock"))
+    == ["  stock       at 7,1    size 6x4    min 4x3  locked wide-only full-width narrow-height 5"]
+
+  tab.reload()
+  tab.click("Bring back Low stock")
+  expect ["orders", "on_time", "stock"].map(name => narrow_place(tab, name))
+    == ["1,1 2 × 3", "3,1 2 × 3", "1,4 4 × 5"]
+}
+
+test "a wrong setting is refused at its line, and a wide-only tile's narrow line is redone" {
+  set_time_limit(120s)
+  tab = open_tab("/")
+  tab.click("Load")
+  for (right, wrong, line) in [
+    ("narrow-height 3", "narrow-height 13", 2),
+    ("narrow-height 3", "narrow-height", 2),
+    ("narrow-height 3", "full-width full-width", 2),
+    ("narrow-height 3", "hidden", 2),
+    ("narrow-height 5", "narrow-height 2", 4),
+    ("wide-only", "", 5),
+  ] {
+    tab.type("Layout text", tailored.replace(right, wrong))
+    tab.click("Load text")
+    expect tab.texts(css("dialog .alert"))[0].starts_with("Line {line}: ")
+  }
+
+  tab.click("Cancel")
+  expect labels(tab, "wide") == briefing and tab.is_disabled("Undo")
+  tab.click("Load")
+  tab.paste("Layout text", "{tailored}\nstock at 1,6 size 2x5")
+  tab.click("Load text")
+  expect labels(tab, "narrow") == tailored_narrow
+  expect tab.is_visible("Loaded 3 tiles. The narrow layout was redone to match the wide one.")
 }

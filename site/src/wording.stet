@@ -35,14 +35,20 @@ pub fn all_settings(metric: Metric, settings: Settings) -> Text {
 pub fn change(before: Dashboard, after: Dashboard) -> Text {
   (was, now) = (before.wide.tiles, after.wide.tiles)
   changed = Metric.all.filter(metric => was.get(metric) != now.get(metric))
-  first = changed.first() else return "The narrow layout has {after.narrow_columns} columns."
+  columns = "The narrow layout has {after.narrow_columns} columns."
+  first = changed.first() else return columns
   var text = tile_change(first, was.get(first), now.get(first))
   if changed.size > 1 {
     text.add(" {(changed.size - 1).with_noun("other tile", "other tiles")} changed.")
+  } else if before.narrow_columns != after.narrow_columns
+      and is_wide_only(was.get(first)) != is_wide_only(now.get(first)) {
+    text.add(" {columns}")
   }
 
   text
 }
+
+fn is_wide_only(tile: Tile?) -> Bool { tile is some(it) and it.settings.is_wide_only }
 
 fn tile_change(metric: Metric, before: Tile?, after: Tile?) -> Text {
   now = after else return "{metric.title} is gone."
