@@ -42,21 +42,24 @@
 
 .lock :global(svg) { width: 1.05em; height: 1.05em }
 
+/* It sits on the tile's top edge, where it takes no room from the title. */
 .mark {
+  --size: max(1.4em, 11px);
+  position: absolute;
+  right: 3em;
+  bottom: calc(100% - 1.2em);
   display: grid;
-  flex: none;
   place-content: center;
-  width: 1.6em;
-  height: 1.6em;
-  border-radius: 0.5em;
-  background: color-mix(in srgb, var(--ring) 16%, transparent);
-  color: var(--ring);
-  font-size: max(1em, 8px);
+  width: calc(1.4 * var(--size));
+  height: var(--size);
+  border-radius: var(--size);
+  background: var(--primary);
+  color: var(--primary-foreground);
 
   &.left-out { background: var(--foreground); color: var(--tile) }
 }
 
-.mark :global(svg) { width: 1.05em; height: 1.05em }
+.mark :global(svg) { width: calc(0.7 * var(--size)); height: calc(0.7 * var(--size)) }
 
 /* The thinnest tiles need the room for their titles. Hiding what has the focus would drop a held tile. */
 @container tile (width < 11em) {

@@ -41,7 +41,6 @@ pub view WideTile(metric: Metric, tile: Tile) {
       on.click={session.select(metric)}
     >
       <Card metric={metric} rows={tile.area.height}>
-        <SettingsMark settings={tile.settings}/>
         <button
           class="plain lock"
           tabindex="-1"
@@ -53,6 +52,7 @@ pub view WideTile(metric: Metric, tile: Tile) {
           <Icon name={if tile.is_locked { icons.lock } else { icons.lock_open }}/>
         </button>
       </Card>
+      <SettingsMark settings={tile.settings}/>
     </div>
     for grip in Grip.all {
       if grip == :body or tile.is_locked { continue }
