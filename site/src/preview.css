@@ -35,7 +35,7 @@ section { --largest-text: clamp(0.8125rem, 1vw, 1rem); display: flex; flex-direc
 
 .screen { flex: 1; min-width: 0; padding: 0.5rem; overflow: hidden scroll; scrollbar-width: thin; outline-offset: -3px }
 
-.tile { cursor: pointer }
+.body { height: 100%; cursor: pointer }
 .selected { --face-edge: var(--ring); --face-shadow: 0 0 0 1px var(--ring) }
 
 .nothing { margin: 6rem 2rem; color: var(--muted-foreground); text-align: center }

@@ -53,9 +53,11 @@ pub view Preview() {
               class.selected={session.selected == metric}
               role="group"
               aria-label="{metric.title}: {wording.place_and_size(tile.area)}"
-              on.click={session.select(metric)}
             >
-              <Card metric={metric} rows={tile.area.height}/>
+              // The keys select a tile in the wide layout, so Tab needn't stop here too.
+              <div class="body" role="presentation" on.click={session.select(metric)}>
+                <Card metric={metric} rows={tile.area.height}/>
+              </div>
             </Slot>
           }
         </Grid>

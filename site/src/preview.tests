@@ -176,3 +176,14 @@ test "a tile that the keys hold is dropped, and not lost, when another is brough
   tab.click("Bring back Dock traffic")
   expect labels(tab, "wide") == ["Orders today: column 1, row 1, 2 × 2"] + briefing[1..]
 }
+
+test "the controls show the settings of whichever narrow tile was clicked last" {
+  tab = open_tab("/")
+  for control in [css("#narrow-orders"), "Full width"] { tab.click(control) }
+  tab.type("Narrow height", "2")
+  for (name, height) in [("throughput", "Automatic"), ("orders", "2")] {
+    tab.click(css("#narrow-{name} h3"))
+    expect tab.texts(css("#dock option:checked")) == [height]
+    expect tab.is_checked("Full width") == (name == "orders")
+  }
+}
