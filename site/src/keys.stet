@@ -89,7 +89,9 @@ pub view Help() {
           <li>"The others swap, step aside or slide down, and then rise into any gap."</li>
           <li>"A locked tile stays put in the wide layout."</li>
           <li>"The numbers give the reading order, which the narrow layout keeps."</li>
-          <li>"Click a tile in either layout to make it wide only or full width, or to set its narrow height."</li>
+          <li>
+            "Click a tile in either layout to make it wide only or full width, or to set its narrow height."
+          </li>
         </ul>
         <h3>"Anywhere"</h3>
         <shortcuts.Sheet commands={page_keys}/>

@@ -26,7 +26,12 @@ pub fn Listing.new(dashboard: Dashboard) -> Listing {
   claim never panics
   claim identical(result.dashboard, dashboard) and identical(result.narrow, dashboard.narrow())
 
-  Listing { dashboard, order: dashboard.wide.reading_order(), shown_order: dashboard.wide.shown_order(), narrow: dashboard.narrow() }
+  Listing {
+    dashboard,
+    order: dashboard.wide.reading_order(),
+    shown_order: dashboard.wide.shown_order(),
+    narrow: dashboard.narrow(),
+  }
 }
 
 pub fn Listing.line_count(self) -> Int { @order.size + @shown_order.size + 5 }

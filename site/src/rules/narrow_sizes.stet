@@ -47,7 +47,9 @@ fn scaled_width(tile: Tile, columns: NarrowColumns) -> Int {
 fn wanted_height(tile: Tile) -> Int { tile.settings.narrow_height else tile.area.height }
 
 // An automatic tile may stretch to half again its height. One with a set height never does.
-fn greatest_height(tile: Tile) -> Int { tile.settings.narrow_height else (tile.area.height * 3 / 2) }
+fn greatest_height(tile: Tile) -> Int {
+  tile.settings.narrow_height else (tile.area.height * 3 / 2)
+}
 
 // Tiles on a shelf get one height, so each has to be able to match the others.
 fn can_share_shelf(tiles: [Tile], columns: NarrowColumns) -> Bool {

@@ -41,7 +41,11 @@ pub fn Shelves.room(self) -> Int { @columns - @x }
 pub fn Shelves.is_shelf_empty(self) -> Bool { @x == 0 }
 
 pub fn Shelves.has_room_for(self, tile: Tile) -> Bool {
-  if @is_shelf_empty() { tile.min_width <= @columns } else { tile.suits(@room(), @height, @columns) }
+  if @is_shelf_empty() {
+    tile.min_width <= @columns
+  } else {
+    tile.suits(@room(), @height, @columns)
+  }
 }
 
 // A lock holds a place in the wide grid only, so no tile is locked here.
