@@ -41,6 +41,7 @@ pub fn make_room(tiles: Tiles, metric: Metric, target: Area) -> Tiles {
 
   // Rising first saves pushing tiles away from cells that the held one won't stay in.
   place = rise(place, others.filter((_, tile) => tile.area.bottom() <= place.y))
+  prove every other, _ in tiles { other == metric or others.has(other) }
   slide_down(others, metric, Tile { ..tiles[metric], area: place })
 }
 
