@@ -1,4 +1,4 @@
-.text { --code-max-height: 52vh; --code-min-height: 12rem; width: 42rem; max-width: calc(100vw - 1rem) }
+.text { --code-max-height: 52vh; --code-min-height: 12rem; width: 51rem; max-width: calc(100vw - 1rem) }
 
 p { color: var(--muted-foreground) }
 
