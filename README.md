@@ -36,7 +36,7 @@ Each tile has three settings, which go with its other controls. None of them mov
 
 Narrow tiles that are side by side fill the width and share one height, and none may ask to be more than half again as tall as another. An automatic tile may stretch to match its neighbor. One with a set height never does, so the later tile goes below.
 
-Settings can be changed on a locked tile, and last through every edit but removing it. Added tiles and the ready-made dashboards have none. Each change is one Undo step, with all that it caused, and is announced. A wide tile that has settings is marked. The narrow pane gives its size, and lists the wide-only tiles, each with a button that brings it back.
+Settings can be changed on a locked tile, and last through every edit but removing it. Added tiles and the ready-made dashboards have none. Each change is one Undo step, with all that it caused, and is announced. A wide tile that has settings is marked with a phone, or with a monitor if it's wide only. The narrow pane gives its size, and lists the wide-only tiles, each with a button that brings it back. That button doesn't select the tile, and passes the focus to its neighbor. Tab doesn't stop at narrow tiles, so with keys, press Enter on the wide one.
 
 In the text, settings end a tile's wide line:
 
@@ -65,21 +65,23 @@ These are **proved** for every input, of the functions in rules/ that the page c
 - **Steering back.** When a key or the pointer pulls the held tile back to the very place and size that it was picked up with, every tile is back. Just rising to that place doesn't count. A drop with every tile where it was changes nothing, and leaves Undo and Redo as they were.
 - **Ending a drag.** A drag changes only a preview, so canceling it or undoing it leaves every position as it was. A drop keeps exactly the preview, and the narrow layout's number of columns. Replacing the dashboard ends the drag, and gives just the new dashboard.
 - **Other edits.** Adding or locking a tile, or setting its minimum, does that and changes nothing else in the wide layout. After a removal or an unlock, tiles only go straight up.
+- **Settings.** Changing a tile's settings, even a locked one's, moves and resizes no wide tile, and changes no other's settings. Only bringing a tile back can change the narrow columns, and then to just its minimum. Moves, resizes, locks and the removal of other tiles keep every setting, and an added tile has none. A new minimum raises a set narrow height that's below it, and changes no other setting.
 - **Undo** right after a change or a drop brings back the dashboard that it replaced. Redo with nothing to redo does nothing, even during a drag.
-- **The narrow layout** has the same tiles as the wide one, in the same reading order.
-- **Saving and loading.** The text that's saved for any dashboard loads, and gives both layouts back exactly. Two texts that differ only in their kinds of space give the same dashboard, or the same mistake. Closing the gaps in other text only moves unlocked tiles straight up.
+- **The narrow layout** has exactly the tiles that aren't wide only, in the wide reading order. One that's set to the full width has all the columns, and one with a set height has just that height.
+- **Saving and loading.** The text that's saved for any dashboard loads, and gives back both layouts and every setting exactly. Two texts that differ only in their kinds of space give the same dashboard, or the same mistake. Closing the gaps in other text only moves unlocked tiles straight up.
 - **No crash or hang.** Each of those edits, making the narrow layout, saving, and loading any text at all, ends without a panic, unless memory runs out.
 
 The proofs stop at rules/. These are **only tested:**
 
 - That the page calls the right rule with the right values: turning a pointer or a key into cells, which events drop or cancel a drag, and what the buttons do.
-- Which neighbor swaps, steps aside or slides down, which row a tile lands in, where a new tile goes, and the sizes that narrow tiles get above their minimums. Generated layouts check that a tile that's pulled straight up or down never goes the other way.
+- Which neighbor swaps, steps aside or slides down, which row a tile lands in, where a new tile goes, and that settings make no difference to any of that. Generated layouts check that a tile that's pulled straight up or down never goes the other way.
+- Which narrow tiles go side by side, and the sizes that aren't set. They're compared with a plain model. The code matched it before there were settings too, which is the check that a dashboard with none is as it was.
 - That a tile which comes back a few rows off puts the others back, and that one which has passed a neighbor doesn't.
-- How text that's been edited by hand is read, that its mistakes are named, that Load says when it redid the narrow layout, and that saved text lists the narrow places too.
+- How text that's been edited by hand is read, that its mistakes are named, that Load says when it redid the narrow layout, and that saved text lists the shown tiles' narrow places too.
 - Which dashboard Redo or a further Undo brings back, which is compared with a plain list of versions.
 - Tab's order, where the focus stays, what's announced, and when Load keeps or discards its text.
 - Files, the ready-made dashboards, and what the browser keeps, with several tabs or with storage that's cleared or full.
-- All that's drawn, including the figures. While it's held, a tile is drawn over the others, and tiles cross as they slide. The tests can't see a slide, so that's checked by hand.
+- All that's drawn, including the figures, the marks, and the narrow pane's size and list. While it's held, a tile is drawn over the others, and tiles cross as they slide. The tests can't see a slide, so that's checked by hand.
 
 One thing is **checked on every call,** and not proved: that the tile which the size buttons pass to `grown_by` fits the grid.
 
@@ -91,6 +93,7 @@ One thing is **checked on every call,** and not proved: that the tile which the 
 | rules/bounds.stet | Why a layout can only be so long, which rules out overflow |
 | rules/layout.stet, gravity.stet | The wide layout, whose type keeps those rules. push.stet only proposes places to it |
 | rules/narrow.stet, shelves.stet | The narrow layout. narrow_sizes.stet only proposes sizes to it |
+| rules/narrow_model.tests | The plain model that it's compared with |
 | rules/editor.stet, grip.stet | Drags and undo |
 | rules/layout_text.stet | Saving and loading. listing.stet, line.stet and spelling.stet write the text |
 | session.stet, pointer.stet, keys.stet | The page's state and its input |
