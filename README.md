@@ -11,7 +11,7 @@ It's written in Stet, whose pages are experimental. It has only been tried in Ch
 ## Using it
 
 - **Move** a tile by dragging it, and **resize** it by its sides or bottom. An outline shows where it will land, and Escape cancels. A finger rests on a tile to lift it, and taps it to get its grips.
-- **Click** a tile, in either layout, to lock it, remove it, or set its size, its minimum size and its narrow settings.
+- **Click** a tile, in either layout, to lock it, remove it, even out its row, or set its size, its minimum size and its narrow settings.
 - **With keys,** arrows move the focused tile, Shift and arrows resize it, and Enter drops it. `?` lists the rest. A button that turns off keeps the focus until you leave it.
 - **Add tile** offers fifteen tiles, one of each, and **Start from** has ready-made dashboards.
 - **Save** gives both layouts as text, and **Load** takes text or a file. The browser also keeps your latest dashboard. If that copy turns unreadable, an open page warns you, keeps its dashboard and saves it at the next change. Undo goes back through every change since the page was opened, or since another tab changed it. A screen reader is told what each Undo or Redo changed.
@@ -25,6 +25,20 @@ The text can be edited by hand, and any Unicode space counts as a plain one. Loa
     narrow 4 columns
       orders      at 1,1    size 4x2
       incidents   at 1,3    size 4x4
+
+## Evening out a row
+
+**Even out row** is with the selected tile's controls. The row is that tile and those beside it whose tops are level with its own, in the wide layout, wide-only ones included. It runs from side to side, free columns and all, unless a tile reaches down into it from higher up. That one ends the row, and stays as it is.
+
+The row's tiles keep their order, heights and settings, and share its columns as evenly as they can. Spare columns go one each to the leftmost. Tiles underneath slide straight down where they must, in order and over any locked tile, and then gaps close upward. No tile outside the row changes its columns.
+
+The ticket doesn't mention locks or minimums. Both always hold, so they win over evenness:
+
+- **A tile whose minimum is more than its share** gets its minimum, and the others share the rest.
+- **A locked tile in the row** keeps its place and size, even if it's the selected one. It doesn't end the row: the tiles on each side of it share the columns on their side.
+- **A locked tile lower down** stops any of the row's tiles that's tall enough to hit it, as it stops a resize. That tile stays on its own side of the lock, and the others share the rest. Columns that none can reach stay free.
+
+It's one Undo step, and is announced. The tile stays selected, and the button keeps the focus. If nothing would change, a notice says so, and Undo and Redo stay as they were.
 
 ## Tailoring the narrow layout
 
