@@ -19,6 +19,7 @@ pub type Edit =
   | remove(Metric)
   | limit(Metric, Minimum, Minimum)
   | tailor(Metric, Settings)
+  | even_out(Metric)
 
 // Most tiles start near the top, where they meet. Some start around the last row that can be
 // locked.
@@ -98,6 +99,7 @@ fn apply(edit layout: Layout, change: Edit) {
     :remove(metric) => layout.remove(metric)
     :limit(metric, width, height) => layout.set_minimum(metric, width, height)
     :tailor(metric, settings) => layout.tailor(metric, settings)
+    :even_out(metric) => layout.even_out_row(metric)
   }
 }
 

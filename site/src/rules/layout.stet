@@ -9,6 +9,7 @@ import ./promises {
   is_shown_order, locked_tiles_stay, none_overlap, tiles_only_rise,
 }
 import ./push
+import ./row
 import ./tile { Minimum, Settings, Tile, Tiles, max_height, reading_order, wide_columns, without }
 
 // Tiles can leapfrog down the page by way of locks, so something has to limit its length.
@@ -137,6 +138,14 @@ fn following(tiles: Tiles, proposal: Tiles, held: Metric) -> Tiles {
   }
 
   moved
+}
+
+// Shares out the columns of a tile's row. The tiles underneath make room, and then gaps close.
+pub fn Layout.even_out_row(edit self, metric: Metric) {
+  if not @tiles.has(metric) { return }
+  evened = row.evened(@tiles, metric)
+  others = @tiles.filter((other, _) => not evened.has(other))
+  @tiles = settle(push.slide_down(others, evened))
 }
 
 // Puts a new tile in the first free place, if the metric doesn't have one yet.

@@ -5,7 +5,9 @@ import ./bounds { has_few_tiles, most_rows }
 import ./catalog { Metric }
 import ./gravity { is_free, rise, sink }
 import ./layout { Layout }
-import ./promises { are_apart, are_sound, end_by, have_same_metrics, may_take }
+import ./promises {
+  are_alike, are_apart, are_sound, end_by, have_same_metrics, locked_tiles_stay, may_take,
+}
 import ./tile { Tile, Tiles, locked_among, reading_order, wide_columns, without }
 
 // Proposes a place for every tile, given that one of them should be as near as it can to `target`.
@@ -42,7 +44,9 @@ pub fn make_room(tiles: Tiles, metric: Metric, target: Area) -> Tiles {
   // Rising first saves pushing tiles away from cells that the held one won't stay in.
   place = rise(place, others.filter((_, tile) => tile.area.bottom() <= place.y))
   prove every other, _ in tiles { other == metric or others.has(other) }
-  slide_down(others, metric, Tile { ..tiles[metric], area: place })
+  var held: Tiles = Map()
+  held[metric] = Tile { ..tiles[metric], area: place }
+  slide_down(others, held)
 }
 
 fn nearest_free_row(target: Area, obstacles: Tiles) -> Area {
@@ -142,17 +146,26 @@ fn below_passed_tiles(place: Area, tiles: Tiles) -> Area {
   sink(Area { ..place, y }, locked_among(tiles))
 }
 
-// Slides tiles down out of the held one's way. Each stays beneath the unlocked tiles that were
+// Slides tiles down out of the held ones' way. Each stays beneath the unlocked tiles that were
 // above it, and hops over any locked tile that it runs into.
-fn slide_down(others: Tiles, held: Metric, held_tile: Tile) -> Tiles {
+pub fn slide_down(others: Tiles, held: Tiles) -> Tiles {
   proved require end_by(others, most_rows) and every _, tile in others { tile.area.height <= 12 }
-  proved require held_tile.area.y <= most_rows and held_tile.area.height <= 12
+  proved require end_by(held, most_rows + 12) and every metric, _ in held { not others.has(metric) }
   claim never panics
-  claim result.has(held) and every metric, _ in others { result.has(metric) }
+  claim every metric: Metric {
+    result.has(metric) == (held.has(metric) or others.has(metric))
+  }
+
+  claim every metric, tile in held { result.get(metric) == tile }
+  claim locked_tiles_stay(others, result)
+  claim every metric, tile in others {
+    are_alike(result[metric], tile) and result[metric].area.x == tile.area.x
+  }
+
   claim end_by(result, 2 * most_rows)
 
   var placed = locked_among(others)
-  placed[held] = held_tile
+  for metric, tile in held { placed[metric] = tile }
   var slid = List<Area>()
   order = reading_order(others)
   proof has_few_tiles(others)
@@ -160,8 +173,8 @@ fn slide_down(others: Tiles, held: Metric, held_tile: Tile) -> Tiles {
     invariant end_by(placed, most_rows + 12 * (i + 1))
     invariant every above in slid { above.y + above.height <= most_rows + 12 * (i + 1) }
     invariant every earlier in 0..i { placed.has(order[earlier]) }
-    invariant placed.has(held)
-      and every other, tile in others { placed.has(other) or not tile.is_locked }
+    invariant every other, tile in held { placed.get(other) == tile }
+    invariant locked_tiles_stay(others, placed)
 
     tile = others[metric]
     if tile.is_locked { continue }
