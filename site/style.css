@@ -13,7 +13,7 @@
   --dock-room: 8.5rem;
 
   /* The dock gets taller as it wraps. */
-  @media (width < 48rem) { --dock-room: 12rem }
+  @media (width < 54rem) { --dock-room: 12rem }
   @media (width < 22.5rem) { --dock-room: 17rem }
 }
 

@@ -43,6 +43,10 @@
   :global(button) { width: var(--button); min-width: 0; height: var(--button); min-height: 0; padding: 0 }
 }
 
+/* Its words go under its icon, which leaves room for the tile's name on a phone. */
+.even-out { flex-direction: column; gap: 0.125rem; height: 2.5rem; padding: 0 0.375rem; font-size: 0.6875rem; line-height: 1 }
+.even-out :global(svg) { width: 1rem; height: 1rem }
+
 /* Its word changes, and the buttons beside it shouldn't shift when it does. */
 .lock { width: 6rem }
 
@@ -50,10 +54,10 @@
   .dock { right: 0.5rem }
 }
 
-@media (width < 48rem) {
+@media (width < 54rem) {
   #dock { width: auto; max-width: 28rem }
   .wide-controls { flex-wrap: wrap; padding-inline: 0.125rem }
-  #dock strong { flex: 1 }
+  #dock strong { flex: 1; line-height: 1.15; white-space: normal }
   .steppers { order: 1; flex-wrap: wrap; justify-content: space-between; gap: 0.25rem; width: 100%; margin: 0; padding: 0; border: 0 }
   .stepper { grid-template-columns: auto 1.25rem auto }
 }

@@ -38,6 +38,9 @@ view Controls(metric: Metric, tile: Tile) {
           <Stepper metric={metric} tile={tile} measure={measure}/>
         }
       </div>
+      <button class="ghost even-out" on.click={session.even_out_row(metric)}>
+        <Icon name={icons.columns_3}/>"Even out row"
+      </button>
       <button class="ghost lock" on.click={session.toggle_lock(metric)}>
         <Icon name={if tile.is_locked { icons.lock_open } else { icons.lock }}/>
         if tile.is_locked { "Unlock" } else { "Lock" }

@@ -87,6 +87,7 @@ pub view Help() {
             "Drag a tile to move it, or its sides or bottom to resize it. With a finger, rest on it first."
           </li>
           <li>"The others swap, step aside or slide down, and then rise into any gap."</li>
+          <li>"Click a tile and press Even out row to share the row's columns among its tiles."</li>
           <li>"A locked tile stays put in the wide layout."</li>
           <li>"The numbers give the reading order, which the narrow layout keeps."</li>
           <li>

@@ -14,7 +14,7 @@ input { margin: 0 }
 select { width: 7.5rem; height: 2rem; min-height: 0; padding-block: 0 }
 
 /* On a phone, the two captions go above the controls. */
-@media (width < 48rem) {
+@media (width < 54rem) {
   .settings { display: grid; grid-template-columns: auto auto minmax(0, 1fr); column-gap: 0.75rem; padding: 0.375rem 0.5rem }
   label { font-size: min(3.5vw, 0.875rem) }
   small { grid-column: span 2 }

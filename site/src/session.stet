@@ -136,6 +136,16 @@ pub fn remove(metric: Metric) {
 
 pub fn resize(metric: Metric, area: Area) { change_wide(wide => wide.place(metric, area)) }
 
+pub fn even_out_row(metric: Metric) {
+  before = copy @editor.dashboard
+  change_wide(wide => wide.even_out_row(metric))
+  if @editor.dashboard == before {
+    toasts.show("Nothing changed. This row is already as even as locks and minimums allow.")
+  } else {
+    announce(wording.evening_out(before.wide, @editor.dashboard.wide))
+  }
+}
+
 pub fn set_minimum(metric: Metric, width: Minimum, height: Minimum) {
   change_tile(metric, wide => wide.set_minimum(metric, width, height))
 }

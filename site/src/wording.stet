@@ -2,6 +2,7 @@
 import ./rules/area { Area }
 import ./rules/catalog { Metric }
 import ./rules/dashboard { Dashboard }
+import ./rules/layout { Layout }
 import ./rules/tile { Settings, Tile }
 
 pub fn place_and_size(area: Area) -> Text {
@@ -29,6 +30,25 @@ pub fn all_settings(metric: Metric, settings: Settings) -> Text {
   width = if settings.is_full_width { "full width" } else { "not full width" }
   height = settings.narrow_height.map(rows => "{rows}") else "automatic"
   "{metric.title}: {shown}, {width}, narrow height {height}."
+}
+
+// It names each tile that has new columns, and counts those that only went up or down.
+pub fn evening_out(before: Layout, after: Layout) -> Text {
+  var text = "Evened out the row.", others = 0
+  for metric in before.reading_order() {
+    (was, now) = (before.tiles[metric].area, after.tiles[metric].area)
+    if (was.x, was.width) != (now.x, now.width) {
+      text.add(" {metric.title}: {place_and_size(now)}.")
+    } else if was != now {
+      others += 1
+    }
+  }
+
+  if others > 0 {
+    text.add(" {others.with_noun("other tile", "other tiles")} moved.")
+  }
+
+  text
 }
 
 // How `after` differs from `before`. Only the first tile that differs is named.
