@@ -222,6 +222,7 @@ pub fn Editor.set(edit self, take dashboard: Dashboard) {
   claim never panics
   claim terminates
   claim @dashboard == dashboard and @hold is none
+  claim if dashboard == old @dashboard { identical(self, Editor { ..old self, hold: none }) }
 
   @hold = none
   if dashboard != @dashboard { @history.record(replace(edit @dashboard, dashboard)) }

@@ -5,8 +5,9 @@ import ./catalog { Metric }
 import ./gravity { is_free, settle, sink }
 import ./promises {
   are_alike, are_apart, are_between_sides, are_big_enough, are_sound, are_within_limits,
-  cannot_rise, end_by, gaps_are_closed, has_only_risen, have_same_metrics, is_reading_order,
-  is_shown_order, locked_tiles_stay, none_overlap, tiles_only_rise,
+  cannot_rise, end_by, gaps_are_closed, has_only_risen, have_same_metrics, others_keep_columns,
+  row_keeps_order, keeps_height_and_settings, is_reading_order, is_shown_order, locked_tiles_stay,
+  none_overlap, tiles_only_rise,
 }
 import ./push
 import ./row
@@ -142,10 +143,54 @@ fn following(tiles: Tiles, proposal: Tiles, held: Metric) -> Tiles {
 
 // Shares out the columns of a tile's row. The tiles underneath make room, and then gaps close.
 pub fn Layout.even_out_row(edit self, metric: Metric) {
-  if not @tiles.has(metric) { return }
-  evened = row.evened(@tiles, metric)
-  others = @tiles.filter((other, _) => not evened.has(other))
-  @tiles = settle(push.slide_down(others, evened))
+  claim never panics
+  claim terminates
+  claim have_same_metrics(old @tiles, @tiles) and locked_tiles_stay(old @tiles, @tiles)
+  claim every other, tile in old @tiles { keeps_height_and_settings(tile, @tiles[other]) }
+  claim if (old @tiles).get(metric) is some(chosen) {
+    others_keep_columns(old @tiles, @tiles, chosen.area)
+  } else {
+    identical(self, old self)
+  }
+
+  claim if (old @tiles).get(metric) is some(chosen) {
+    row_keeps_order(old @tiles, @tiles, chosen.area)
+  }
+
+  if @tiles.has(metric) { @put_in(row.evened(self, metric)) }
+}
+
+// Gives some unlocked tiles new columns, and slides the others down out of their way.
+fn Layout.put_in(edit self, changed: Tiles) {
+  proved require are_between_sides(changed, 12) and are_big_enough(changed)
+  proved require every metric, tile in changed {
+    @tiles.get(metric) is some(was)
+      and not was.is_locked
+      and keeps_height_and_settings(was, tile)
+      and tile.area.y == was.area.y
+  }
+
+  claim never panics
+  claim terminates
+  claim have_same_metrics(old @tiles, @tiles) and locked_tiles_stay(old @tiles, @tiles)
+  claim every metric, tile in old @tiles {
+    are_alike(@tiles[metric], changed.get(metric) else tile)
+      and @tiles[metric].area.x == (changed.get(metric) else tile).area.x
+  }
+
+  others = @tiles.filter((metric, _) => not changed.has(metric))
+  slid = push.slide_down(others, changed)
+  prove every metric, tile in @tiles { changed.has(metric) or others.get(metric) == tile }
+  prove have_same_metrics(@tiles, slid) and locked_tiles_stay(@tiles, slid)
+  prove every metric, tile in slid {
+    changed.get(metric) == tile
+      or (not changed.has(metric)
+        and are_alike(tile, @tiles[metric])
+        and tile.area.x == @tiles[metric].area.x)
+  }
+
+  prove are_between_sides(slid, 12) and are_big_enough(slid)
+  @tiles = settle(slid)
 }
 
 // Puts a new tile in the first free place, if the metric doesn't have one yet.

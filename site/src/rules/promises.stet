@@ -99,6 +99,43 @@ pub spec fn have_same_metrics(before: Tiles, after: Tiles) -> Bool {
     and (every metric, _ in after { before.has(metric) })
 }
 
+// Whether `area` is in the row of `chosen`: their tops are level, and no tile reaches down between
+// them from higher up.
+pub spec fn is_in_row(area: Area, chosen: Area, tiles: Tiles) -> Bool {
+  area.y == chosen.y and every _, tile in tiles {
+    not (tile.area.y < chosen.y < tile.area.y + tile.area.height
+      and min(area.x, chosen.x) < tile.area.x < max(area.x, chosen.x))
+  }
+}
+
+pub spec fn row_keeps_order(before: Tiles, after: Tiles, chosen: Area) -> Bool {
+  every one, a in before {
+    every other, b in before {
+      if is_in_row(a.area, chosen, before)
+          and is_in_row(b.area, chosen, before)
+          and a.area.x < b.area.x {
+        after[one].area.x + after[one].area.width <= after[other].area.x
+      }
+    }
+  }
+}
+
+pub spec fn others_keep_columns(before: Tiles, after: Tiles, chosen: Area) -> Bool {
+  every metric, tile in before {
+    is_in_row(tile.area, chosen, before)
+      or (after[metric].area.x == tile.area.x and after[metric].area.width == tile.area.width)
+  }
+}
+
+// Whether a tile differs in nothing but its place and its width.
+pub spec fn keeps_height_and_settings(before: Tile, after: Tile) -> Bool {
+  after.area.height == before.area.height
+    and after.min_width == before.min_width
+    and after.min_height == before.min_height
+    and after.is_locked == before.is_locked
+    and after.settings == before.settings
+}
+
 pub spec fn is_read_before(a: Area, b: Area) -> Bool { a.y < b.y or (a.y == b.y and a.x < b.x) }
 
 // Whether `order` names each of the tiles once, as they're read.

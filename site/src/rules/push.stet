@@ -175,6 +175,10 @@ pub fn slide_down(others: Tiles, held: Tiles) -> Tiles {
     invariant every earlier in 0..i { placed.has(order[earlier]) }
     invariant every other, tile in held { placed.get(other) == tile }
     invariant locked_tiles_stay(others, placed)
+    invariant every done, tile in placed {
+      held.has(done)
+        or (others.get(done) is some(it) and are_alike(tile, it) and tile.area.x == it.area.x)
+    }
 
     tile = others[metric]
     if tile.is_locked { continue }

@@ -1,54 +1,168 @@
 // How the tiles of a row in the wide layout share its columns.
 import ./area { Area }
 import ./catalog { Metric }
-import ./tile { Tile, Tiles, reading_order, wide_columns }
+import ./layout { Layout }
+import ./promises {
+  are_apart, are_read_in_turn, none_overlap, is_in_row, keeps_height_and_settings,
+}
+import ./tile { Tile, Tiles, wide_columns }
 
 // The columns that a tile has to stay within. `right` is the first one past them.
 data Room { left: Size, right: Int }
 
 // The unlocked tiles in the row of `metric`, in their new columns.
-pub fn evened(tiles: Tiles, metric: Metric) -> Tiles {
-  row = unlocked_in_row(tiles, metric)
-  rooms = row.map(member => room_for(tiles[member].area, tiles))
+pub fn evened(layout: Layout, metric: Metric) -> Tiles {
+  proved require layout.tiles.has(metric)
+  claim never panics
+  claim terminates
+  claim every member: Metric {
+    result.has(member) == is_unlocked_in_row(member, metric, layout.tiles)
+  }
+
+  claim every member, tile in result {
+    keeps_height_and_settings(layout.tiles[member], tile)
+      and tile.area.y == layout.tiles[member].area.y
+      and tile.min_width <= tile.area.width
+      and tile.area.x + tile.area.width <= 12
+  }
+
+  // No tile of the row passes another, even a locked one.
+  claim every one, a in layout.tiles {
+    every other, b in layout.tiles {
+      if is_in_row(a.area, layout.tiles[metric].area, layout.tiles)
+          and is_in_row(b.area, layout.tiles[metric].area, layout.tiles)
+          and a.area.x < b.area.x {
+        is_left_of((result.get(one) else a).area, (result.get(other) else b).area)
+      }
+    }
+  }
+
+  tiles = layout.tiles
+  row = unlocked_in_row(layout, metric)
+  var rooms = List<Room>()
+  for i, member in row {
+    invariant rooms.size == i
+    invariant every done in 0..i { is_room_for(rooms[done], tiles[row[done]].area, tiles) }
+
+    rooms.push(room_around(tiles[member].area, tiles, stops_at_locks: true))
+  }
+
   narrowest = row.map(member => Area { ..tiles[member].area, width: tiles[member].min_width })
+  areas = widened(narrowest, rooms)
   var moved: Tiles = Map()
-  for i, area in widened(narrowest, rooms) { moved[row[i]] = Tile { ..tiles[row[i]], area } }
+  for i, member in row {
+    invariant every earlier in 0..i { moved.has(row[earlier]) }
+    invariant every done, tile in moved {
+      any earlier in 0..i {
+        row[earlier] == done and tile == Tile { ..tiles[done], area: areas[earlier] }
+      }
+    }
+
+    moved[member] = Tile { ..tiles[member], area: areas[i] }
+  }
+
+  prove every one, a in moved {
+    every other, b in moved {
+      if tiles[one].area.x < tiles[other].area.x { is_left_of(a.area, b.area) }
+    }
+  }
+
+  prove every member, tile in moved {
+    every _, lock in tiles {
+      if lock.is_locked {
+        stays_clear(tile.area.x, tile.area.x + tile.area.width, tiles[member].area, lock.area)
+      }
+    }
+  }
+
   moved
 }
 
 // They're listed from left to right.
-fn unlocked_in_row(tiles: Tiles, metric: Metric) -> List<Metric> {
+fn unlocked_in_row(layout: Layout, metric: Metric) -> List<Metric> {
+  proved require layout.tiles.has(metric)
+  claim every member: Metric {
+    result.has(member) == is_unlocked_in_row(member, metric, layout.tiles)
+  }
+
+  claim every later in 0..result.size {
+    every earlier in 0..later {
+      is_left_of(layout.tiles[result[earlier]].area, layout.tiles[result[later]].area)
+    }
+  }
+
+  tiles = layout.tiles
   chosen = tiles[metric].area
-  ends = room_between(chosen, tiles.filter((_, tile) => tile.area.y < chosen.y))
-  reading_order(tiles).filter(other => {
+  ends = room_around(chosen, tiles, stops_at_locks: false)
+  prove every _, tile in tiles {
+    if tile.area.y == chosen.y {
+      is_in_row(tile.area, chosen, tiles) == (ends.left <= tile.area.x < ends.right)
+    }
+  }
+
+  row = layout.reading_order().filter(other => {
     tile = tiles[other]
     tile.area.y == chosen.y and ends.left <= tile.area.x < ends.right and not tile.is_locked
   })
+
+  prove are_read_in_turn(row, tiles)
+  prove every i in 0..row.size { tiles.has(row[i]) and tiles[row[i]].area.y == chosen.y }
+  prove none_overlap(tiles)
+  row
 }
 
-// A tile can't get past a locked one, or one that reaches down from higher up.
-fn room_for(area: Area, tiles: Tiles) -> Room {
-  room_between(area, tiles.filter((_, tile) => tile.is_locked or tile.area.y < area.y))
-}
+// How far an area could go each way before it met a side, or a tile that reaches down from higher
+// up, or a locked one if those count.
+fn room_around(area: Area, tiles: Tiles, stops_at_locks: Bool = true) -> Room {
+  proved require area.x + area.width <= 12
+  proved require every _, tile in tiles {
+    if is_obstacle(tile, area, stops_at_locks) { are_apart(tile.area, area) }
+  }
 
-// How far an area could go each way before it met an obstacle or a side.
-fn room_between(area: Area, obstacles: Tiles) -> Room {
+  claim never panics
+  claim terminates
+  claim result.left <= area.x and area.x + area.width <= result.right <= 12
+  claim every _, tile in tiles {
+    if is_obstacle(tile, area, stops_at_locks) {
+      stays_clear(result.left, result.right, area, tile.area)
+    }
+  }
+
+  claim result.left == 0 or any _, tile in tiles {
+    is_obstacle(tile, area, stops_at_locks) and tile.area.x + tile.area.width == result.left
+  }
+
+  claim result.right == 12 or any _, tile in tiles {
+    is_obstacle(tile, area, stops_at_locks) and tile.area.x == result.right
+  }
+
   var room = Room { left: 0, right: wide_columns }
-  for _, obstacle in obstacles {
-    if not obstacle.area.shares_rows(area) { continue }
-    if obstacle.area.x < area.x {
-      room.left = max(room.left, obstacle.area.right())
+  for _, tile in tiles {
+    if not is_obstacle(tile, area, stops_at_locks) { continue }
+    if tile.area.x < area.x {
+      room.left = max(room.left, tile.area.right())
     } else {
-      room.right = min(room.right, obstacle.area.x)
+      room.right = min(room.right, tile.area.x)
     }
   }
 
   room
 }
 
+fn is_obstacle(tile: Tile, area: Area, stops_at_locks: Bool) -> Bool {
+  tile.area.shares_rows(area) and (tile.area.y < area.y or (stops_at_locks and tile.is_locked))
+}
+
 // Deals out columns one at a time, each to the narrowest area that has room for it, and of those to
 // the leftmost.
 fn widened(narrowest: [Area], rooms: [Room]) -> List<Area> {
+  proved require narrowest.size == rooms.size and are_lined_up(narrowest, rooms)
+  proved require every room in rooms { room.right <= 12 }
+  claim result.size == rooms.size and are_lined_up(result, rooms)
+  claim every i, area in narrowest {
+    result[i].y == area.y and result[i].height == area.height and result[i].width >= area.width
+  }
+
   var areas: List<Area> = narrowest
   for width in 1..wide_columns {
     for i in 0..rooms.size {
@@ -64,6 +178,13 @@ fn widened(narrowest: [Area], rooms: [Room]) -> List<Area> {
 
 // Puts each area in turn as far left as it can go. It's none if one doesn't fit its room.
 fn packed(areas: [Area], rooms: [Room]) -> List<Area>? {
+  proved require areas.size == rooms.size and every room in rooms { room.right <= 12 }
+  claim if result is some(it) {
+    it.size == areas.size
+      and are_lined_up(it, rooms)
+      and every i, area in areas { it[i] == Area { ..area, x: it[i].x } }
+  }
+
   var placed = List<Area>()
   var edge: Size = 0
   for i, area in areas {
@@ -74,4 +195,34 @@ fn packed(areas: [Area], rooms: [Room]) -> List<Area>? {
   }
 
   placed
+}
+
+spec fn is_unlocked_in_row(member: Metric, chosen: Metric, tiles: Tiles) -> Bool {
+  tiles.get(member) is some(it)
+    and not it.is_locked
+    and is_in_row(it.area, tiles[chosen].area, tiles)
+}
+
+spec fn is_left_of(a: Area, b: Area) -> Bool { a.x + a.width <= b.x }
+
+// Whether `area` could take the columns from `left` to `right` without meeting or passing `other`.
+spec fn stays_clear(left: Int, right: Int, area: Area, other: Area) -> Bool {
+  if other.y < area.y + area.height and area.y < other.y + other.height {
+    if other.x < area.x { other.x + other.width <= left } else { right <= other.x }
+  }
+}
+
+spec fn is_room_for(room: Room, area: Area, tiles: Tiles) -> Bool {
+  room.left <= area.x and area.x + area.width <= room.right <= 12 and every _, tile in tiles {
+    if tile.is_locked { stays_clear(room.left, room.right, area, tile.area) }
+  }
+}
+
+// Whether each area is within its room, and left of all those after it.
+spec fn are_lined_up(areas: [Area], rooms: [Room]) -> Bool {
+  every i in 0..areas.size {
+    rooms[i].left <= areas[i].x
+      and areas[i].x + areas[i].width <= rooms[i].right
+      and every earlier in 0..i { is_left_of(areas[earlier], areas[i]) }
+  }
 }
