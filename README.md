@@ -80,7 +80,8 @@ These are **proved** for every input, of the functions in rules/ that the page c
 - **Ending a drag.** A drag changes only a preview, so canceling it or undoing it leaves every position as it was. A drop keeps exactly the preview, and the narrow layout's number of columns. Replacing the dashboard ends the drag, and gives just the new dashboard.
 - **Other edits.** Adding or locking a tile, or setting its minimum, does that and changes nothing else in the wide layout. After a removal or an unlock, tiles only go straight up.
 - **Settings.** Changing a tile's settings, even a locked one's, moves and resizes no wide tile, and changes no other's settings. Only bringing a tile back can change the narrow columns, and then to just its minimum. Moves, resizes, locks and the removal of other tiles keep every setting, and an added tile has none. A new minimum raises a set narrow height that's below it, and changes no other setting.
-- **Undo** right after a change or a drop brings back the dashboard that it replaced. Redo with nothing to redo does nothing, even during a drag.
+- **Evening out a row** keeps the row's tiles in their order from left to right. No tile is lost, none changes its height, minimum or settings, and none outside the row changes its columns. The widths that the row gets are only tested.
+- **Undo** right after a change or a drop brings back the dashboard that it replaced, and so both of its layouts. An edit that changes nothing leaves Undo and Redo as they were. Redo with nothing to redo does nothing, even during a drag.
 - **The narrow layout** has exactly the tiles that aren't wide only, in the wide reading order. One that's set to the full width has all the columns, and one with a set height has just that height.
 - **Saving and loading.** The text that's saved for any dashboard loads, and gives back both layouts and every setting exactly. Two texts that differ only in their kinds of space give the same dashboard, or the same mistake. Closing the gaps in other text only moves unlocked tiles straight up.
 - **No crash or hang.** Each of those edits, making the narrow layout, saving, and loading any text at all, ends without a panic, unless memory runs out.
@@ -89,6 +90,7 @@ The proofs stop at rules/. These are **only tested:**
 
 - That the page calls the right rule with the right values: turning a pointer or a key into cells, which events drop or cancel a drag, and what the buttons do.
 - Which neighbor swaps, steps aside or slides down, which row a tile lands in, where a new tile goes, and that settings make no difference to any of that. Generated layouts check that a tile that's pulled straight up or down never goes the other way.
+- That an evened row is as even as it can be, with spare columns on the left, that a tile which ends it stays put, and how far the others slide or rise. They're compared with a plain model, which tries every way of sharing the columns.
 - Which narrow tiles go side by side, and the sizes that aren't set. They're compared with a plain model. The code matched it before there were settings too, which is the check that a dashboard with none is as it was.
 - That a tile which comes back a few rows off puts the others back, and that one which has passed a neighbor doesn't.
 - How text that's been edited by hand is read, that its mistakes are named, that Load says when it redid the narrow layout, and that saved text lists the shown tiles' narrow places too.
@@ -106,6 +108,7 @@ One thing is **checked on every call,** and not proved: that the tile which the 
 | rules/promises.stet, pulls.stet | The brief's rules, and what a pull asks for, in the words that the claims use |
 | rules/bounds.stet | Why a layout can only be so long, which rules out overflow |
 | rules/layout.stet, gravity.stet | The wide layout, whose type keeps those rules. push.stet only proposes places to it |
+| rules/row.stet, row_model.tests | How a row's tiles share its columns, and the plain model that it's compared with |
 | rules/narrow.stet, shelves.stet | The narrow layout. narrow_sizes.stet only proposes sizes to it |
 | rules/narrow_model.tests | The plain model that it's compared with |
 | rules/editor.stet, grip.stet | Drags and undo |
