@@ -74,16 +74,16 @@ Save writes those that are set, in that order, and gives a wide-only tile no nar
 These are **proved** for every input, of the functions in rules/ that the page calls.
 
 - **Both layouts.** Tiles take whole cells, never overlap, stay between the sides, and are at least their minimum size. No unlocked tile has free room directly above its whole width. That all holds for the preview during a drag too.
-- **Locks.** Nothing moves, resizes or removes a locked tile, short of unlocking it or replacing the whole dashboard. None is locked below row 500.
-- **Dragging.** The held tile gets the columns and the size that the pull asks for, as far as the sides and its limits allow, and a resize stops at a locked tile. No tile is lost, and no other changes size. The preview depends only on where the tile is wanted now, and on the layout when that move or resize began, or when the tile last came back.
-- **Steering back.** When a key or the pointer pulls the held tile back to the very place and size that it was picked up with, every tile is back. Just rising to that place doesn't count. A drop with every tile where it was changes nothing, and leaves Undo and Redo as they were.
+- **Locks.** Nothing moves, resizes or removes a locked tile in the wide layout, short of unlocking it or replacing the whole dashboard, as Undo, Redo, Load and Start from do. None is locked below row 500.
+- **Dragging.** The held tile gets the columns and the size that the pull asks for, as far as the sides and its limits allow, and a resize stops at a locked tile. No tile is lost, and no other changes size. The route that the tile took makes no difference to the preview, unless you switch between moving and resizing on the way.
+- **Steering back.** When a key or the pointer pulls the held tile back to the very place and size that it was picked up with, every tile is back. That doesn't cover a tile that's held lower down and only rises to its old place. A drop with every tile where it was changes nothing, and leaves Undo and Redo as they were.
 - **Ending a drag.** A drag changes only a preview, so canceling it or undoing it leaves every position as it was. A drop keeps exactly the preview, and the narrow layout's number of columns. Replacing the dashboard ends the drag, and gives just the new dashboard.
 - **Other edits.** Adding or locking a tile, or setting its minimum, does that and changes nothing else in the wide layout. After a removal or an unlock, tiles only go straight up.
-- **Settings.** Changing a tile's settings, even a locked one's, moves and resizes no wide tile, and changes no other's settings. Only bringing a tile back can change the narrow columns, and then to just its minimum. Moves, resizes, locks and the removal of other tiles keep every setting, and an added tile has none. A new minimum raises a set narrow height that's below it, and changes no other setting.
-- **Evening out a row** keeps the row's tiles in their order from left to right. No tile is lost, none changes its height, minimum or settings, and none outside the row changes its columns. The widths that the row gets are only tested.
+- **Settings.** Changing a tile's settings, even a locked one's, moves and resizes no wide tile, and changes no other's settings. It changes the number of narrow columns only when a wide-only tile is brought back and needs more, and then to just that tile's minimum width. Moves, resizes, locks and the removal of other tiles keep every setting, and an added tile has none. A new minimum raises a set narrow height that's below it, and changes no other setting.
+- **Evening out a row** keeps the row's tiles in their order from left to right in the wide layout. One may still rise into a gap, and so come earlier in the reading order and the narrow layout. No tile is lost, none changes its height, minimum or settings, and none outside the row changes its columns. The widths that the row gets are only tested.
 - **Undo** right after a change or a drop brings back the dashboard that it replaced, and so both of its layouts. An edit that changes nothing leaves Undo and Redo as they were. Redo with nothing to redo does nothing, even during a drag.
 - **The narrow layout** has exactly the tiles that aren't wide only, in the wide reading order. One that's set to the full width has all the columns, and one with a set height has just that height.
-- **Saving and loading.** The text that's saved for any dashboard loads, and gives back both layouts and every setting exactly. Two texts that differ only in their kinds of space give the same dashboard, or the same mistake. Closing the gaps in other text only moves unlocked tiles straight up.
+- **Saving and loading.** The text that's saved for any dashboard loads, and gives back both layouts and every setting exactly. Two texts that differ only in their kinds of space give the same dashboard, or the same mistake. When Load closes gaps, it only moves unlocked tiles straight up.
 - **No crash or hang.** Each of those edits, making the narrow layout, saving, and loading any text at all, ends without a panic, unless memory runs out.
 
 The proofs stop at rules/. These are **only tested:**
@@ -91,7 +91,7 @@ The proofs stop at rules/. These are **only tested:**
 - That the page calls the right rule with the right values: turning a pointer or a key into cells, which events drop or cancel a drag, and what the buttons do.
 - Which neighbor swaps, steps aside or slides down, which row a tile lands in, where a new tile goes, and that settings make no difference to any of that. Generated layouts check that a tile that's pulled straight up or down never goes the other way.
 - That an evened row is as even as it can be, with spare columns on the left, that a tile which ends it stays put, and how far the others slide or rise. They're compared with a plain model, which tries every way of sharing the columns.
-- Which narrow tiles go side by side, and the sizes that aren't set. They're compared with a plain model. The code matched it before there were settings too, which is the check that a dashboard with none is as it was.
+- Which narrow tiles go side by side, and the sizes that aren't set. They're compared with a plain model, with and without settings.
 - That a tile which comes back a few rows off puts the others back, and that one which has passed a neighbor doesn't.
 - How text that's been edited by hand is read, that its mistakes are named, that Load says when it redid the narrow layout, and that saved text lists the shown tiles' narrow places too.
 - Which dashboard Redo or a further Undo brings back, which is compared with a plain list of versions.
@@ -99,7 +99,7 @@ The proofs stop at rules/. These are **only tested:**
 - Files, the ready-made dashboards, and what the browser keeps, with several tabs or with storage that's cleared or full.
 - All that's drawn, including the figures, the marks, and the narrow pane's size and list. While it's held, a tile is drawn over the others, and tiles cross as they slide. The tests can't see a slide, so that's checked by hand.
 
-One thing is **checked on every call,** and not proved: that the tile which the size buttons pass to `grown_by` fits the grid.
+One thing is **checked on every call,** and not proved: that a tile fits the grid before the Width or Height buttons resize it (`grown_by`).
 
 ## The code
 
