@@ -1,5 +1,5 @@
 // How page tests work the page, and read the two layouts back.
-import test_tabs { BrowserTab, css, wait }
+import test_tabs { BrowserTab, css, open_blank_tab, wait }
 
 pub const briefing: List<Text> = [
   "Orders today: column 1, row 1, 3 × 2",
@@ -13,6 +13,14 @@ pub const briefing: List<Text> = [
   "Dock traffic: column 9, row 7, 4 × 4",
 ]
 
+pub fn open_touch_tab(width: Int, height: Int) -> BrowserTab {
+  tab = open_blank_tab()
+  tab.add_touch_screen()
+  tab.resize(width, height)
+  tab.visit("/")
+  tab
+}
+
 pub fn tile_named(name: Str) -> Text { css("#tile-{name}") }
 
 // `pane` is "wide" or "narrow".
@@ -22,6 +30,9 @@ pub fn labels(tab: BrowserTab, pane: Str) -> List<Text> {
     i => tab.name_of(css("#{pane} .tile:nth-child({i + 1})")),
   )
 }
+
+// The titles of what's marked in the wide layout, on the controls and in the narrow layout.
+pub fn selected(tab: BrowserTab) -> List<Text> { tab.texts(css(".tile.selected h3, #dock strong")) }
 
 pub fn place_of(tab: BrowserTab, name: Str) -> Text {
   tab.name_of(tile_named(name)).cut_text(": ").1 else ""
