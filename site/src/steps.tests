@@ -1,5 +1,5 @@
 // How page tests work the page, and read the two layouts back.
-import test_tabs { BrowserTab, css, open_blank_tab, wait }
+import test_tabs { BoundingBox, BrowserTab, css, open_blank_tab, wait }
 
 pub const briefing: List<Text> = [
   "Orders today: column 1, row 1, 3 × 2",
@@ -19,6 +19,16 @@ pub fn open_touch_tab(width: Int, height: Int) -> BrowserTab {
   tab.resize(width, height)
   tab.visit("/")
   tab
+}
+
+// Reopens the page on a dashboard that has these wide lines, with nothing to undo.
+pub fn reopen_with(tab: BrowserTab, lines: [Text]) {
+  tab.store(:local, "dashboard", "wide 12 columns\n{lines.join("\n")}\nnarrow 4 columns")
+  tab.reload()
+}
+
+pub fn middle(box: BoundingBox) -> (F64, F64) {
+  (box.x + box.width / 2.0, box.y + box.height / 2.0)
 }
 
 pub fn tile_named(name: Str) -> Text { css("#tile-{name}") }
