@@ -5,6 +5,7 @@ import ./dock { Dock }
 import ./keys
 import ./preview { Preview }
 import ./session
+import ./taps
 import ./toolbar { Toolbar }
 
 view Page() {

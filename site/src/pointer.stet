@@ -1,7 +1,7 @@
 // Follows a mouse or a finger that's dragging a tile, and tells the session how far, in cells.
 import browser
 import page
-import extra/sortable/dragging
+import extra/sortable/dragging { Point }
 import ./grid { Frame }
 import ./rules/catalog { Metric }
 import ./rules/editor { Hold }
@@ -14,8 +14,17 @@ data Cells { across: F64 = 0.0, down: F64 = 0.0 }
 // How far a tile may stray from where the grid would have it, in cells.
 const give = 0.5
 
+// How far a finger may slip and still be tapping, in pixels. It's less than half of any cell.
+const wobble = 8.0
+
 var pressed_at = Cells {}
 var pulled = Cells {}
+
+// Where a finger came down, for as long as it may only be tapping.
+var resting_at: Point? = none
+
+// A locked tile says why it doesn't come, but not until it's pulled.
+var stuck: Metric? = none
 
 live drag = dragging.drag<(Metric, Grip)>(
   on.lift: lift(value.0, value.1),
@@ -35,6 +44,11 @@ pub fn press(metric: Metric, grip: Grip, event: PointerEvent) {
   // The keys may be holding a tile.
   session.drop()
   @pressed_at = in_cells(event.client_x, event.client_y)
+  @resting_at = if event.touch or event.pen {
+    Point { x: event.client_x, y: event.client_y }
+  } else {
+    none
+  }
 }
 
 // The grid is measured each time, since the page can scroll or be resized during a drag.
@@ -49,11 +63,22 @@ fn lift(metric: Metric, grip: Grip) {
     @drag.capture_in(body)
   }
 
-  session.grab(metric, grip)
+  // A finger that has rested or moved may never make the click that would do these.
+  document.get_element_by_id("tile-{metric.name}")?.focus(prevent_scroll: true, focus_visible: false)
+  session.select(metric)
+
+  @stuck = if session.editor.dashboard.wide.can_move(metric) { none } else { metric }
+  if @stuck is none { session.grab(metric, grip) }
   follow()
 }
 
 fn follow() {
+  if @resting_at is some(start)
+      and (@drag.pointer.x - start.x).hypot(@drag.pointer.y - start.y) > wobble {
+    @resting_at = none
+  }
+
+  if @resting_at is none and @stuck.take() is some(metric) { session.explain_lock(metric) }
   now = in_cells(@drag.pointer.x, @drag.pointer.y)
   @pulled = Cells { across: now.across - @pressed_at.across, down: now.down - @pressed_at.down }
   session.drag(whole(@pulled.across), whole(@pulled.down))
@@ -62,7 +87,7 @@ fn follow() {
 fn whole(cells: F64) -> Pull { cells.round().to_int_clamped(-longest_pull, longest_pull) }
 
 task scroll_near_edges {
-  run while @is_dragging
+  run while @is_dragging and @resting_at is none
 
   var last_frame = await Window.next_frame()
   loop {

@@ -49,6 +49,7 @@ pub view Preview() {
             <Slot
               frame={Frame(tile.area)}
               class="tile"
+              data-metric={metric.name}
               id="narrow-{metric.name}"
               class.selected={session.selected == metric}
               role="group"

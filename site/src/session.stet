@@ -119,7 +119,7 @@ pub fn toggle_lock(metric: Metric) {
   }
 }
 
-fn explain_lock(metric: Metric) { toasts.show("“{metric.title}” is locked. Unlock it first.") }
+pub fn explain_lock(metric: Metric) { toasts.show("“{metric.title}” is locked. Unlock it first.") }
 
 pub fn add(metric: Metric) {
   change_wide(wide => wide.add(metric))

@@ -75,7 +75,7 @@ test "a tap only selects its tile, whichever control appears under it, and for w
   tab.press_in(tile_named("orders"), "enter")
   for control in tab.bounding_boxes(css("#dock :is(button, input, select)")) {
     tab.press_in(css("#dock"), "escape")
-    if are_keys_holding { tab.press("left") }
+    if are_keys_holding { tab.press_in(tile_named("orders"), "left") }
     tab.scroll_by(css("header"), 0.0, -5000.0)
     (x, y) = middle(control)
     expect_only_selects(

@@ -22,6 +22,7 @@ pub view WideTile(metric: Metric, tile: Tile) {
     frame={@frame}
     id="tile-{metric.name}"
     class="tile"
+    data-metric={metric.name}
     class.held={@is_held}
     class.gliding={@is_held and pointer.is_dragging}
     class.selected={session.selected == metric}
