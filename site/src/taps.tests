@@ -125,3 +125,30 @@ test "a finger that does pull scrolls the page at its edge, or is told that the 
   tap_at(tab, 100.0, 570.0, 1s, slip: 20.0)
   expect tab.bounding_box(css("html")).y < -100.0
 }
+
+// Clicks a point of a tile, in pixels from its top left corner.
+fn click_in(tab: BrowserTab, tile: Str, x: F64, y: F64) {
+  tab.point_at(tile, x, y)
+  tab.pointer_down()
+  tab.pointer_up()
+}
+
+test "a click at Backlog's corners, sides or bottom selects it, and Delete then removes it" {
+  set_time_limit(120s)
+  tab = open_tab("/")
+  tab.resize(1400, 900)
+  BoundingBox { width, height, .. } = tab.bounding_box(tile_named("backlog"))
+  (x, y) = each(
+    (width - 10.0, height - 10.0),
+    (10.0, height - 10.0),
+    (4.0, height / 2.0),
+    (width - 4.0, height / 2.0),
+    (width / 2.0, height - 4.0),
+  )
+  tab.click(tile_named("orders"))
+  click_in(tab, tile_named("backlog"), x, y)
+  expect selected(tab) == ["Backlog", "Backlog", "Backlog"]
+  expect labels(tab, "wide") == briefing and tab.is_disabled("Undo")
+  tab.press("delete")
+  expect labels(tab, "wide") == briefing[..2] + briefing[3..]
+}
