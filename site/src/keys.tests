@@ -1,4 +1,5 @@
 import test_tabs { BrowserTab, css, open_blank_tab, open_tab, role, wait }
+import ./rules/catalog { Metric }
 import ./rules/presets { Preset }
 import ./steps { briefing, labels, place_of, tile_named }
 
@@ -300,4 +301,74 @@ fn press_until_off(tab: BrowserTab, name: Str, key: Str) {
   expect tab.is_focused(button) and tab.name_of(css(":focus-visible")) == name
   for away_and_back in ["tab", "shift+tab"] { tab.press(away_and_back) }
   expect not tab.is_focused(button)
+}
+
+test "Delete removes the tile that Tab has reached, and not the selected one" {
+  tab = open_tab("/")
+  tab.click(tile_named("orders"))
+  tab.press("tab")
+  expect tab.texts(css(".tile:focus-visible h3")) == ["On time"]
+  tab.press("delete")
+  expect labels(tab, "wide") == briefing[..1] + briefing[2..]
+}
+
+// Things that move the focus or the selection, and change no tile.
+type Move =
+  | click_corner
+  | click_narrow
+  | right_click
+  | press_and_leave
+  | pull_locked
+  | lift_by_finger
+  | touch_empty_cell
+  | done
+  | escape
+  | tab
+
+fn Move.make(self, tab: BrowserTab) {
+  match self {
+    :click_corner => tab.click(css("#tile-backlog [data-grip=bottom_left]"))
+    :click_narrow => tab.click(css("#narrow-on_time"))
+    :right_click => tab.right_click(tile_named("pick_time"))
+    :press_and_leave => {
+      tab.point_at(tile_named("throughput"), 60.0, 2.0)
+      tab.pointer_down()
+      tab.point_at(css("h1"), 5.0, 5.0)
+      tab.pointer_up()
+    }
+    :pull_locked => steps.drag(tab, tile_named("incidents"), -1.0, 0.0)
+    :lift_by_finger => {
+      tab.finger_down(tile_named("carriers"), 60.0, 60.0)
+      wait(400ms)
+      tab.cancel_touch()
+    }
+    :touch_empty_cell => {
+      tab.finger_down(css("#wide .grid"), 20.0, tab.bounding_box(css("#wide .grid")).height - 90.0)
+      tab.cancel_touch()
+    }
+    :done => if tab.count(css("#dock")) == 1 { tab.click("Done") }
+    :escape => tab.press("escape")
+    :tab => tab.press("tab")
+  }
+}
+
+test "a key changes only a tile that's marked or has a ring, after any two moves" {
+  set_time_limit(300s)
+  tab = open_tab("/")
+  tab.resize(1400, 1000)
+  tab.set_frame_rate(10)
+  first = each(Move.all)
+  for second in Move.all {
+    tab.click(tile_named("orders"))
+    for move in [first, second] { move.make(tab) }
+    shown = Metric.all.filter(metric => {
+      tile = "#tile-{metric.name}"
+      tab.is_visible(css("{tile}.selected, {tile}:focus-visible, {tile} > .ring"))
+    })
+
+    tab.press("l")
+    changed = labels(tab, "wide").filter(label => not briefing.has(label))
+    expect changed.all(label => shown.any(metric => label.starts_with(metric.title)))
+    if not changed.is_empty() { tab.press("l") }
+  }
 }

@@ -126,10 +126,11 @@ test "a finger that does pull scrolls the page at its edge, or is told that the 
   expect tab.bounding_box(css("html")).y < -100.0
 }
 
-// Clicks a point of a tile, in pixels from its top left corner.
-fn click_in(tab: BrowserTab, tile: Str, x: F64, y: F64) {
-  tab.point_at(tile, x, y)
+// Clicks a point of `target`, in pixels from its top left corner.
+fn click_in(tab: BrowserTab, target: Str, x: F64, y: F64) {
+  tab.point_at(target, x, y)
   tab.pointer_down()
+  wait(50ms)
   tab.pointer_up()
 }
 
@@ -151,4 +152,40 @@ test "a click at Backlog's corners, sides or bottom selects it, and Delete then 
   expect labels(tab, "wide") == briefing and tab.is_disabled("Undo")
   tab.press("delete")
   expect labels(tab, "wide") == briefing[..2] + briefing[3..]
+}
+
+test "a click anywhere on a tile selects it, locked or not, in either layout" {
+  set_time_limit(180s)
+  tab = open_tab("/")
+  (id, title) = each(
+    ("tile-backlog", "Backlog"),
+    ("tile-incidents", "Open incidents"),
+    ("narrow-backlog", "Backlog"),
+  )
+  BoundingBox { width, height, .. } = tab.bounding_box(css("#{id}"))
+  for x in [2.0, 9.0, width / 2.0, width - 9.0, width - 2.0] {
+    for y in [2.0, 9.0, height / 2.0, height - 9.0, height - 2.0] {
+      tab.press_in(tile_named("orders"), "enter")
+      click_in(tab, css("#{id}"), x, y)
+      expect selected(tab) == [title, title, title]
+    }
+  }
+
+  expect labels(tab, "wide") == briefing and tab.is_disabled("Undo")
+}
+
+test "a click selects its tile though it drops another, whose controls then cover it" {
+  tab = open_tab("/")
+  tab.resize(1024, 600)
+  (x, title) = each((460.0, "Dock traffic"), (720.0, "Parcels per hour"))
+  tab.press_in(tile_named("orders"), "left")
+  click_in(tab, css("html"), x, 510.0)
+  expect selected(tab) == [title, title, title] and labels(tab, "wide") == briefing
+}
+
+test "a click with another button selects a tile too" {
+  tab = open_tab("/")
+  tab.click(tile_named("orders"))
+  tab.right_click(tile_named("backlog"))
+  expect selected(tab) == ["Backlog", "Backlog", "Backlog"]
 }
