@@ -11,8 +11,8 @@ It's written in Stet, whose pages are experimental. It has only been tried in Ch
 ## Using it
 
 - **Move** a tile by dragging it, and **resize** it by its sides or bottom. An outline shows where it will land, and Escape cancels. A finger rests on a tile to lift it, and taps it to get its grips. A tap of any length only selects it. Until the finger has moved over 8 pixels, the page doesn't scroll after it, and a locked tile shows no notice.
-- **Click** a tile, in either layout, to lock it, remove it, even out its row, or set its size, its minimum size and its narrow settings.
-- **With keys,** arrows move the focused tile, Shift and arrows resize it, and Enter drops it. `?` lists the rest. A button that turns off keeps the focus until you leave it.
+- **Click** anywhere on a tile, in either layout, to select it, and then to lock it, remove it, even out its row, or set its size, its minimum size and its narrow settings.
+- **With keys,** arrows move the focused tile, Shift and arrows resize it, and Enter drops it. `?` lists the rest. A focused tile that isn't selected always has a ring, however it got the focus. A button that turns off keeps the focus until you leave it.
 - **Add tile** offers fifteen tiles, one of each, and **Start from** has ready-made dashboards.
 - **Save** gives both layouts as text, and **Load** takes text or a file. The browser also keeps your latest dashboard. If that copy turns unreadable, an open page warns you, keeps its dashboard and saves it at the next change. Undo goes back through every change since the page was opened, or since another tab changed it. A screen reader is told what each Undo or Redo changed.
 
@@ -96,6 +96,7 @@ The proofs stop at rules/. These are **only tested:**
 - How text that's been edited by hand is read, that its mistakes are named, that Load says when it redid the narrow layout, and that saved text lists the shown tiles' narrow places too.
 - Which dashboard Redo or a further Undo brings back, which is compared with a plain list of versions.
 - That a tap or a click presses only a control that was under it when it began. Fingers tap wherever a control can appear, in Chromium, but no real touch screen has been tried.
+- That a click anywhere on a tile selects it, and that a key changes only a tile that's marked or has a ring. The tests have no middle button, so they use the right one.
 - Tab's order, where the focus stays, what's announced, and when Load keeps or discards its text.
 - Files, the ready-made dashboards, and what the browser keeps, with several tabs or with storage that's cleared or full.
 - All that's drawn, including the figures, the marks, and the narrow pane's size and list. While it's held, a tile is drawn over the others, and tiles cross as they slide. The tests can't see a slide, so that's checked by hand.

@@ -64,7 +64,8 @@ fn lift(metric: Metric, grip: Grip) {
   }
 
   // A finger that has rested or moved may never make the click that would do these.
-  document.get_element_by_id("tile-{metric.name}")?.focus(prevent_scroll: true, focus_visible: false)
+  document.get_element_by_id("tile-{metric.name}")
+    ?.focus(prevent_scroll: true, focus_visible: false)
   session.select(metric)
 
   @stuck = if session.editor.dashboard.wide.can_move(metric) { none } else { metric }

@@ -12,6 +12,7 @@ task watch_presses {
   document.on_pointerdown(event => @pressed = control_of(event), capture: true)
   document.on_mousedown(event => check_focus(event), capture: true)
   document.on_click(event => check_click(event), capture: true)
+  document.on_auxclick(event => check_click(event), capture: true)
 }
 
 fn control_of(event: Event) -> Element? {
@@ -35,11 +36,22 @@ fn check_click(event: MouseEvent) {
   // A click that a key makes has no press.
   if event.detail == 0 { return }
   control = @pressed.take() else return
-  if not is_astray(event, control) { return }
-  event.prevent_default()
-  event.stop_propagation()
+  if is_astray(event, control) {
+    event.prevent_default()
+    event.stop_propagation()
+  }
 
-  // The tile that it was meant for is still selected.
-  name = control.closest(".tile")?.get_attribute("data-metric") else return
-  session.select(Metric.from_name(name))
+  select_tile_of(control, event)
+}
+
+// A click that begins and ends within a tile selects it, even on a grip, and even if something has
+// covered the tile in between.
+fn select_tile_of(control: Element, event: MouseEvent) {
+  tile = control.closest(".tile") else return
+  box = tile.get_bounding_client_rect()
+  if box.left <= event.client_x <= box.right and box.top <= event.client_y <= box.bottom {
+    session.select(
+      Metric.from_name(tile.get_attribute("data-metric") else panic("every tile has one"))
+    )
+  }
 }

@@ -6,6 +6,11 @@
 
 .tile:focus-visible { border-radius: 1.1em; outline-offset: -1px }
 
+.ring { position: absolute; inset: 0; border-radius: 1.1em; outline: 2px solid var(--ring); outline-offset: -1px; pointer-events: none }
+
+/* The keys act on the tile that has the focus, and a browser shows no ring if a pointer put it there. */
+.tile:is(.selected, :not(:focus-within)) > .ring { display: none }
+
 .tile.held {
   --face-edge: var(--ring);
   --face-shadow: 0 0 0 1px var(--ring), 0 18px 40px -8px #14163a66;

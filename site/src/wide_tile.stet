@@ -63,6 +63,7 @@ pub view WideTile(metric: Metric, tile: Tile) {
         on.pointerdown={pointer.press(metric, grip, event)}
       ></div>
     }
+    <div class="ring"></div>
   </Slot>
 }
 
