@@ -215,3 +215,17 @@ test "a tile that's dragged past a neighbor swaps, though it rises to its old pl
   expect place_of(tab, "stock") == "column 1, row 1, 5 × 3"
   expect place_of(tab, "backlog") == "column 1, row 5, 12 × 2"
 }
+
+test "a tile can be moved and resized after Ctrl+A" {
+  tab = open_tab("/")
+  tab.resize(1440, 900)
+  tab.press("ctrl+a")
+  steps.drag(tab, tile_named("orders"), 3.0, 0.0)
+  expect place_of(tab, "orders") == "column 4, row 1, 3 × 2"
+  expect place_of(tab, "on_time") == "column 1, row 1, 3 × 2"
+  tab.press("ctrl+a")
+  steps.drag(tab, edge("docks", "bottom_right"), 0.0, 1.0)
+  expect place_of(tab, "docks") == "column 9, row 7, 4 × 5"
+  for _ in 0..2 { tab.click("Undo") }
+  expect labels(tab, "wide") == briefing and tab.is_disabled("Undo")
+}
