@@ -229,3 +229,34 @@ test "a tile can be moved and resized after Ctrl+A" {
   for _ in 0..2 { tab.click("Undo") }
   expect labels(tab, "wide") == briefing and tab.is_disabled("Undo")
 }
+
+fn sweep(tab: BrowserTab, from: Str, to: Str) {
+  tab.point_at(from, 2.0, 8.0)
+  tab.pointer_down()
+  tab.point_at(to, tab.bounding_box(to).width - 2.0, 8.0)
+  tab.pointer_up()
+}
+
+test "selected text makes no difference to a drag by any part of a tile" {
+  set_time_limit(180s)
+  tab = open_tab("/")
+  tab.resize(1440, 900)
+  tab.set_frame_rate(10)
+  selects_all = each(true, false)
+  parts = [".order", "h3", ".lock", ".content", "[data-grip=left]", "[data-grip=bottom_right]"]
+  targets = parts.map(part => css("#tile-throughput {part}"))
+  var expected = List<List<Text>>()
+  for target in targets {
+    steps.drag(tab, target, 1.0, -2.0)
+    expected.push(labels(tab, "wide") + labels(tab, "narrow"))
+    tab.click("Undo")
+  }
+
+  for i, target in targets {
+    if selects_all { tab.press("ctrl+a") } else { sweep(tab, css("#hint"), css("#narrow-note")) }
+    steps.drag(tab, target, 1.0, -2.0)
+    expect labels(tab, "wide") != briefing
+    expect labels(tab, "wide") + labels(tab, "narrow") == expected[i]
+    tab.click("Undo")
+  }
+}
