@@ -10,7 +10,7 @@ It's written in Stet, whose pages are experimental. It has only been tried in Ch
 
 ## Using it
 
-- **Move** a tile by dragging it, and **resize** it by its sides or bottom. An outline shows where it will land, and Escape cancels. A finger rests on a tile to lift it, and taps it to get its grips. A tap of any length only selects it. Until the finger has moved over 8 pixels, the page doesn't scroll after it, and a locked tile shows no notice.
+- **Move** a tile by dragging it, and **resize** it by its sides or bottom. An outline shows where it will land, and Escape cancels. Pressing a tile unselects any text. A finger rests on a tile to lift it, and taps it to get its grips. A tap of any length only selects it. Until the finger has moved over 8 pixels, the page doesn't scroll after it, and a locked tile shows no notice.
 - **Click** anywhere on a tile, in either layout, to select it, and then to lock it, remove it, even out its row, or set its size, its minimum size and its narrow settings.
 - **With keys,** arrows move the focused tile, Shift and arrows resize it, and Enter drops it. `?` lists the rest. A focused tile that isn't selected always has a ring, however it got the focus. A button that turns off keeps the focus until you leave it.
 - **Add tile** offers fifteen tiles, one of each, and **Start from** has ready-made dashboards.
@@ -88,7 +88,7 @@ These are **proved** for every input, of the functions in rules/ that the page c
 
 The proofs stop at rules/. These are **only tested:**
 
-- That the page calls the right rule with the right values: turning a pointer or a key into cells, which events drop or cancel a drag, and what the buttons do.
+- That the page calls the right rule with the right values: turning a pointer or a key into cells, which events drop or cancel a drag, and what the buttons do. Drags are also tried with text selected. The tests can't see a selection, so selecting and copying in Save and Load is checked by hand.
 - Which neighbor swaps, steps aside or slides down, which row a tile lands in, where a new tile goes, and that settings make no difference to any of that. Generated layouts check that a tile that's pulled straight up or down never goes the other way.
 - That an evened row is as even as it can be, with spare columns on the left, that a tile which ends it stays put, and how far the others slide or rise. They're compared with a plain model, which tries every way of sharing the columns.
 - Which narrow tiles go side by side, and the sizes that aren't set. They're compared with a plain model, with and without settings.

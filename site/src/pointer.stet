@@ -41,6 +41,9 @@ pub live is_dragging = @drag.is_lifted and session.editor.hold is not none
 pub fn press(metric: Metric, grip: Grip, event: PointerEvent) {
   if not @drag.begin((metric, grip), event.handle, on_handle: grip != :body) { return }
 
+  // If text is selected across the tile, the browser would drag that instead.
+  document.get_selection()?.remove_all_ranges()
+
   // The keys may be holding a tile.
   session.drop()
   @pressed_at = in_cells(event.client_x, event.client_y)
