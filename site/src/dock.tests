@@ -1,5 +1,5 @@
-import test_tabs { css, open_tab, wait }
-import ./steps { briefing, labels, place_of, tile_named }
+import test_tabs { BrowserTab, css, open_tab, wait }
+import ./steps { briefing, labels, open_touch_tab, place_of, tile_named }
 
 with test_tabs
 
@@ -96,4 +96,24 @@ test "Decrease width keeps the focus at the minimum, where it does nothing" {
   expect place_of(tab, "orders") == "column 1, row 1, 2 × 2" and tab.is_focused("Decrease width")
   tab.click("Undo")
   expect labels(tab, "wide") == briefing and tab.is_disabled("Undo")
+}
+
+fn expect_notices_clear(tab: BrowserTab, width: Int, height: Int) {
+  dock = tab.bounding_box(css("#dock"))
+  for notice in tab.bounding_boxes(css(".toast")) {
+    expect not notice.overlaps(dock)
+    expect notice.x >= 0.0 and notice.x + notice.width <= F64(width)
+    expect notice.y >= 0.0 and notice.y + notice.height <= F64(height)
+  }
+}
+
+// The tests' windows have no scroll bar, so one of 375 × 700 stands for 390 × 700 with one.
+test "on a phone, the notice that nothing changed is clear of the controls" {
+  set_time_limit(120s)
+  height = each(700, 667)
+  tab = open_touch_tab(375, height)
+  for control in [tile_named(each("backlog", "incidents")), "Even out row"] { tab.tap(control) }
+  wait(500ms)
+  expect tab.has_text(css(".toast"), "Nothing changed.")
+  expect_notices_clear(tab, 375, height)
 }
