@@ -1,4 +1,5 @@
 import test_tabs { BrowserTab, css, open_tab, wait }
+import ./rules/catalog { Metric }
 import ./steps { briefing, labels, open_touch_tab, place_of, tile_named }
 
 with test_tabs
@@ -116,4 +117,24 @@ test "on a phone, the notice that nothing changed is clear of the controls" {
   wait(500ms)
   expect tab.has_text(css(".toast"), "Nothing changed.")
   expect_notices_clear(tab, 375, height)
+}
+
+// Most of these are where the controls wrap, or on either side of a change in the page's layout.
+const widths: List<Int> = [
+  320, 340, 359, 360, 375, 390, 405, 420, 450, 600, 863, 864, 959, 960, 1100, 1199, 1200, 1366,
+]
+
+test "notices are clear of any tile's controls at any width, with a finger or a mouse" {
+  set_time_limit(300s)
+  tab = if each(true, false) { open_touch_tab(1280, 600) } else { open_tab("/") }
+  tab.set_frame_rate(10)
+  metric = each(Metric.backlog, Metric.incidents, Metric.throughput, Metric.delays)
+  steps.reopen_with(tab, ["{metric.name} at 1,1 size 12x4 min 2x2"])
+  tab.press_in(tile_named(metric.name), "enter")
+  for width in widths {
+    for _ in 0..2 { tab.press_in("Even out row", "enter") }
+    tab.resize(width, 600)
+    wait(300ms)
+    expect_notices_clear(tab, width, 600)
+  }
 }
