@@ -10,11 +10,12 @@
   --lock: light-dark(#a35f00, #f2b457);
   --lock-soft: light-dark(#fdf1dc, #3a2f1d);
   --bar-height: 3.5rem;
-  --dock-room: 8.5rem;
 
-  /* The dock gets taller as it wraps. */
-  @media (width < 54rem) { --dock-room: 12rem }
-  @media (width < 22.5rem) { --dock-room: 17rem }
+  /* The dock reports its height once it has appeared. The usual room is kept for it before then. */
+  --dock-room: max(var(--usual-dock-room), var(--dock-height, 0px) + 1.25rem);
+  --usual-dock-room: 8.5rem;
+  @media (width < 54rem) { --usual-dock-room: 12rem }
+  @media (width < 22.5rem) { --usual-dock-room: 17rem }
 }
 
 html, body { background: var(--desk) }

@@ -17,7 +17,9 @@
 
 #dock { bottom: 0.5rem; flex-direction: column; align-items: stretch; gap: 0.25rem; padding-inline: 0.5rem }
 
-.wide-controls { display: flex; align-items: center; gap: 0.25rem; padding-inline: 0.625rem 0.125rem }
+/* They wrap, starting with the name, before they'd reach into the room that's left for notices. */
+.wide-controls { display: flex; flex-wrap: wrap; align-items: center; gap: 0.25rem; padding-inline: 0.625rem 0.125rem }
+#dock strong { flex: 1; line-height: 1.15; white-space: normal }
 
 .progress {
   flex-wrap: wrap;
@@ -56,8 +58,7 @@
 
 @media (width < 54rem) {
   #dock { width: auto; max-width: 28rem }
-  .wide-controls { flex-wrap: wrap; padding-inline: 0.125rem }
-  #dock strong { flex: 1; line-height: 1.15; white-space: normal }
+  .wide-controls { padding-inline: 0.125rem }
   .steppers { order: 1; flex-wrap: wrap; justify-content: space-between; gap: 0.25rem; width: 100%; margin: 0; padding: 0; border: 0 }
   .stepper { grid-template-columns: auto 1.25rem auto }
 }

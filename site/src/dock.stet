@@ -1,4 +1,5 @@
 // The bar at the bottom of the window, with the selected tile's controls.
+import browser
 import icons { Icon }
 import page
 import ./button { Button }
@@ -30,7 +31,14 @@ view Progress(hold: Hold) {
 }
 
 view Controls(metric: Metric, tile: Tile) {
-  <div id="dock" class="dock" role="group" aria-label="Selected tile" tabindex="-1">
+  <div
+    id="dock"
+    class="dock"
+    role="group"
+    aria-label="Selected tile"
+    tabindex="-1"
+    on.mount={report_height(element)}
+  >
     <div class="wide-controls">
       <strong>{metric.title}</strong>
       <div class="steppers">
@@ -60,6 +68,14 @@ view Controls(metric: Metric, tile: Tile) {
     </div>
     <NarrowSettings metric={metric} tile={tile}/>
   </div>
+}
+
+// The styles keep other things clear of the controls, whose height depends on how they wrap. The
+// last height stays when they go, so that the page gets no shorter as a drag begins.
+fn report_height(controls: HTMLElement) {
+  root = document.document_element
+  ResizeObserver(_ => root.style.set_property("--dock-height", "{controls.offset_height}px"))
+    .observe(controls)
 }
 
 pub fn enter(metric: Metric) {
