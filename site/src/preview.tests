@@ -187,3 +187,27 @@ test "the controls show the settings of whichever narrow tile was clicked last" 
     expect tab.is_checked("Full width") == (name == "orders")
   }
 }
+
+fn scroll_to_the_ends(tab: BrowserTab) {
+  for scroller in ["header", "#screen", "header"] {
+    tab.scroll_by(css(scroller), 0.0, 20000.0)
+    wait(500ms)
+  }
+}
+
+test "Low stock's narrow tile can be scrolled clear of its controls, even 12 rows high" {
+  set_time_limit(120s)
+  tab = open_tab("/")
+  (width, height) = each((1024, 768), (960, 700), (1100, 700), (1366, 768))
+  tab.resize(width, height)
+  tab.set_frame_rate(10)
+  for control in ["Start from", "Control room", tile_named("stock")] { tab.click(control) }
+  wait(6s)
+  for rows in ["Automatic", "12"] {
+    tab.type("Narrow height", rows)
+    scroll_to_the_ends(tab)
+    tile = tab.bounding_box(css("#narrow-stock"))
+    expect not tile.overlaps(tab.bounding_box(css("#dock")))
+    expect tile.y + tile.height <= F64(height)
+  }
+}
