@@ -1,6 +1,6 @@
 import test_tabs { BrowserTab, css, open_tab, wait }
 import ./rules/catalog { Metric }
-import ./steps { briefing, labels, open_touch_tab, place_of, tile_named }
+import ./steps { briefing, labels, open_touch_tab, place_of, tile_named, widths }
 
 with test_tabs
 
@@ -118,11 +118,6 @@ test "on a phone, the notice that nothing changed is clear of the controls" {
   expect tab.has_text(css(".toast"), "Nothing changed.")
   expect_notices_clear(tab, 375, height)
 }
-
-// Most of these are where the controls wrap, or on either side of a change in the page's layout.
-const widths: List<Int> = [
-  320, 340, 359, 360, 375, 390, 405, 420, 450, 600, 863, 864, 959, 960, 1100, 1199, 1200, 1366,
-]
 
 test "notices are clear of any tile's controls at any width, with a finger or a mouse" {
   set_time_limit(300s)

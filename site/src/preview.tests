@@ -1,5 +1,5 @@
-import test_tabs { BrowserTab, css, open_blank_tab, open_tab, wait }
-import ./steps { briefing, labels, narrow_place, tile_named }
+import test_tabs { BoundingBox, BrowserTab, css, open_blank_tab, open_tab, wait }
+import ./steps { briefing, labels, narrow_place, open_touch_tab, tile_named, widths }
 
 with test_tabs
 
@@ -210,4 +210,38 @@ test "Low stock's narrow tile can be scrolled clear of its controls, even 12 row
     expect not tile.overlaps(tab.bounding_box(css("#dock")))
     expect tile.y + tile.height <= F64(height)
   }
+}
+
+// The tile's bottom edge is in the window, and the controls aren't over it.
+fn shows_foot(tab: BrowserTab, tile: Str, window_height: Int) -> Bool {
+  box = tab.bounding_box(css(tile))
+  foot = BoundingBox { ..box, y: box.y + box.height - 1.0, height: 1.0 }
+  foot.y < F64(window_height) and not foot.overlaps(tab.bounding_box(css("#dock")))
+}
+
+test "the foot of either layout can be scrolled clear of the controls at any width" {
+  set_time_limit(300s)
+  tab = if each(true, false) { open_touch_tab(1280, 600) } else { open_tab("/") }
+  tab.set_frame_rate(10)
+  tab.set_reduced_motion(true)
+  rows = each(3, 12)
+  steps.reopen_with(tab, [
+    "orders at 1,1 size 12x{rows} min 2x2",
+    "incidents at 1,{rows + 1} size 12x{rows} min 2x2",
+  ])
+  tab.press_in(tile_named("incidents"), "enter")
+  for width in widths {
+    tab.resize(width, 600)
+    scroll_to_the_ends(tab)
+    expect shows_foot(tab, "#tile-incidents", 600) and shows_foot(tab, "#narrow-incidents", 600)
+  }
+}
+
+test "the narrow layout brings the selected tile out from under the controls" {
+  tab = open_tab("/")
+  tab.resize(1024, 768)
+  tab.set_reduced_motion(true)
+  tab.click(tile_named(each("carriers", "docks")))
+  wait(1s)
+  expect shows_foot(tab, "#narrow .selected", 768)
 }

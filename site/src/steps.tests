@@ -13,6 +13,11 @@ pub const briefing: List<Text> = [
   "Dock traffic: column 9, row 7, 4 × 4",
 ]
 
+// Most of these are where the controls wrap, or on either side of a change in the page's layout.
+pub const widths: List<Int> = [
+  320, 340, 359, 360, 375, 390, 405, 420, 450, 600, 863, 864, 959, 960, 1100, 1199, 1200, 1366,
+]
+
 pub fn open_touch_tab(width: Int, height: Int) -> BrowserTab {
   tab = open_blank_tab()
   tab.add_touch_screen()
