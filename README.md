@@ -13,6 +13,7 @@ It's written in Stet, whose pages are experimental. It has only been tried in Ch
 - **Move** a tile by dragging it, and **resize** it by its sides or bottom. An outline shows where it will land, and Escape cancels. Pressing a tile unselects any text. A finger rests on a tile to lift it, and taps it to get its grips. A tap of any length only selects it. Until the finger has moved over 8 pixels, the page doesn't scroll after it, and a locked tile shows no notice.
 - **Click** anywhere on a tile, in either layout, to select it, and then to lock it, remove it, even out its row, or set its size, its minimum size and its narrow settings.
 - **With keys,** arrows move the focused tile, Shift and arrows resize it, and Enter drops it. `?` lists the rest. A focused tile that isn't selected always has a ring, however it got the focus. A button that turns off keeps the focus until you leave it.
+- **The selected tile's controls** are at the bottom of the window, and wrap where they must. In a window at least 600 pixels high, notices stay clear of them, and the foot of each layout can be scrolled clear.
 - **Add tile** offers fifteen tiles, one of each, and **Start from** has ready-made dashboards.
 - **Save** gives both layouts as text, and **Load** takes text or a file. The browser also keeps your latest dashboard. If that copy turns unreadable, an open page warns you, keeps its dashboard and saves it at the next change. Undo goes back through every change since the page was opened, or since another tab changed it. A screen reader is told what each Undo or Redo changed.
 
@@ -99,6 +100,7 @@ The proofs stop at rules/. These are **only tested:**
 - That a click anywhere on a tile selects it, and that a key changes only a tile that's marked or has a ring. The tests have no middle button, so they use the right one.
 - Tab's order, where the focus stays, what's announced, and when Load keeps or discards its text.
 - Files, the ready-made dashboards, and what the browser keeps, with several tabs or with storage that's cleared or full.
+- That notices and the layouts' feet are clear of the controls, at 18 widths from 320 to 1366 pixels.
 - All that's drawn, including the figures, the marks, and the narrow pane's size and list. While it's held, a tile is drawn over the others, and tiles cross as they slide. The tests can't see a slide, so that's checked by hand.
 
 One thing is **checked on every call,** and not proved: that a tile fits the grid before the Width or Height buttons resize it (`grown_by`).

@@ -50,6 +50,11 @@ section { --largest-text: clamp(0.8125rem, 1vw, 1rem); display: flex; flex-direc
   #left-out { max-height: 30%; overflow-y: auto; scrollbar-width: thin }
 }
 
+/* Here the dock lies over this pane too, so its last tiles need room to scroll clear. */
+@media (60rem <= width < 75rem) {
+  .screen { padding-bottom: var(--dock-room) }
+}
+
 @media (width < 60rem) {
   section { width: min(100%, 26rem); margin-inline: auto }
 }

@@ -72,7 +72,13 @@ fn reveal_on_screen(selector: Str) {
   tile = page.rect(selector) else return
   screen = document.get_element_by_id("screen") else return
   box = screen.get_bounding_client_rect()
-  hidden_below = max(0.0, tile.y + tile.height - box.bottom)
+  bottom = if page.rect("#dock") is some(dock) and dock.x + dock.width > box.left {
+    dock.y
+  } else {
+    box.bottom
+  }
+
+  hidden_below = max(0.0, tile.y + tile.height - bottom)
   screen.scroll_top += min(tile.y - box.top, hidden_below)
 }
 
