@@ -10,7 +10,7 @@ It's written in Stet, whose pages are experimental. It has only been tried in Ch
 
 ## Using it
 
-- **Move** a tile by dragging it, and **resize** it by its sides or bottom. An outline shows where it will land, and Escape cancels. Pressing a tile unselects any text. A finger rests on a tile to lift it, and taps it to get its grips. A tap of any length only selects it. Until the finger has moved over 8 pixels, the page doesn't scroll after it, and a locked tile shows no notice.
+- **Move** a tile by dragging it, and **resize** it by its sides or bottom. An outline shows where it will land, and Escape cancels. Pressing a tile unselects any text. A finger rests on a tile to lift it, and taps it to get its grips. A tap of any length only selects it, unless it begins on a lock button that's showing. Until the finger has moved over 8 pixels, the page doesn't scroll after it, and a locked tile shows no notice.
 - **Click** anywhere on a tile, in either layout, to select it, and then to lock it, remove it, even out its row, or set its size, its minimum size and its narrow settings.
 - **With keys,** arrows move the focused tile, Shift and arrows resize it, and Enter drops it. `?` lists the rest. A focused tile that isn't selected always has a ring, however it got the focus. A button that turns off keeps the focus until you leave it.
 - **The selected tile's controls** are at the bottom of the window, and wrap where they must. In a window at least 600 pixels high, notices stay clear of them, and the foot of each layout can be scrolled clear.
@@ -31,15 +31,15 @@ The text can be edited by hand, and any Unicode space counts as a plain one. Loa
 
 **Even out row** is with the selected tile's controls. The row is that tile and those beside it whose tops are level with its own, in the wide layout, wide-only ones included. It runs from side to side, free columns and all, unless a tile reaches down into it from higher up. That one ends the row, and stays as it is.
 
-The row's tiles keep their order, heights and settings, and share its columns as evenly as they can. Spare columns go one each to the leftmost. Tiles underneath slide straight down where they must, in order and over any locked tile, and then gaps close upward. No tile outside the row changes its columns.
+The row's tiles keep their order, heights and settings, and share its columns as evenly as they can. Spare columns go one each to the leftmost. Tiles underneath slide straight down where they must, in order and over any locked tile, and then gaps close upward. No tile outside the row changes its columns. The order that's kept is from left to right only, so a tile that rises may come earlier in the narrow layout.
 
 The ticket doesn't mention locks or minimums. Both always hold, so they win over evenness:
 
 - **A tile whose minimum is more than its share** gets its minimum, and the others share the rest.
 - **A locked tile in the row** keeps its place and size, even if it's the selected one. It doesn't end the row: the tiles on each side of it share the columns on their side.
-- **A locked tile lower down** stops any of the row's tiles that's tall enough to hit it, as it stops a resize. That tile stays on its own side of the lock, and the others share the rest. Columns that none can reach stay free.
+- **A locked tile lower down** stops any of the row's tiles that's tall enough to hit it, as it stops a resize. That tile stays on its own side of the lock, and the others share the rest. Columns that none can reach stay free, and the notice doesn't name the lock.
 
-It's one Undo step, and is announced. The tile stays selected, and the button keeps the focus. If nothing would change, a notice says so, and Undo and Redo stay as they were.
+It's one Undo step, and is announced. The tile stays selected, and the button keeps the focus. If nothing would change, a notice says so, and Undo and Redo stay as they were. A double click is two presses, and the second may even out the row that the tile rose into.
 
 ## Tailoring the narrow layout
 
@@ -68,6 +68,8 @@ Save writes those that are set, in that order, and gives a wide-only tile no nar
 - **Steering a held tile back to its old place and size puts every tile back,** and dropping it there makes no Undo step. So does bringing it back a few rows off, if it lands there without passing a neighbor. A tile that's pulled past a neighbor, and only rises to its old place, still swaps.
 - **A minimum wins over the number of columns.** Too few can't be chosen, and a shown tile that needs more widens the narrow layout.
 - **There are no kept versions, and no prompts.** Another tab's change empties Undo, opening a file replaces Load's text, and a browser that's killed may lose the latest changes.
+- **Forced colors,** as in Windows' high contrast, aren't supported.
+- **Tab in the top bar** may scroll the page up.
 - **Limits:** a minimum is from 2 × 2 to 8 × 8, a tile is at most 12 rows high, and none can be locked below row 500. Load opens no file of over 100,000 bytes.
 
 ## The rules, and how they're kept
