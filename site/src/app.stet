@@ -5,7 +5,7 @@ import ./dock { Dock }
 import ./keys
 import ./preview { Preview }
 import ./session
-import ./taps
+import ./taps  // Its task watches the whole page.
 import ./toolbar { Toolbar }
 
 view Page() {
