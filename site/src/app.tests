@@ -1,5 +1,5 @@
 import test_tabs { css, open_blank_tab, open_tab, wait }
-import ./steps { place_of, tile_named }
+import ./steps { open_mouse_tab, place_of, tile_named }
 
 with test_tabs
 
@@ -15,6 +15,17 @@ test "the page fits a phone, where a tapped tile can be resized by its corner" {
   tab.finger_move(css("#tile-carriers"), 80.0, 82.0)
   tab.finger_up()
   expect place_of(tab, "carriers") == "column 1, row 7, 3 × 4"
+}
+
+test "the hints about keys are left out on a phone" {
+  (width, height, hint, shows_way_out) = each(
+    (1400, 900, "Drag a tile or pull its corner. Arrow keys work too.", true),
+    (390, 700, "Drag a tile or pull its corner.", false),
+  )
+  tab = open_mouse_tab(width, height)
+  expect tab.texts(css("#hint")) == [hint]
+  tab.click("Load")
+  expect tab.is_visible("Esc and then Tab goes on to the buttons.") == shows_way_out
 }
 
 test "nothing that's pressed at random breaks the page" {

@@ -1,6 +1,8 @@
 import test_tabs { BrowserTab, css, open_tab, wait }
 import ./rules/catalog { Metric }
-import ./steps { briefing, labels, open_touch_tab, place_of, tile_named, widths }
+import ./steps {
+  briefing, labels, open_mouse_tab, open_touch_tab, place_of, selected, tile_named, widths,
+}
 
 with test_tabs
 
@@ -52,6 +54,16 @@ test "pulling at a locked tile says why it doesn't come" {
   tab = open_tab("/")
   steps.drag(tab, tile_named("incidents"), -2.0, 0.0)
   expect tab.is_visible("“Open incidents” is locked. Unlock it first.")
+}
+
+test "a click on a locked tile only selects it, and Delete says why it stays" {
+  tab = open_mouse_tab(1400, 900)
+  tab.click(tile_named("incidents"))
+  expect selected(tab) == ["Open incidents", "Open incidents", "Open incidents"]
+  expect tab.count(css(".toast")) == 0
+  tab.press("delete")
+  expect tab.texts(css(".toast")) == ["“Open incidents” is locked. Unlock it first. ×"]
+  expect labels(tab, "wide") == briefing and tab.is_disabled("Undo")
 }
 
 test "a tile is marked in both layouts until an empty cell is pressed" {
@@ -132,4 +144,33 @@ test "notices are clear of any tile's controls at any width, with a finger or a 
     wait(300ms)
     expect_notices_clear(tab, width, 600)
   }
+}
+
+// Selects Open incidents, and brings up the notice that it's locked.
+fn try_to_remove_incidents(tab: BrowserTab) {
+  tab.click(tile_named("incidents"))
+  tab.press("delete")
+  wait(500ms)
+}
+
+fn foot_of_notice(tab: BrowserTab) -> F64 {
+  notice = tab.bounding_box(css(".toast"))
+  notice.y + notice.height
+}
+
+test "in a smaller window a notice is above the controls, and goes down once they've gone" {
+  tab = open_mouse_tab(1024, 768)
+  try_to_remove_incidents(tab)
+  expect foot_of_notice(tab) <= tab.bounding_box(css("#dock")).y
+  tab.click("Done")
+  wait(500ms)
+  expect foot_of_notice(tab) == 768.0 - 16.0
+}
+
+test "in a large window a notice is at the bottom, to the right of the controls" {
+  tab = open_mouse_tab(1400, 900)
+  try_to_remove_incidents(tab)
+  dock = tab.bounding_box(css("#dock"))
+  expect foot_of_notice(tab) == 900.0 - 16.0
+  expect tab.bounding_box(css(".toast")).x >= dock.x + dock.width
 }

@@ -1,5 +1,5 @@
 import test_tabs { css, open_blank_tab, open_tab, wait }
-import ./steps { briefing, labels, place_of, tile_named }
+import ./steps { briefing, labels, open_mouse_tab, place_of, tile_named }
 
 with test_tabs
 
@@ -120,6 +120,20 @@ test "a change and its Undo outlast a visit to another tab, even if it couldn't 
   tab.hide()
   tab.show()
   expect place_of(tab, "orders") == "column 1, row 1, 3 × 2, locked" and tab.is_enabled("Undo")
+}
+
+test "adding, locking, unlocking and removing a tile are announced" {
+  tab = open_mouse_tab(1400, 900)
+  for control in ["Add tile", "Add Returns"] { tab.click(control) }
+  expect tab.texts(css("#news")) == ["Added Returns: column 1, row 11, 3 × 2."]
+  for (key, news) in [
+    ("l", "Locked Returns."),
+    ("l", "Unlocked Returns."),
+    ("delete", "Removed Returns."),
+  ] {
+    tab.press(key)
+    expect tab.texts(css("#news")) == [news]
+  }
 }
 
 test "Undo and Redo announce each kind of change, and nothing if there's none" {

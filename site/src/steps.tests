@@ -1,5 +1,5 @@
 // How page tests work the page, and read the two layouts back.
-import test_tabs { BoundingBox, BrowserTab, css, open_blank_tab, wait }
+import test_tabs { BoundingBox, BrowserTab, css, open_blank_tab, open_tab, wait }
 
 pub const briefing: List<Text> = [
   "Orders today: column 1, row 1, 3 × 2",
@@ -17,6 +17,12 @@ pub const briefing: List<Text> = [
 pub const widths: List<Int> = [
   320, 340, 359, 360, 375, 390, 405, 420, 450, 600, 863, 864, 959, 960, 1100, 1199, 1200, 1366,
 ]
+
+pub fn open_mouse_tab(width: Int, height: Int) -> BrowserTab {
+  tab = open_tab("/")
+  tab.resize(width, height)
+  tab
+}
 
 pub fn open_touch_tab(width: Int, height: Int) -> BrowserTab {
   tab = open_blank_tab()

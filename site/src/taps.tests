@@ -1,5 +1,7 @@
 import test_tabs { BoundingBox, BrowserTab, css, open_tab, wait }
-import ./steps { briefing, labels, middle, open_touch_tab, reopen_with, selected, tile_named }
+import ./steps {
+  briefing, labels, middle, open_mouse_tab, open_touch_tab, reopen_with, selected, tile_named,
+}
 
 with test_tabs
 
@@ -188,4 +190,12 @@ test "a click with another button selects a tile too" {
   tab.click(tile_named("orders"))
   tab.right_click(tile_named("backlog"))
   expect selected(tab) == ["Backlog", "Backlog", "Backlog"]
+}
+
+test "a click with no press, as a screen reader sends, selects a tile in either layout" {
+  tab = open_mouse_tab(1400, 900)
+  for (id, title) in [("tile-backlog", "Backlog"), ("narrow-on_time", "On time")] {
+    tab.fire_event(css("#{id} h3"), "click")
+    expect selected(tab) == [title, title, title] and tab.is_disabled("Undo")
+  }
 }

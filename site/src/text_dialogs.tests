@@ -1,6 +1,6 @@
 import test_tabs { BrowserTab, css, open_tab, role }
 import ./rules/presets { Preset }
-import ./steps { briefing, labels, narrow_place, tile_named }
+import ./steps { briefing, labels, narrow_place, open_mouse_tab, tile_named }
 
 with test_tabs
 
@@ -58,6 +58,23 @@ test "a file that isn't text is refused" {
   tab.click("Load")
   tab.type(css("input[type=file]"), "photo.jpg")
   expect tab.texts(css("dialog .alert")) == ["“photo.jpg” isn't a saved layout."]
+}
+
+test "a file of 100,000 bytes is loaded, and one that's a byte longer is refused" {
+  lines = "wide 12 columns\nstaff at 1,1 size 4x2 min 2x2\nnarrow 2 columns\n# "
+  size = each(100_000, 100_001)
+  tab = open_mouse_tab(1400, 900)
+  tab.add_file("big.txt", "text/plain", lines.pad_end(size, fill: 'x').bytes)
+  tab.click("Load")
+  tab.type(css("input[type=file]"), "big.txt")
+  if size == 100_000 {
+    expect tab.is_visible("Loaded 1 tile.")
+    expect labels(tab, "wide") == ["On shift: column 1, row 1, 4 × 2"]
+  } else {
+    expect tab.texts(css("dialog .alert")) == ["“big.txt” isn't a saved layout."]
+    tab.click("Cancel")
+    expect labels(tab, "wide") == briefing
+  }
 }
 
 test "text that's copied from Save can be pasted straight into Load" {

@@ -1,5 +1,5 @@
 import test_tabs { css, open_tab, role, wait }
-import ./steps { briefing, labels, tile_named }
+import ./steps { briefing, labels, open_mouse_tab, selected, tile_named }
 
 with test_tabs
 
@@ -48,4 +48,17 @@ test "a new tile takes the focus, and is scrolled into view in both layouts" {
   for box in tab.bounding_boxes(css("#tile-depots, #narrow-depots")) {
     expect box.y + box.height <= 800.0
   }
+}
+
+test "starting from the same dashboard does nothing, and from another unselects the tile" {
+  tab = open_mouse_tab(1400, 900)
+  for control in [tile_named("backlog"), "Start from", "Morning briefing"] { tab.click(control) }
+  expect selected(tab) == ["Backlog", "Backlog", "Backlog"]
+  expect tab.count(css(".toast")) == 0 and tab.is_disabled("Undo")
+
+  for control in ["Start from", "At a glance"] { tab.click(control) }
+  expect selected(tab).is_empty()
+  expect tab.is_visible("Started from “At a glance”. Undo brings back what you had.")
+  expect tab.texts(css("#narrow-note, #narrow-size"))
+    == ["It keeps the wide layout's reading order.", "7 of 7 tiles, 21 rows"]
 }
