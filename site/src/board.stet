@@ -5,6 +5,7 @@ import ./pointer
 import ./rules/area { Area }
 import ./rules/tile { row_count, wide_columns }
 import ./session
+import ./tile_ids
 import ./wide_tile { WideTile }
 
 const fewest_rows = 10
@@ -39,7 +40,7 @@ pub view Board() {
 
     metric = session.editor.hold?.metric else return
     await sleep(slide_time)
-    Window.scroll_into_view("tile-{metric.name}")
+    Window.scroll_into_view(tile_ids.wide(metric))
   }
 
   <section id="wide" aria-label="Wide layout">

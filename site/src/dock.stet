@@ -10,6 +10,7 @@ import ./rules/editor { Hold }
 import ./rules/grip { grown_by }
 import ./rules/tile { Minimum, Tile, wide_columns }
 import ./session
+import ./tile_ids
 import ./wording
 
 pub view Dock() {
@@ -85,7 +86,7 @@ pub fn enter(metric: Metric) {
 
 pub fn close() {
   metric = session.selected else return
-  if page.exists("#dock:focus-within") { Window.focus("tile-{metric.name}") }
+  if page.exists("#dock:focus-within") { Window.focus(tile_ids.wide(metric)) }
   session.select(none)
 }
 

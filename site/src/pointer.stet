@@ -8,6 +8,7 @@ import ./rules/editor { Hold }
 import ./rules/grip { Grip, Pull, longest_pull }
 import ./rules/tile { row_count, wide_columns }
 import ./session
+import ./tile_ids
 
 data Cells { across: F64 = 0.0, down: F64 = 0.0 }
 
@@ -62,12 +63,12 @@ fn in_cells(x: F64, y: F64) -> Cells {
 
 fn lift(metric: Metric, grip: Grip) {
   // Otherwise a drag that began on the tile's lock would end by clicking it.
-  if grip == :body and document.get_element_by_id("body-{metric.name}") is some(body) {
+  if grip == :body and document.get_element_by_id(tile_ids.wide_body(metric)) is some(body) {
     @drag.capture_in(body)
   }
 
   // A finger that has rested or moved may never make the click that would do these.
-  document.get_element_by_id("tile-{metric.name}")
+  document.get_element_by_id(tile_ids.wide(metric))
     ?.focus(prevent_scroll: true, focus_visible: false)
   session.select(metric)
 

@@ -9,6 +9,7 @@ import ./rules/catalog { Metric }
 import ./rules/dashboard { NarrowColumns, fewest_columns, most_columns }
 import ./rules/tile { Settings, row_count }
 import ./session
+import ./tile_ids
 import ./wording
 
 pub view Preview() {
@@ -20,7 +21,7 @@ pub view Preview() {
 
     metric = session.selected else return
     await sleep(slide_time)
-    reveal_on_screen("#narrow-{metric.name}")
+    reveal_on_screen(metric)
   }
 
   <section id="narrow" aria-label="Narrow layout">
@@ -49,8 +50,7 @@ pub view Preview() {
             <Slot
               frame={Frame(tile.area)}
               class="tile"
-              data-metric={metric.name}
-              id="narrow-{metric.name}"
+              id={tile_ids.narrow(metric)}
               class.selected={session.selected == metric}
               role="group"
               aria-label="{metric.title}: {wording.place_and_size(tile.area)}"
@@ -68,8 +68,8 @@ pub view Preview() {
 }
 
 // This scrolls only the preview's own box. Scrolling the page too would disturb a drag.
-fn reveal_on_screen(selector: Str) {
-  tile = page.rect(selector) else return
+fn reveal_on_screen(metric: Metric) {
+  tile = page.rect("#{tile_ids.narrow(metric)}") else return
   screen = document.get_element_by_id("screen") else return
   box = screen.get_bounding_client_rect()
   bottom = if page.rect("#dock") is some(dock) and dock.x + dock.width > box.left {

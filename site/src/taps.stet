@@ -1,8 +1,8 @@
 // Keeps a tap or a click to the control that it began on. A browser aims a tap only when the finger
 // lifts, and by then the tile's controls, or its lock, may have appeared under it.
 import browser
-import ./rules/catalog { Metric }
 import ./session
+import ./tile_ids
 
 // The control or the tile that the latest press began on, until its click.
 var pressed: Element? = none
@@ -50,8 +50,6 @@ fn select_tile_of(control: Element, event: MouseEvent) {
   tile = control.closest(".tile") else return
   box = tile.get_bounding_client_rect()
   if box.left <= event.client_x <= box.right and box.top <= event.client_y <= box.bottom {
-    session.select(
-      Metric.from_name(tile.get_attribute("data-metric") else panic("every tile has one"))
-    )
+    session.select(tile_ids.metric_of(tile.id) else panic("every tile has one of those ids"))
   }
 }

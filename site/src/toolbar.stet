@@ -7,6 +7,7 @@ import ./rules/catalog { Kind, Metric }
 import ./rules/presets { Preset }
 import ./session
 import ./text_dialogs { LoadDialog, SaveDialog }
+import ./tile_ids
 
 type TextDialog = save | load
 
@@ -99,6 +100,6 @@ view AddMenu() {
 
 fn add(metric: Metric) {
   session.add(metric)
-  Window.focus("tile-{metric.name}")
-  Window.scroll_into_view("tile-{metric.name}")
+  Window.focus(tile_ids.wide(metric))
+  Window.scroll_into_view(tile_ids.wide(metric))
 }

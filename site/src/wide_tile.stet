@@ -8,6 +8,7 @@ import ./rules/catalog { Metric }
 import ./rules/grip { Grip }
 import ./rules/tile { Settings, Tile }
 import ./session
+import ./tile_ids
 import ./wording
 
 pub view WideTile(metric: Metric, tile: Tile) {
@@ -20,9 +21,8 @@ pub view WideTile(metric: Metric, tile: Tile) {
 
   <Slot
     frame={@frame}
-    id="tile-{metric.name}"
+    id={tile_ids.wide(metric)}
     class="tile"
-    data-metric={metric.name}
     class.held={@is_held}
     class.gliding={@is_held and pointer.is_dragging}
     class.selected={session.selected == metric}
@@ -35,7 +35,7 @@ pub view WideTile(metric: Metric, tile: Tile) {
     on.focusout={if not pointer.is_dragging { session.drop() }}
   >
     <div
-      id="body-{metric.name}"
+      id={tile_ids.wide_body(metric)}
       class="body"
       role="presentation"
       on.pointerdown={pointer.press(metric, :body, event)}
