@@ -4,6 +4,7 @@ import ./grid { Frame, Grid, Slot, slide_time }
 import ./pointer
 import ./rules/area { Area }
 import ./rules/tile { row_count, wide_columns }
+import ./selection
 import ./session
 import ./tile_ids
 import ./wide_tile { WideTile }
@@ -57,7 +58,7 @@ pub view Board() {
       class="cells"
       columns={wide_columns}
       rows={@rows}
-      on.pointerdown={if event.target_is_self { session.select(none) }}
+      on.pointerdown={if event.target_is_self { selection.clear() }}
       on.touchmove={if pointer.is_dragging { event.prevent_default() }}
     >
       for metric in @tab_order {

@@ -9,6 +9,7 @@ import ./rules/catalog { Metric }
 import ./rules/editor { Hold }
 import ./rules/grip { grown_by }
 import ./rules/tile { Minimum, Tile, wide_columns }
+import ./selection
 import ./session
 import ./tile_ids
 import ./wording
@@ -16,7 +17,7 @@ import ./wording
 pub view Dock() {
   if session.editor.hold is some(hold) {
     <Progress hold={hold}/>
-  } else if session.selected is some(metric)
+  } else if selection.selected is some(metric)
       and session.shown.wide.tiles.get(metric) is some(tile) {
     <Controls metric={metric} tile={tile}/>
   }
@@ -80,14 +81,14 @@ fn report_height(controls: HTMLElement) {
 }
 
 pub fn enter(metric: Metric) {
-  session.select(metric)
+  selection.select(metric)
   Window.focus("dock")
 }
 
 pub fn close() {
-  metric = session.selected else return
+  metric = selection.selected else return
   if page.exists("#dock:focus-within") { Window.focus(tile_ids.wide(metric)) }
-  session.select(none)
+  selection.clear()
 }
 
 table Measure | label: Str {

@@ -1,7 +1,7 @@
 import test_tabs { BrowserTab, css, open_blank_tab, open_tab, role, wait }
 import ./rules/catalog { Metric }
 import ./rules/presets { Preset }
-import ./steps { briefing, labels, place_of, tile_named }
+import ./steps { briefing, labels, place_of, selected, tile_named }
 
 with test_tabs
 
@@ -45,6 +45,16 @@ test "a tile that's locked by its key can't be moved or removed by the others" {
   expect place_of(tab, "orders") == "column 1, row 1, 3 × 2, locked"
   for key in ["l", "delete"] { tab.press(key) }
   expect tab.count(tile_named("orders")) == 0
+}
+
+test "an arrow key selects a tile only if it picks it up, and a pull selects even a locked one" {
+  tab = open_tab("/")
+  tab.press_in(tile_named("backlog"), "left")
+  tab.press("escape")
+  tab.press_in(tile_named("incidents"), "left")
+  expect selected(tab) == ["Backlog", "Backlog", "Backlog"]
+  steps.pull(tab, tile_named("incidents"), -2.0, 0.0)
+  expect selected(tab) == ["Open incidents", "Open incidents", "Open incidents"]
 }
 
 test "a tile's keys do nothing during a drag, and Undo cancels it" {

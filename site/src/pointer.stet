@@ -7,6 +7,7 @@ import ./rules/catalog { Metric }
 import ./rules/editor { Hold }
 import ./rules/grip { Grip, Pull, longest_pull }
 import ./rules/tile { row_count, wide_columns }
+import ./selection
 import ./session
 import ./tile_ids
 
@@ -70,10 +71,9 @@ fn lift(metric: Metric, grip: Grip) {
   // A finger that has rested or moved may never make the click that would do these.
   document.get_element_by_id(tile_ids.wide(metric))
     ?.focus(prevent_scroll: true, focus_visible: false)
-  session.select(metric)
+  selection.select(metric)
 
-  @stuck = if session.editor.dashboard.wide.can_move(metric) { none } else { metric }
-  if @stuck is none { session.grab(metric, grip) }
+  @stuck = if session.grab(metric, grip) { none } else { metric }
   follow()
 }
 

@@ -8,6 +8,7 @@ import ./grid { Frame, Grid, Slot, slide_time }
 import ./rules/catalog { Metric }
 import ./rules/dashboard { NarrowColumns, fewest_columns, most_columns }
 import ./rules/tile { Settings, row_count }
+import ./selection { Selectable }
 import ./session
 import ./tile_ids
 import ./wording
@@ -17,9 +18,9 @@ pub view Preview() {
   live rows = row_count(session.narrow_tiles)
 
   task follow_selected_tile {
-    restart on session.selected, session.narrow_tiles
+    restart on selection.selected, session.narrow_tiles
 
-    metric = session.selected else return
+    metric = selection.selected else return
     await sleep(slide_time)
     reveal_on_screen(metric)
   }
@@ -51,14 +52,14 @@ pub view Preview() {
               frame={Frame(tile.area)}
               class="tile"
               id={tile_ids.narrow(metric)}
-              class.selected={session.selected == metric}
+              class.selected={selection.selected == metric}
               role="group"
               aria-label="{metric.title}: {wording.place_and_size(tile.area)}"
             >
               // The keys select a tile in the wide layout, so Tab needn't stop here too.
-              <div class="body" role="presentation" on.click={session.select(metric)}>
+              <Selectable metric={metric} class="body">
                 <Card metric={metric} rows={tile.area.height}/>
-              </div>
+              </Selectable>
             </Slot>
           }
         </Grid>

@@ -10,6 +10,7 @@ import ./rules/layout { Layout, lockable_rows }
 import ./rules/layout_text
 import ./rules/presets { Preset }
 import ./rules/tile { Minimum, Settings }
+import ./selection
 import ./wording
 
 // The browser keeps the same text that Save gives. When another tab changes it, the history starts
@@ -23,7 +24,6 @@ live kept = storage.slot<Text>(
 )
 
 pub var editor = Editor(dashboard_in(@kept.value))
-pub var selected: Metric? = none
 
 // What has just happened, for a screen reader.
 pub var news = ""
@@ -89,7 +89,7 @@ pub fn set_narrow_columns(columns: NarrowColumns) {
 
 pub fn load(dashboard: Dashboard) {
   @editor.set(dashboard)
-  @selected = none
+  selection.clear()
 }
 
 fn change_wide(change: fn(edit Layout)) {
@@ -103,8 +103,6 @@ fn change_wide(change: fn(edit Layout)) {
     )
   }
 }
-
-pub fn select(metric: Metric?) { @selected = metric }
 
 pub fn toggle_lock(metric: Metric) {
   tile = @editor.dashboard.wide.tiles.get(metric) else return
@@ -123,14 +121,14 @@ pub fn explain_lock(metric: Metric) { toasts.show("“{metric.title}” is locke
 
 pub fn add(metric: Metric) {
   change_wide(wide => wide.add(metric))
-  @selected = metric
+  selection.select(metric)
   @news = "Added {wording.tile_label(metric, @editor.dashboard.wide.tiles[metric])}."
 }
 
 pub fn remove(metric: Metric) {
   if not @editor.dashboard.wide.can_move(metric) { return explain_lock(metric) }
   change_wide(wide => wide.remove(metric))
-  @selected = none
+  selection.clear()
   @news = "Removed {metric.title}."
 }
 
@@ -163,17 +161,21 @@ fn change_tile(metric: Metric, change: fn(edit Layout)) {
   }
 }
 
-pub fn grab(metric: Metric, grip: Grip) {
-  if not @editor.dashboard.wide.can_move(metric) { return explain_lock(metric) }
+// Picks a tile up, and returns false if it's locked.
+pub fn grab(metric: Metric, grip: Grip) -> Bool {
+  if not @editor.dashboard.wide.can_move(metric) { return false }
   @editor.grab(metric, grip)
-  @selected = metric
+  true
 }
 
 pub fn drag(across: Pull, down: Pull) { @editor.drag(across, down) }
 
 // An arrow key picks the tile up if it has to, and pulls it by one cell.
 pub fn nudge(metric: Metric, grip: Grip, across: Pull, down: Pull) {
-  if @editor.hold?.metric != metric or @editor.hold?.grip != grip { grab(metric, grip) }
+  if @editor.hold?.metric != metric or @editor.hold?.grip != grip {
+    if grab(metric, grip) { selection.select(metric) } else { explain_lock(metric) }
+  }
+
   @editor.nudge(across, down)
   hold = @editor.hold else return
   @news = "{metric.title} lands at {wording.place_and_size(hold.landing())}. Enter drops it."

@@ -1,8 +1,8 @@
 // Keeps a tap or a click to the control that it began on. A browser aims a tap only when the finger
 // lifts, and by then the tile's controls, or its lock, may have appeared under it.
+// It also tells `selection` where each click began.
 import browser
-import ./session
-import ./tile_ids
+import ./selection
 
 // The control or the tile that the latest press began on, until its click.
 var pressed: Element? = none
@@ -33,7 +33,7 @@ fn check_focus(event: MouseEvent) {
 }
 
 fn check_click(event: MouseEvent) {
-  // A click that a key makes has no press.
+  // A click that a key or a screen reader makes has no press.
   if event.detail == 0 { return }
   control = @pressed.take() else return
   if is_astray(event, control) {
@@ -41,15 +41,5 @@ fn check_click(event: MouseEvent) {
     event.stop_propagation()
   }
 
-  select_tile_of(control, event)
-}
-
-// A click that begins and ends within a tile selects it, even on a grip, and even if something has
-// covered the tile in between.
-fn select_tile_of(control: Element, event: MouseEvent) {
-  tile = control.closest(".tile") else return
-  box = tile.get_bounding_client_rect()
-  if box.left <= event.client_x <= box.right and box.top <= event.client_y <= box.bottom {
-    session.select(tile_ids.metric_of(tile.id) else panic("every tile has one of those ids"))
-  }
+  selection.select_if_clicked(control, event)
 }

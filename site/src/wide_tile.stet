@@ -7,6 +7,7 @@ import ./pointer
 import ./rules/catalog { Metric }
 import ./rules/grip { Grip }
 import ./rules/tile { Settings, Tile }
+import ./selection { Selectable }
 import ./session
 import ./tile_ids
 import ./wording
@@ -25,7 +26,7 @@ pub view WideTile(metric: Metric, tile: Tile) {
     class="tile"
     class.held={@is_held}
     class.gliding={@is_held and pointer.is_dragging}
-    class.selected={session.selected == metric}
+    class.selected={selection.selected == metric}
     class.locked={tile.is_locked}
     role="group"
     aria-label={wording.tile_label(metric, tile)}
@@ -34,12 +35,11 @@ pub view WideTile(metric: Metric, tile: Tile) {
     on.keydown={keys.press_on_tile(metric, event)}
     on.focusout={if not pointer.is_dragging { session.drop() }}
   >
-    <div
+    <Selectable
+      metric={metric}
       id={tile_ids.wide_body(metric)}
       class="body"
-      role="presentation"
       on.pointerdown={pointer.press(metric, :body, event)}
-      on.click={session.select(metric)}
     >
       <Card metric={metric} rows={tile.area.height}>
         <button
@@ -54,7 +54,7 @@ pub view WideTile(metric: Metric, tile: Tile) {
         </button>
       </Card>
       <SettingsMark settings={tile.settings}/>
-    </div>
+    </Selectable>
     for grip in Grip.all {
       if grip == :body or tile.is_locked { continue }
       <div
