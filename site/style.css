@@ -1,4 +1,5 @@
 @import "stet/look";
+@import "./dock_room.css";
 
 @palette { color: #4f52d9 }
 
@@ -10,18 +11,13 @@
   --lock: light-dark(#a35f00, #f2b457);
   --lock-soft: light-dark(#fdf1dc, #3a2f1d);
   --bar-height: 3.5rem;
-
-  /* The dock reports its height once it has appeared. The usual room is kept for it before then. */
-  --dock-room: max(var(--usual-dock-room), var(--dock-height, 0px) + 1.25rem);
-  --usual-dock-room: 8.5rem;
-  @media (width < 54rem) { --usual-dock-room: 12rem }
-  @media (width < 22.5rem) { --usual-dock-room: 17rem }
+  --preview-width: clamp(20.5rem, 27vw, 28rem);
 }
 
 html, body { background: var(--desk) }
 
-/* A tile that's scrolled into view stays clear of the top bar and the dock. */
-html { scroll-padding-block: 5rem var(--dock-room) }
+/* A tile that's scrolled into view stays clear of the top bar. */
+html { scroll-padding-top: 5rem }
 
 /* A scroll bar that came and went would resize the grid in the middle of a drag. */
 html { overflow-y: scroll }
@@ -37,9 +33,4 @@ html { overflow-y: scroll }
   h2 { margin: 0; font-size: 1rem }
   h2 small { margin-inline-start: 0.25rem; font-size: 0.8125rem; font-weight: 400; color: var(--muted-foreground) }
   p { margin: 0; font-size: 0.8125rem; color: var(--muted-foreground) }
-}
-
-/* Notices go above the dock where there's no room beside it. */
-html:has(#dock) .toasts {
-  @media (width < 75rem) { --toasts-inset: auto 1rem var(--dock-room) auto }
 }

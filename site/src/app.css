@@ -1,5 +1,3 @@
-.page { --preview-width: clamp(20.5rem, 27vw, 28rem); --preview-room: calc(var(--preview-width) + 2rem) }
-
 header {
   position: sticky;
   top: 0;
@@ -23,18 +21,15 @@ main {
   gap: 1.5rem;
   max-width: 110rem;
   margin-inline: auto;
-  padding: 1rem 1.5rem 1.25rem 1.25rem;
+  padding: 1rem 1.5rem var(--room-under-both) 1.25rem;
 }
 
-/* The last tiles can be scrolled clear of the dock. In a wider window, the grid's spare rows see to that. */
-@media (60rem <= width < 75rem) {
-  main > div { padding-bottom: 2rem }
-}
+main > div { padding-bottom: var(--room-under-wide) }
 
 @media (width < 60rem) {
   header { padding-inline: 0.75rem }
   header p { display: none }
-  main { grid-template-columns: minmax(0, 1fr); padding: 1rem 0.5rem var(--dock-room) }
+  main { grid-template-columns: minmax(0, 1fr); padding-inline: 0.5rem }
 }
 
 @media (width < 32rem) {

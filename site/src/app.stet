@@ -27,7 +27,7 @@ view Page() {
       <span key={session.news_key}>{session.news}</span>
     </p>
     <keys.Help/>
-    <toasts.ToastList/>
+    <toasts.ToastList class.clear-of-dock={dock.is_open}/>
     // A tooltip would take the Escape that's meant to cancel a drag.
     if session.editor.hold is none { <tooltips.Tooltips/> }
   </div>

@@ -1,13 +1,13 @@
-.dock {
+/* The dock, and the bar that takes its place during a drag. */
+#dock, .progress {
   position: fixed;
-  inset: auto var(--preview-room, 0.5rem) 1rem 0.5rem;
+  right: var(--dock-right);
+  left: 0.5rem;
   z-index: 5;
   display: flex;
-  align-items: center;
-  gap: 0.25rem;
   width: fit-content;
   margin: 0 auto;
-  padding: 0.5rem 0.625rem 0.5rem 1.125rem;
+  padding-block: 0.5rem;
   border: 1px solid var(--tile-edge);
   border-radius: 1rem;
   background: var(--popover);
@@ -22,7 +22,9 @@
 #dock strong { flex: 1; line-height: 1.15; white-space: normal }
 
 .progress {
+  bottom: 1rem;
   flex-wrap: wrap;
+  align-items: center;
   justify-content: center;
   gap: 0 0.375rem;
   padding-inline: 1.125rem;
@@ -51,10 +53,6 @@
 
 /* Its word changes, and the buttons beside it shouldn't shift when it does. */
 .lock { width: 6rem }
-
-@media (width < 75rem) {
-  .dock { right: 0.5rem }
-}
 
 @media (width < 54rem) {
   #dock { width: auto; max-width: 28rem }

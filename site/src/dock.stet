@@ -1,8 +1,10 @@
-// The bar at the bottom of the window, with the selected tile's controls.
+// The dock has the selected tile's controls, at the bottom of the window. During a drag, a bar that
+// says where the tile will land takes its place.
 import browser
 import icons { Icon }
 import page
 import ./button { Button }
+import ./dock_room
 import ./narrow_settings { NarrowSettings }
 import ./pointer
 import ./rules/catalog { Metric }
@@ -14,17 +16,27 @@ import ./session
 import ./tile_ids
 import ./wording
 
+// The tile whose controls are in the dock. The dock is closed if there's none.
+live subject: (Metric, Tile)? = if session.editor.hold is none
+    and selection.selected is some(metric)
+    and session.shown.wide.tiles.get(metric) is some(tile) {
+  (metric, tile)
+} else {
+  none
+}
+
+pub live is_open = @subject is not none
+
 pub view Dock() {
   if session.editor.hold is some(hold) {
     <Progress hold={hold}/>
-  } else if selection.selected is some(metric)
-      and session.shown.wide.tiles.get(metric) is some(tile) {
+  } else if @subject is some((metric, tile)) {
     <Controls metric={metric} tile={tile}/>
   }
 }
 
 view Progress(hold: Hold) {
-  <p class="dock progress">
+  <p class="progress">
     <strong>{hold.metric.title}</strong>
     <span>"lands at {wording.place_and_size(hold.landing())}"</span>
     if not pointer.is_dragging { <span class="keys"><kbd>"Enter"</kbd>" drops"</span> }
@@ -35,11 +47,10 @@ view Progress(hold: Hold) {
 view Controls(metric: Metric, tile: Tile) {
   <div
     id="dock"
-    class="dock"
     role="group"
     aria-label="Selected tile"
     tabindex="-1"
-    on.mount={report_height(element)}
+    on.mount={dock_room.report_height(element)}
   >
     <div class="wide-controls">
       <strong>{metric.title}</strong>
@@ -70,14 +81,6 @@ view Controls(metric: Metric, tile: Tile) {
     </div>
     <NarrowSettings metric={metric} tile={tile}/>
   </div>
-}
-
-// The styles keep other things clear of the controls, whose height depends on how they wrap. The
-// last height stays when they go, so that the page gets no shorter as a drag begins.
-fn report_height(controls: HTMLElement) {
-  root = document.document_element
-  ResizeObserver(_ => root.style.set_property("--dock-height", "{controls.offset_height}px"))
-    .observe(controls)
 }
 
 pub fn enter(metric: Metric) {

@@ -47,7 +47,7 @@ test "a locked tile hangs in place while the others rise, and rises when it's un
 test "during a drag, the bar says where the tile will land" {
   tab = open_tab("/")
   steps.pull(tab, tile_named("orders"), 0.0, 5.0)
-  expect tab.texts(css(".dock")) == ["Orders today lands at column 1, row 7, 3 × 2 Esc cancels"]
+  expect tab.texts(css(".progress")) == ["Orders today lands at column 1, row 7, 3 × 2 Esc cancels"]
 }
 
 test "pulling at a locked tile says why it doesn't come" {

@@ -33,14 +33,21 @@ section { --largest-text: clamp(0.8125rem, 1vw, 1rem); display: flex; flex-direc
   box-shadow: 0 16px 32px -16px #1b1e3c66;
 }
 
-.screen { flex: 1; min-width: 0; padding: 0.5rem; overflow: hidden scroll; scrollbar-width: thin; outline-offset: -3px }
+.screen {
+  flex: 1;
+  min-width: 0;
+  padding: 0.5rem 0.5rem var(--room-under-narrow);
+  overflow: hidden scroll;
+  scrollbar-width: thin;
+  outline-offset: -3px;
+}
 
 .body { height: 100%; cursor: pointer }
 .selected { --face-edge: var(--ring); --face-shadow: 0 0 0 1px var(--ring) }
 
 .nothing { margin: 6rem 2rem; color: var(--muted-foreground); text-align: center }
 
-@media (min-width: 60rem) {
+@media (width >= 60rem) {
   section {
     position: sticky;
     top: calc(var(--bar-height) + 1rem);
@@ -48,11 +55,6 @@ section { --largest-text: clamp(0.8125rem, 1vw, 1rem); display: flex; flex-direc
   }
 
   #left-out { max-height: 30%; overflow-y: auto; scrollbar-width: thin }
-}
-
-/* Here the dock lies over this pane too, so its last tiles need room to scroll clear. */
-@media (60rem <= width < 75rem) {
-  .screen { padding-bottom: var(--dock-room) }
 }
 
 @media (width < 60rem) {

@@ -4,6 +4,7 @@ import icons { Icon }
 import page
 import ./button { Button }
 import ./card { Card }
+import ./dock_room
 import ./grid { Frame, Grid, Slot, slide_time }
 import ./rules/catalog { Metric }
 import ./rules/dashboard { NarrowColumns, fewest_columns, most_columns }
@@ -73,13 +74,7 @@ fn reveal_on_screen(metric: Metric) {
   tile = page.rect("#{tile_ids.narrow(metric)}") else return
   screen = document.get_element_by_id("screen") else return
   box = screen.get_bounding_client_rect()
-  bottom = if page.rect("#dock") is some(dock) and dock.x + dock.width > box.left {
-    dock.y
-  } else {
-    box.bottom
-  }
-
-  hidden_below = max(0.0, tile.y + tile.height - bottom)
+  hidden_below = max(0.0, tile.y + tile.height - dock_room.visible_bottom(box))
   screen.scroll_top += min(tile.y - box.top, hidden_below)
 }
 
