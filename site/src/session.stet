@@ -1,29 +1,17 @@
-// The page's state. Every change to the dashboard goes through here.
-import storage
+// The dashboard that's being edited. Every change to it goes through here.
 import widgets/toasts
+import ./kept_copy
 import ./rules/area { Area }
 import ./rules/catalog { Metric }
 import ./rules/dashboard { Dashboard, NarrowColumns }
 import ./rules/editor { Editor }
 import ./rules/grip { Grip, Pull }
 import ./rules/layout { Layout, lockable_rows }
-import ./rules/layout_text
-import ./rules/presets { Preset }
 import ./rules/tile { Minimum, Settings }
 import ./selection
 import ./wording
 
-// The browser keeps the same text that Save gives. When another tab changes it, the history starts
-// over, since Undo would otherwise erase that tab's work.
-live kept = storage.slot<Text>(
-  "dashboard",
-  Preset.briefing.text(),
-  from_text: if_readable,
-  to_text: as_is,
-  on.outside_change: take_kept(),
-)
-
-pub var editor = Editor(dashboard_in(@kept.value))
+pub var editor = Editor(kept_copy.dashboard())
 
 // What has just happened, for a screen reader.
 pub var news = ""
@@ -36,52 +24,9 @@ pub live shown = Dashboard(@editor.shown(), @editor.dashboard.narrow_columns)
 pub live narrow_tiles = @shown.narrow()
 pub live reading_order = @shown.wide.reading_order()
 
-fn if_readable(text: Str) -> Text? {
-  _ = layout_text.read(text) catch _ { return none }
-  text
-}
-
-fn as_is(text: Text) -> Text { text }
-
-fn dashboard_in(text: Str) -> Dashboard {
-  layout_text.read(text).dashboard catch _ { panic("the slot only gives readable text") }
-}
-
-// If the storage has been cleared, this page has the only copy.
-fn take_kept() {
-  if @kept.found is some(text) { @editor = Editor(dashboard_in(text)) }
-}
-
-// A browser may freeze a hidden tab, which then doesn't hear the others.
-task catch_up {
-  loop {
-    await Window.wait_for(["visibilitychange"])
-    @kept.read_again()
-  }
-}
-
-task keep_in_browser {
-  restart on @editor.dashboard
-
-  if @editor.dashboard != dashboard_in(@kept.value) {
-    @kept.set(layout_text.write(@editor.dashboard))
-  }
-}
-
-var is_opening = true
-
-task warn_if_unreadable {
-  restart on @kept.is_unreadable
-
-  warning = if @is_opening {
-    "The dashboard that this browser kept couldn't be read, so this is a new one."
-  } else {
-    "The copy that this browser kept can't be read any more. Your dashboard is still here, and will be kept again at the next change."
-  }
-
-  if @kept.is_unreadable { toasts.show(warning, kind: :warning) }
-  @is_opening = false
-}
+// Takes another tab's dashboard. The history starts over, since Undo would otherwise erase that
+// tab's work.
+pub fn start_over(dashboard: Dashboard) { @editor = Editor(dashboard) }
 
 pub fn set_narrow_columns(columns: NarrowColumns) {
   @editor.set(Dashboard(@editor.dashboard.wide, columns))
