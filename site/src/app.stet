@@ -1,5 +1,6 @@
 import widgets/toasts
 import widgets/tooltips
+import ./announce
 import ./board { Board }
 import ./dock { Dock }
 import ./keys
@@ -23,9 +24,7 @@ view Page() {
       </div>
       <Preview/>
     </main>
-    <p id="news" class="sr-only" role="status">
-      <span key={session.news_key}>{session.news}</span>
-    </p>
+    <announce.News/>
     <keys.Help/>
     <toasts.ToastList class.clear-of-dock={dock.is_open}/>
     // A tooltip would take the Escape that's meant to cancel a drag.

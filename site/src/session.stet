@@ -1,5 +1,6 @@
 // The dashboard that's being edited. Every change to it goes through here.
 import widgets/toasts
+import ./announce
 import ./kept_copy
 import ./rules/area { Area }
 import ./rules/catalog { Metric }
@@ -9,15 +10,8 @@ import ./rules/grip { Grip, Pull }
 import ./rules/layout { Layout, lockable_rows }
 import ./rules/tile { Minimum, Settings }
 import ./selection
-import ./wording
 
 pub var editor = Editor(kept_copy.dashboard())
-
-// What has just happened, for a screen reader.
-pub var news = ""
-
-// Two changes can have the same words. This counts them, so that each is drawn afresh.
-pub var news_key = 0
 
 // During a drag, both layouts show what a drop would give.
 pub live shown = Dashboard(@editor.shown(), @editor.dashboard.narrow_columns)
@@ -53,10 +47,10 @@ pub fn toggle_lock(metric: Metric) {
   tile = @editor.dashboard.wide.tiles.get(metric) else return
   if tile.is_locked {
     change_wide(wide => wide.unlock(metric))
-    @news = "Unlocked {metric.title}."
+    announce.unlocked(metric)
   } else if tile.area.y < lockable_rows {
     change_wide(wide => wide.lock(metric))
-    @news = "Locked {metric.title}."
+    announce.locked(metric)
   } else {
     toasts.show("A tile can't be locked below row {lockable_rows}.")
   }
@@ -67,14 +61,14 @@ pub fn explain_lock(metric: Metric) { toasts.show("“{metric.title}” is locke
 pub fn add(metric: Metric) {
   change_wide(wide => wide.add(metric))
   selection.select(metric)
-  @news = "Added {wording.tile_label(metric, @editor.dashboard.wide.tiles[metric])}."
+  announce.added(metric, @editor.dashboard.wide.tiles[metric])
 }
 
 pub fn remove(metric: Metric) {
   if not @editor.dashboard.wide.can_move(metric) { return explain_lock(metric) }
   change_wide(wide => wide.remove(metric))
   selection.clear()
-  @news = "Removed {metric.title}."
+  announce.removed(metric)
 }
 
 pub fn resize(metric: Metric, area: Area) { change_wide(wide => wide.place(metric, area)) }
@@ -85,7 +79,7 @@ pub fn even_out_row(metric: Metric) {
   if @editor.dashboard == before {
     toasts.show("Nothing changed. This row is already as even as locks and minimums allow.")
   } else {
-    announce(wording.evening_out(before.wide, @editor.dashboard.wide))
+    announce.evened_out(before.wide, @editor.dashboard.wide)
   }
 }
 
@@ -102,7 +96,7 @@ fn change_tile(metric: Metric, change: fn(edit Layout)) {
   before = copy @editor.dashboard
   change_wide(change)
   if @editor.dashboard.wide.tiles.get(metric)?.settings != before.wide.tiles.get(metric)?.settings {
-    announce(wording.change(before, @editor.dashboard))
+    announce.changed_settings(before, @editor.dashboard)
   }
 }
 
@@ -122,44 +116,30 @@ pub fn nudge(metric: Metric, grip: Grip, across: Pull, down: Pull) {
   }
 
   @editor.nudge(across, down)
-  hold = @editor.hold else return
-  @news = "{metric.title} lands at {wording.place_and_size(hold.landing())}. Enter drops it."
+  if @editor.hold is some(hold) { announce.nudged(hold) }
 }
 
 pub fn drop() {
   hold = @editor.hold else return
-  landing = wording.place_and_size(hold.landing())
-  @news = "Dropped {hold.metric.title} at {landing}."
+  announce.dropped(hold)
   @editor.drop()
 }
-
-const canceled = "Canceled. Every tile is back where it was."
 
 pub fn cancel() {
   if @editor.hold is none { return }
   @editor.cancel()
-  @news = canceled
+  announce.canceled()
 }
 
 pub fn undo() {
-  if @editor.hold is not none { @news = canceled }
+  if @editor.hold is not none { announce.canceled() }
   before = copy @editor.dashboard
   @editor.undo()
-  announce_change("Undone", before)
+  if @editor.dashboard != before { announce.undone(before, @editor.dashboard) }
 }
 
 pub fn redo() {
   before = copy @editor.dashboard
   @editor.redo()
-  announce_change("Redone", before)
-}
-
-fn announce_change(verb: Str, before: Dashboard) {
-  if @editor.dashboard == before { return }
-  announce("{verb}. {wording.change(before, @editor.dashboard)}")
-}
-
-fn announce(text: Str) {
-  @news = text
-  @news_key += 1
+  if @editor.dashboard != before { announce.redone(before, @editor.dashboard) }
 }
