@@ -1,13 +1,10 @@
-import test_tabs { css, open_blank_tab, open_tab, wait }
-import ./steps { open_mouse_tab, place_of, tile_named }
+import test_tabs { css, open_tab }
+import ./steps { open_mouse_tab, open_touch_tab, place_of, tile_named }
 
 with test_tabs
 
 test "the page fits a phone, where a tapped tile can be resized by its corner" {
-  tab = open_blank_tab()
-  tab.add_touch_screen()
-  tab.resize(360, 740)
-  tab.visit("/")
+  tab = open_touch_tab(360, 740)
   tab.tap(tile_named("carriers"))
   expect not tab.overflows_horizontally(css("html, header, #dock"))
 

@@ -1,7 +1,8 @@
 import test_tabs { BrowserTab, css, open_tab, wait }
 import ./rules/catalog { Metric }
 import ./steps {
-  briefing, labels, open_mouse_tab, open_touch_tab, place_of, selected, tile_named, widths,
+  briefing, labels, open_mouse_tab, open_touch_tab, place_of, reopen_with, selected, tile_named,
+  widths,
 }
 
 with test_tabs
@@ -77,8 +78,7 @@ test "a tile is marked in both layouts until an empty cell is pressed" {
 }
 
 test "the notice that says to unlock a tile doesn't hide the Unlock button" {
-  tab = open_tab("/")
-  tab.resize(1024, 768)
+  tab = open_mouse_tab(1024, 768)
   tab.click(tile_named("incidents"))
   tab.press("right")
   wait(500ms)
@@ -136,7 +136,7 @@ test "notices are clear of any tile's controls at any width, with a finger or a 
   tab = if each(true, false) { open_touch_tab(1280, 600) } else { open_tab("/") }
   tab.set_frame_rate(10)
   metric = each(Metric.backlog, Metric.incidents, Metric.throughput, Metric.delays)
-  steps.reopen_with(tab, ["{metric.name} at 1,1 size 12x4 min 2x2"])
+  reopen_with(tab, ["{metric.name} at 1,1 size 12x4 min 2x2"])
   tab.press_in(tile_named(metric.name), "enter")
   for width in widths {
     for _ in 0..2 { tab.press_in("Even out row", "enter") }

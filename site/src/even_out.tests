@@ -1,16 +1,11 @@
-import test_tabs { BrowserTab, css, open_blank_tab, open_tab, wait }
-import ./steps { briefing, labels, narrow_place, place_of, tile_named }
+import test_tabs { BrowserTab, css, open_tab, wait }
+import ./steps {
+  briefing, dashboard_text, labels, load, narrow_place, open_touch_tab, place_of, tile_named,
+}
 
 with test_tabs
 
 const nothing_changed = "Nothing changed. This row is already as even as locks and minimums allow."
-
-fn load(tab: BrowserTab, lines: [Text]) {
-  tab.click("Load")
-  tab.paste("Layout text", "wide 12 columns\n{lines.join("\n")}\nnarrow 8 columns")
-  tab.click("Load text")
-  wait(1s)  // A press in the same place any sooner would be ignored as a double press.
-}
 
 fn even_out(tab: BrowserTab, name: Str) {
   for control in [tile_named(name), "Even out row"] { tab.click(control) }
@@ -62,13 +57,14 @@ test "a locked tile's row is left alone if only the lock keeps it uneven" {
 test "the keys reach the button, which keeps the focus" {
   set_time_limit(120s)
   tab = open_tab("/")
-  load(tab, [
+  lines: List<Text> = [
     "orders at 1,1 size 2x2 min 2x2",
     "on_time at 3,1 size 2x2 min 2x2",
     "backlog at 5,1 size 2x2 min 2x2",
     "pick_time at 8,1 size 2x2 min 2x2",
     "returns at 10,1 size 3x2 min 2x2",
-  ])
+  ]
+  load(tab, dashboard_text(lines, narrow_columns: 8))
   tab.press_in(tile_named("returns"), "enter")
   for _ in 0..9 {
     if not tab.is_focused("Even out row") { tab.press("tab") }
@@ -103,12 +99,13 @@ test "a tile that's alone beside a taller one takes the rest of its row" {
 
 test "a tile that's in the way slides down, and is counted in the announcement" {
   tab = open_tab("/")
-  load(tab, [
+  lines: List<Text> = [
     "carriers at 1,1 size 3x4 min 2x3",
     "orders at 4,1 size 9x2 min 2x2",
     "backlog at 4,3 size 3x2 min 2x2",
     "on_time at 10,3 size 3x2 min 2x2",
-  ])
+  ]
+  load(tab, dashboard_text(lines, narrow_columns: 8))
   even_out(tab, "orders")
   row: List<Text> = ["Carriers: column 1, row 1, 6 × 4", "Orders today: column 7, row 1, 6 × 2"]
   expect labels(tab, "wide")
@@ -118,11 +115,12 @@ test "a tile that's in the way slides down, and is counted in the announcement" 
 
 test "a tile rises into the room that the row gives up" {
   tab = open_tab("/")
-  load(tab, [
+  lines: List<Text> = [
     "carriers at 1,1 size 9x4 min 2x3",
     "orders at 10,1 size 3x2 min 2x2",
     "backlog at 7,5 size 3x2 min 2x2",
-  ])
+  ]
+  load(tab, dashboard_text(lines, narrow_columns: 8))
   even_out(tab, "carriers")
   expect labels(tab, "wide") == [
     "Carriers: column 1, row 1, 6 × 4",
@@ -133,15 +131,13 @@ test "a tile rises into the room that the row gives up" {
 
 test "a finger evens out a row from the narrow layout, which follows and is put back by Undo" {
   set_time_limit(120s)
-  tab = open_blank_tab()
-  tab.add_touch_screen()
-  tab.resize(390, 740)
-  tab.visit("/")
-  load(tab, [
+  tab = open_touch_tab(390, 740)
+  lines: List<Text> = [
     "orders at 1,1 size 7x2 min 2x2",
     "on_time at 8,1 size 2x2 min 2x2 wide-only",
     "backlog at 10,1 size 3x2 min 2x2 narrow-height 3",
-  ])
+  ]
+  load(tab, dashboard_text(lines, narrow_columns: 8))
   shown = ["orders", "backlog"]
   expect shown.map(name => narrow_place(tab, name)) == ["1,1 5 × 3", "6,1 3 × 3"]
   for control in [css("#narrow-backlog"), "Even out row"] { tab.tap(control) }

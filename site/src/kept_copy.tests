@@ -1,7 +1,15 @@
-import test_tabs { css, open_blank_tab, open_tab, wait }
-import ./steps { briefing, labels, place_of, tile_named }
+import test_tabs { BrowserTab, css, open_blank_tab, open_tab, wait }
+import ./steps { briefing, labels, load, place_of, tile_named }
 
 with test_tabs
+
+// Opens the page for the first time, in a browser that has kept this text, readable or not.
+fn open_with_kept(text: Str?) -> BrowserTab {
+  tab = open_blank_tab()
+  tab.store(:local, "dashboard", text)
+  tab.visit("/")
+  tab
+}
 
 test "a reload keeps what was dropped, and forgets what was still held" {
   tab = open_tab("/")
@@ -26,9 +34,7 @@ test "another tab's change arrives, and ends this one's drag and history" {
 }
 
 test "kept text that can't be read is reported, and set aside at the next change" {
-  tab = open_blank_tab()
-  tab.store(:local, "dashboard", "wide 12 col")
-  tab.visit("/")
+  tab = open_with_kept("wide 12 col")
   expect tab.is_visible(
     "The dashboard that this browser kept couldn't be read, so this is a new one."
   )
@@ -59,9 +65,7 @@ test "a tab that slept through another's change doesn't write over it" {
 test "whatever happens to the storage, only a newer dashboard replaces the page's" {
   set_time_limit(180s)
   stored: Text? = each(none, some(""), some("wide 12 col"), some(other_tabs_work))
-  tab = open_blank_tab()
-  tab.store(:local, "dashboard", other_tabs_work.replace("staff", "orders"))
-  tab.visit("/")
+  tab = open_with_kept(other_tabs_work.replace("staff", "orders"))
   tab.press_in(tile_named("orders"), "l")
   tab.hide()
   tab.store(:local, "dashboard", stored, is_heard: each(true, false))
@@ -94,9 +98,7 @@ const stayed_warning = "The copy that this browser kept can't be read any more. 
 
 test "the warning doesn't call a dashboard new when it has stayed" {
   tab = open_tab("/")
-  tab.click("Load")
-  tab.paste("Layout text", "wide 12 columns\norders at 1,1 size 3x2 min 2x2\nnarrow 4 columns")
-  tab.click("Load text")
+  load(tab, "wide 12 columns\norders at 1,1 size 3x2 min 2x2\nnarrow 4 columns")
   tab.store(:local, "dashboard", "junk")
   expect labels(tab, "wide") == briefing[..1]
   expect tab.texts(css("[data-kind=warning]")) == ["{stayed_warning} ×"]
@@ -104,9 +106,7 @@ test "the warning doesn't call a dashboard new when it has stayed" {
 
 test "whatever the page opened with, later junk gets a warning that's true" {
   set_time_limit(180s)
-  tab = open_blank_tab()
-  tab.store(:local, "dashboard", each(none, some("wide 12 col"), some(other_tabs_work)))
-  tab.visit("/")
+  tab = open_with_kept(each(none, some("wide 12 col"), some(other_tabs_work)))
   opened_with = labels(tab, "narrow")
   for is_heard in [true, false] {
     tab.click("6 columns")

@@ -1,7 +1,7 @@
-import test_tabs { BrowserTab, css, open_blank_tab, open_tab, role, wait }
+import test_tabs { BrowserTab, css, open_tab, role, wait }
 import ./rules/catalog { Metric }
 import ./rules/presets { Preset }
-import ./steps { briefing, labels, place_of, selected, tile_named }
+import ./steps { briefing, labels, open_mouse_tab, place_of, reopen_with, selected, tile_named }
 
 with test_tabs
 
@@ -75,8 +75,7 @@ test "Enter goes to a tile's controls, and Escape comes back" {
 }
 
 test "the page scrolls after a tile that the keys move" {
-  tab = open_tab("/")
-  tab.resize(1280, 500)
+  tab = open_mouse_tab(1280, 500)
   tab.focus(tile_named("orders"))
   for _ in 0..10 { tab.press("down") }
   wait(2s)
@@ -281,9 +280,8 @@ test "Redo with nothing to redo leaves a move alone, and Undo and Redo are annou
 
 test "any button that turns off keeps the focus, does nothing, and is then skipped by Tab" {
   set_time_limit(180s)
-  tab = open_blank_tab()
-  tab.store(:local, "dashboard", "wide 12 columns\nstaff at 1,1 size 3x3 min 3x3\nnarrow 8 columns")
-  tab.visit("/")
+  tab = open_tab("/")
+  reopen_with(tab, ["staff at 1,1 size 3x3 min 3x3"], narrow_columns: 8)
   tab.press_in(tile_named("staff"), "enter")
   for measure in ["min width", "min height", "width", "height"] {
     press_until_off(tab, "Decrease {measure}", "enter")
@@ -364,8 +362,7 @@ fn Move.make(self, tab: BrowserTab) {
 
 test "a key changes only a tile that's marked or has a ring, after any two moves" {
   set_time_limit(300s)
-  tab = open_tab("/")
-  tab.resize(1400, 1000)
+  tab = open_mouse_tab(1400, 1000)
   tab.set_frame_rate(10)
   first = each(Move.all)
   for second in Move.all {

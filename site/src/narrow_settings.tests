@@ -1,5 +1,5 @@
-import test_tabs { css, open_blank_tab, open_tab, wait }
-import ./steps { briefing, labels, narrow_place, place_of, tile_named }
+import test_tabs { css, open_tab }
+import ./steps { briefing, labels, narrow_place, open_touch_tab, tile_named }
 
 with test_tabs
 
@@ -77,10 +77,7 @@ test "a narrow height that rises with the minimum is announced" {
 }
 
 test "a finger can work the settings, which fit a phone" {
-  tab = open_blank_tab()
-  tab.add_touch_screen()
-  tab.resize(390, 740)
-  tab.visit("/")
+  tab = open_touch_tab(390, 740)
   for control in [tile_named("orders"), "Full width", "Wide only"] { tab.tap(control) }
   tab.type("Narrow height", "5")
   expect tab.count(css("#narrow-orders")) == 0

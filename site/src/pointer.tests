@@ -1,5 +1,8 @@
-import test_tabs { BrowserTab, css, open_blank_tab, open_tab, wait }
-import ./steps { briefing, labels, place_of, pull, tile_named }
+import test_tabs { BrowserTab, css, open_tab, wait }
+import ./steps {
+  briefing, dashboard_text, labels, load, open_mouse_tab, open_touch_tab, place_of, pull,
+  reopen_with, tile_named,
+}
 
 with test_tabs
 
@@ -55,9 +58,7 @@ test "edges resize a tile, as far as its minimum or a locked tile" {
 }
 
 test "a finger rests on a tile to lift it, and an interrupted touch is a cancel" {
-  tab = open_blank_tab()
-  tab.add_touch_screen()
-  tab.visit("/")
+  tab = open_touch_tab(1280, 800)
   tab.finger_down(tile_named("orders"), 60.0, 60.0)
   wait(1s)
   tab.finger_move(css("#wide .grid"), 270.0, 60.0)
@@ -68,8 +69,7 @@ test "a finger rests on a tile to lift it, and an interrupted touch is a cancel"
 
 test "holding a tile at the window's edge scrolls the page, and takes the tile along" {
   set_time_limit(120s)
-  tab = open_tab("/")
-  tab.resize(1280, 420)
+  tab = open_mouse_tab(1280, 420)
   pull(tab, tile_named("orders"), 0.0, 1.0)
   tab.point_at(css("header"), 130.0, 415.0)
   wait(3s)
@@ -126,14 +126,9 @@ test "dragging a tile by its lock doesn't lock it" {
 
 test "wherever a tile is pressed, a drag that's canceled or goes nowhere changes nothing" {
   set_time_limit(120s)
-  tab = open_blank_tab()
+  tab = open_tab("/")
   lock = each("", "locked")
-  tab.store(
-    :local,
-    "dashboard",
-    "wide 12 columns\ndepots at 1,1 size 2x4 min 2x2 {lock}\nnarrow 2 columns",
-  )
-  tab.visit("/")
+  reopen_with(tab, ["depots at 1,1 size 2x4 min 2x2 {lock}"], narrow_columns: 2)
   tab.set_frame_rate(10)
   before = labels(tab, "wide")
   for part in [".order", "h3", ".lock", "table", "[data-grip=bottom_right]"] {
@@ -166,8 +161,7 @@ fn rest_pointer_at(tab: BrowserTab, y: F64, time: Duration) {
 
 test "easing back from a long resize at the foot of the page doesn't collapse the tile" {
   set_time_limit(120s)
-  tab = open_tab("/")
-  tab.resize(1280, 720)
+  tab = open_mouse_tab(1280, 720)
   tab.set_frame_rate(20)
   pull(tab, edge("carriers", "bottom"), 0.0, 0.3)
   rest_pointer_at(tab, 715.0, 2s)
@@ -199,26 +193,19 @@ test "the page never gets shorter during a drag, and gives the room back afterwa
 
 test "a tile that's dragged past a neighbor swaps, though it rises to its old place" {
   tab = open_tab("/")
-  tab.click("Load")
-  tab.paste(
-    "Layout text",
-    """
-      wide 12 columns
-      delays at 7,1 size 6x4 min 3x3
-      backlog at 1,5 size 12x2 min 2x2
-      stock at 1,7 size 5x3 min 2x2
-      narrow 4 columns
-      """,
-  )
-  tab.click("Load text")
+  lines: List<Text> = [
+    "delays at 7,1 size 6x4 min 3x3",
+    "backlog at 1,5 size 12x2 min 2x2",
+    "stock at 1,7 size 5x3 min 2x2",
+  ]
+  load(tab, dashboard_text(lines))
   steps.drag(tab, tile_named("backlog"), 0.0, 3.0)
   expect place_of(tab, "stock") == "column 1, row 1, 5 × 3"
   expect place_of(tab, "backlog") == "column 1, row 5, 12 × 2"
 }
 
 test "a tile can be moved and resized after Ctrl+A" {
-  tab = open_tab("/")
-  tab.resize(1440, 900)
+  tab = open_mouse_tab(1440, 900)
   tab.press("ctrl+a")
   steps.drag(tab, tile_named("orders"), 3.0, 0.0)
   expect place_of(tab, "orders") == "column 4, row 1, 3 × 2"
@@ -239,8 +226,7 @@ fn sweep(tab: BrowserTab, from: Str, to: Str) {
 
 test "selected text makes no difference to a drag by any part of a tile" {
   set_time_limit(180s)
-  tab = open_tab("/")
-  tab.resize(1440, 900)
+  tab = open_mouse_tab(1440, 900)
   tab.set_frame_rate(10)
   selects_all = each(true, false)
   parts = [".order", "h3", ".lock", ".content", "[data-grip=left]", "[data-grip=bottom_right]"]

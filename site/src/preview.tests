@@ -1,5 +1,8 @@
-import test_tabs { BoundingBox, BrowserTab, css, open_blank_tab, open_tab, wait }
-import ./steps { briefing, labels, narrow_place, open_touch_tab, tile_named, widths }
+import test_tabs { BoundingBox, BrowserTab, css, open_tab, wait }
+import ./steps {
+  briefing, labels, load, narrow_place, open_mouse_tab, open_touch_tab, reopen_with, tile_named,
+  widths,
+}
 
 with test_tabs
 
@@ -71,10 +74,7 @@ test "a narrow tile can be clicked and made full width, which a drag's preview o
 }
 
 test "on a phone, the last narrow tile can be tapped, and scrolled clear of its controls" {
-  tab = open_blank_tab()
-  tab.add_touch_screen()
-  tab.resize(390, 740)
-  tab.visit("/")
+  tab = open_touch_tab(390, 740)
   tab.tap(css("#narrow-docks"))
   expect tab.texts(css("#dock strong")) == ["Dock traffic"]
   tab.scroll_by(css("html"), 0.0, 5000.0)
@@ -150,9 +150,7 @@ test "every tile can be left out, and saved and loaded that way" {
 
   for control in ["Save", "Download", "Close", "Start from", "Blank grid"] { tab.click(control) }
   expect tab.texts(css("#screen")) == ["Tiles that you add will show up here too."]
-  tab.click("Load")
-  tab.paste("Layout text", tab.downloads()[0].text())
-  tab.click("Load text")
+  load(tab, tab.downloads()[0].text())
   expect wide_places(tab) == wide and tab.count(css("#left-out button")) == 7
 }
 
@@ -225,7 +223,7 @@ test "the foot of either layout can be scrolled clear of the controls at any wid
   tab.set_frame_rate(10)
   tab.set_reduced_motion(true)
   rows = each(3, 12)
-  steps.reopen_with(tab, [
+  reopen_with(tab, [
     "orders at 1,1 size 12x{rows} min 2x2",
     "incidents at 1,{rows + 1} size 12x{rows} min 2x2",
   ])
@@ -238,8 +236,7 @@ test "the foot of either layout can be scrolled clear of the controls at any wid
 }
 
 test "the narrow layout brings the selected tile out from under the controls" {
-  tab = open_tab("/")
-  tab.resize(1024, 768)
+  tab = open_mouse_tab(1024, 768)
   tab.set_reduced_motion(true)
   tab.click(tile_named(each("carriers", "docks")))
   wait(1s)

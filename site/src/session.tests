@@ -1,5 +1,5 @@
-import test_tabs { css, open_blank_tab, open_tab }
-import ./steps { place_of, tile_named }
+import test_tabs { css, open_tab }
+import ./steps { place_of, reopen_with, tile_named }
 
 with test_tabs
 
@@ -14,20 +14,14 @@ test "the narrow layout keeps its columns through a drag, a drop, a lock and a r
 }
 
 test "a tile can be locked in row 500, and below that the page says why it can't" {
-  tab = open_blank_tab()
-  tab.store(
-    :local,
-    "dashboard",
-    """
-      wide 12 columns
-      orders at 1,498 size 3x2 min 2x2 locked
-      staff at 1,500 size 3x2 min 2x2
-      backlog at 4,499 size 3x2 min 2x2 locked
-      returns at 4,501 size 3x2 min 2x2
-      narrow 2 columns
-      """,
-  )
-  tab.visit("/")
+  tab = open_tab("/")
+  lines: List<Text> = [
+    "orders at 1,498 size 3x2 min 2x2 locked",
+    "staff at 1,500 size 3x2 min 2x2",
+    "backlog at 4,499 size 3x2 min 2x2 locked",
+    "returns at 4,501 size 3x2 min 2x2",
+  ]
+  reopen_with(tab, lines, narrow_columns: 2)
   for name in ["staff", "returns"] { tab.press_in(tile_named(name), "l") }
   expect tab.is_visible("A tile can't be locked below row 500.")
   tab.reload()

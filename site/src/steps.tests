@@ -32,10 +32,22 @@ pub fn open_touch_tab(width: Int, height: Int) -> BrowserTab {
   tab
 }
 
+pub fn dashboard_text(wide_lines: [Text], narrow_columns: Int = 4) -> Text {
+  "wide 12 columns\n{wide_lines.join("\n")}\nnarrow {narrow_columns} columns"
+}
+
 // Reopens the page on a dashboard that has these wide lines, with nothing to undo.
-pub fn reopen_with(tab: BrowserTab, lines: [Text]) {
-  tab.store(:local, "dashboard", "wide 12 columns\n{lines.join("\n")}\nnarrow 4 columns")
+pub fn reopen_with(tab: BrowserTab, wide_lines: [Text], narrow_columns: Int = 4) {
+  tab.store(:local, "dashboard", dashboard_text(wide_lines, narrow_columns))
   tab.reload()
+}
+
+// Opens Load, pastes or types the text there, and presses Load text.
+pub fn load(tab: BrowserTab, text: Str, is_typed: Bool = false) {
+  tab.click("Load")
+  if is_typed { tab.type("Layout text", text) } else { tab.paste("Layout text", text) }
+  tab.click("Load text")
+  wait(1s)  // A press in the same place any sooner would be ignored as a double press.
 }
 
 pub fn middle(box: BoundingBox) -> (F64, F64) {

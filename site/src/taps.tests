@@ -138,8 +138,7 @@ fn click_in(tab: BrowserTab, target: Str, x: F64, y: F64) {
 
 test "a click at Backlog's corners, sides or bottom selects it, and Delete then removes it" {
   set_time_limit(120s)
-  tab = open_tab("/")
-  tab.resize(1400, 900)
+  tab = open_mouse_tab(1400, 900)
   BoundingBox { width, height, .. } = tab.bounding_box(tile_named("backlog"))
   (x, y) = each(
     (width - 10.0, height - 10.0),
@@ -177,8 +176,7 @@ test "a click anywhere on a tile selects it, locked or not, in either layout" {
 }
 
 test "a click selects its tile though it drops another, whose controls then cover it" {
-  tab = open_tab("/")
-  tab.resize(1024, 600)
+  tab = open_mouse_tab(1024, 600)
   (x, title) = each((460.0, "Dock traffic"), (720.0, "Parcels per hour"))
   tab.press_in(tile_named("orders"), "left")
   click_in(tab, css("html"), x, 510.0)

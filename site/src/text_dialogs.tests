@@ -1,6 +1,6 @@
-import test_tabs { BrowserTab, css, open_tab, role }
+import test_tabs { BrowserTab, css, open_tab }
 import ./rules/presets { Preset }
-import ./steps { briefing, labels, narrow_place, open_mouse_tab, tile_named }
+import ./steps { briefing, labels, load, narrow_place, open_mouse_tab, tile_named }
 
 with test_tabs
 
@@ -27,9 +27,7 @@ test "a downloaded file brings both layouts to another browser" {
 
 test "typed text is loaded with its gaps closed, and can be undone" {
   tab = open_tab("/")
-  tab.click("Load")
-  tab.type("Layout text", one_tile)
-  tab.click("Load text")
+  load(tab, one_tile, is_typed: true)
   expect tab.is_visible("Loaded 1 tile. Gaps were closed.")
   expect labels(tab, "wide") == ["On shift: column 3, row 1, 4 × 2"]
   expect labels(tab, "narrow") == ["On shift: column 1, row 1, 2 × 2"]
@@ -39,10 +37,8 @@ test "typed text is loaded with its gaps closed, and can be undone" {
 
 test "a mistake is named with its line, keeps the text, and changes nothing" {
   tab = open_tab("/")
-  tab.click("Load")
   wrong = one_tile.replace("3,5", "10,1")
-  tab.type("Layout text", wrong)
-  tab.click("Load text")
+  load(tab, wrong, is_typed: true)
   expect tab.texts(css("dialog .alert")) == ["Line 2: “staff” runs past column 12."]
   expect tab.value("Layout text") == wrong
 
@@ -83,17 +79,13 @@ test "text that's copied from Save can be pasted straight into Load" {
   tab.click(css("dialog button", showing: "Copy"))
   tab.click("Close")
   tab.press_in(tile_named("orders"), "delete")
-  tab.click("Load")
-  tab.paste("Layout text", tab.copied() else "")
-  tab.click("Load text")
+  load(tab, tab.copied() else "")
   expect labels(tab, "wide") == briefing
 }
 
 test "Load says when the text's narrow places weren't kept" {
   tab = open_tab("/")
-  tab.click("Load")
-  tab.type("Layout text", "{one_tile.replace("3,5", "3,1")}\nstaff at 1,4 size 2x2")
-  tab.click("Load text")
+  load(tab, "{one_tile.replace("3,5", "3,1")}\nstaff at 1,4 size 2x2", is_typed: true)
   expect tab.is_visible("Loaded 1 tile. The narrow layout was redone to match the wide one.")
   expect labels(tab, "narrow") == ["On shift: column 1, row 1, 2 × 2"]
 }
@@ -116,9 +108,7 @@ test "text whose spaces were changed in the mail loads, and is saved with plain 
   }
 
   tab = open_tab("/")
-  tab.click("Load")
-  tab.paste("Layout text", mailed)
-  tab.click("Load text")
+  load(tab, mailed)
   expect tab.is_visible("Loaded 15 tiles.")
   tab.click("Save")
   tab.click("Download")
@@ -180,11 +170,7 @@ test "a load, a reload or any change discards the text that Escape left" {
   _ = edit_and_escape(tab)
   var current = Preset.briefing.dashboard()
   match each("same dashboard loaded", "change undone", "other tab", "reload") {
-    "same dashboard loaded" => {
-      tab.click("Load")
-      tab.paste("Layout text", Preset.briefing.text())
-      tab.click("Load text")
-    }
+    "same dashboard loaded" => load(tab, Preset.briefing.text())
     "change undone" => for control in ["6 columns", "Undo"] { tab.click(control) }
     "other tab" => {
       tab.store(:local, "dashboard", Preset.glance.text())
@@ -208,18 +194,13 @@ test "text that nobody edited isn't kept over another tab's change" {
 
 test "Load says that it redid a wrong narrow line, though a right one follows" {
   tab = open_tab("/")
-  tab.click("Load")
-  tab.paste(
-    "Layout text",
-    """
-      wide 12 columns
-      orders at 1,1 size 3x2 min 2x2
-      narrow 4 columns
-      orders at 1,1 size 2x2
-      orders at 1,1 size 4x2
-      """,
-  )
-  tab.click("Load text")
+  load(tab, """
+    wide 12 columns
+    orders at 1,1 size 3x2 min 2x2
+    narrow 4 columns
+    orders at 1,1 size 2x2
+    orders at 1,1 size 4x2
+    """)
   expect labels(tab, "narrow") == ["Orders today: column 1, row 1, 4 × 2"]
   expect tab.is_visible("Loaded 1 tile. The narrow layout was redone to match the wide one.")
 }
@@ -239,9 +220,7 @@ const tailored_narrow: List<Text> = [
 
 test "settings are loaded, saved and kept by the browser" {
   tab = open_tab("/")
-  tab.click("Load")
-  tab.paste("Layout text", tailored)
-  tab.click("Load text")
+  load(tab, tailored)
   expect labels(tab, "narrow") == tailored_narrow
   for control in ["Save", "Download"] { tab.click(control) }
   saved = tab.downloads()[0].text()
@@ -273,9 +252,7 @@ test "a wrong setting is refused at its line, and a wide-only tile's narrow line
 
   tab.click("Cancel")
   expect labels(tab, "wide") == briefing and tab.is_disabled("Undo")
-  tab.click("Load")
-  tab.paste("Layout text", "{tailored}\nstock at 1,6 size 2x5")
-  tab.click("Load text")
+  load(tab, "{tailored}\nstock at 1,6 size 2x5")
   expect labels(tab, "narrow") == tailored_narrow
   expect tab.is_visible("Loaded 3 tiles. The narrow layout was redone to match the wide one.")
 }
