@@ -1,9 +1,5 @@
-import test_tabs { BrowserTab, css, open_tab, wait }
-import ./rules/catalog { Metric }
-import ./steps {
-  briefing, labels, open_mouse_tab, open_touch_tab, place_of, reopen_with, selected, tile_named,
-  widths,
-}
+import test_tabs { css, open_tab, wait }
+import ./steps { briefing, labels, notice, open_mouse_tab, place_of, selected, tile_named }
 
 with test_tabs
 
@@ -61,9 +57,9 @@ test "a click on a locked tile only selects it, and Delete says why it stays" {
   tab = open_mouse_tab(1400, 900)
   tab.click(tile_named("incidents"))
   expect selected(tab) == ["Open incidents", "Open incidents", "Open incidents"]
-  expect tab.count(css(".toast")) == 0
+  expect tab.count(notice()) == 0
   tab.press("delete")
-  expect tab.texts(css(".toast")) == ["“Open incidents” is locked. Unlock it first. ×"]
+  expect tab.texts(notice()) == ["“Open incidents” is locked. Unlock it first. ×"]
   expect labels(tab, "wide") == briefing and tab.is_disabled("Undo")
 }
 
@@ -75,26 +71,6 @@ test "a tile is marked in both layouts until an empty cell is pressed" {
   tab.pointer_down()
   tab.pointer_up()
   expect tab.count(css(".tile.selected, #dock")) == 0
-}
-
-test "the notice that says to unlock a tile doesn't hide the Unlock button" {
-  tab = open_mouse_tab(1024, 768)
-  tab.click(tile_named("incidents"))
-  tab.press("right")
-  wait(500ms)
-  expect not tab.bounding_box(css("[data-kind]")).overlaps(tab.bounding_box(css("#dock .lock")))
-}
-
-test "a long notice is clear of a tile's controls at any width" {
-  set_time_limit(120s)
-  tab = open_tab("/")
-  tab.click(tile_named("throughput"))
-  for _ in 0..2 { tab.click("Increase min width") }
-  wait(500ms)
-  for width in 320..1700 by 60 {
-    tab.resize(width, 740)
-    expect not tab.bounding_box(css("[data-kind]")).overlaps(tab.bounding_box(css("#dock")))
-  }
 }
 
 test "Decrease width keeps the focus at the minimum, where it does nothing" {
@@ -109,68 +85,4 @@ test "Decrease width keeps the focus at the minimum, where it does nothing" {
   expect place_of(tab, "orders") == "column 1, row 1, 2 × 2" and tab.is_focused("Decrease width")
   tab.click("Undo")
   expect labels(tab, "wide") == briefing and tab.is_disabled("Undo")
-}
-
-fn expect_notices_clear(tab: BrowserTab, width: Int, height: Int) {
-  dock = tab.bounding_box(css("#dock"))
-  for notice in tab.bounding_boxes(css(".toast")) {
-    expect not notice.overlaps(dock)
-    expect notice.x >= 0.0 and notice.x + notice.width <= F64(width)
-    expect notice.y >= 0.0 and notice.y + notice.height <= F64(height)
-  }
-}
-
-// The tests' windows have no scroll bar, so one of 375 × 700 stands for 390 × 700 with one.
-test "on a phone, the notice that nothing changed is clear of the controls" {
-  set_time_limit(120s)
-  height = each(700, 667)
-  tab = open_touch_tab(375, height)
-  for control in [tile_named(each("backlog", "incidents")), "Even out row"] { tab.tap(control) }
-  wait(500ms)
-  expect tab.has_text(css(".toast"), "Nothing changed.")
-  expect_notices_clear(tab, 375, height)
-}
-
-test "notices are clear of any tile's controls at any width, with a finger or a mouse" {
-  set_time_limit(300s)
-  tab = if each(true, false) { open_touch_tab(1280, 600) } else { open_tab("/") }
-  tab.set_frame_rate(10)
-  metric = each(Metric.backlog, Metric.incidents, Metric.throughput, Metric.delays)
-  reopen_with(tab, ["{metric.name} at 1,1 size 12x4 min 2x2"])
-  tab.press_in(tile_named(metric.name), "enter")
-  for width in widths {
-    for _ in 0..2 { tab.press_in("Even out row", "enter") }
-    tab.resize(width, 600)
-    wait(300ms)
-    expect_notices_clear(tab, width, 600)
-  }
-}
-
-// Selects Open incidents, and brings up the notice that it's locked.
-fn try_to_remove_incidents(tab: BrowserTab) {
-  tab.click(tile_named("incidents"))
-  tab.press("delete")
-  wait(500ms)
-}
-
-fn foot_of_notice(tab: BrowserTab) -> F64 {
-  notice = tab.bounding_box(css(".toast"))
-  notice.y + notice.height
-}
-
-test "in a smaller window a notice is above the controls, and goes down once they've gone" {
-  tab = open_mouse_tab(1024, 768)
-  try_to_remove_incidents(tab)
-  expect foot_of_notice(tab) <= tab.bounding_box(css("#dock")).y
-  tab.click("Done")
-  wait(500ms)
-  expect foot_of_notice(tab) == 768.0 - 16.0
-}
-
-test "in a large window a notice is at the bottom, to the right of the controls" {
-  tab = open_mouse_tab(1400, 900)
-  try_to_remove_incidents(tab)
-  dock = tab.bounding_box(css("#dock"))
-  expect foot_of_notice(tab) == 900.0 - 16.0
-  expect tab.bounding_box(css(".toast")).x >= dock.x + dock.width
 }

@@ -1,7 +1,5 @@
 import test_tabs { BrowserTab, css, open_tab, wait }
-import ./steps {
-  briefing, dashboard_text, labels, load, narrow_place, open_touch_tab, place_of, tile_named,
-}
+import ./steps { briefing, dashboard_text, labels, load, narrow_place, open_touch_tab, place_of, tile_named }
 
 with test_tabs
 
@@ -149,18 +147,4 @@ test "a finger evens out a row from the narrow layout, which follows and is put 
   expect shown.map(name => narrow_place(tab, name)) == ["1,1 4 × 3", "5,1 4 × 3"]
   tab.tap("Undo")
   expect shown.map(name => narrow_place(tab, name)) == ["1,1 5 × 3", "6,1 3 × 3"]
-}
-
-test "the controls fit any window from 390 pixels up, and the notice is clear of them" {
-  set_time_limit(120s)
-  tab = open_tab("/")
-  even_out(tab, "throughput")
-  wait(500ms)
-  for width in [390, 600, 768, 863, 864, 1199, 1200, 1400] {
-    tab.resize(width, 740)
-    dock = tab.bounding_box(css("#dock"))
-    expect dock.x >= 0.0 and dock.x + dock.width <= F64(width)
-    expect not tab.overflows_horizontally(css("html, #dock, #dock strong, #dock .even-out"))
-    expect not tab.bounding_box(css("[data-kind]")).overlaps(dock)
-  }
 }

@@ -1,5 +1,5 @@
-import test_tabs { BrowserTab, css, open_blank_tab, open_tab, wait }
-import ./steps { briefing, labels, load, place_of, tile_named }
+import test_tabs { BrowserTab, open_blank_tab, open_tab, wait }
+import ./steps { briefing, labels, load, notice, place_of, tile_named }
 
 with test_tabs
 
@@ -101,7 +101,7 @@ test "the warning doesn't call a dashboard new when it has stayed" {
   load(tab, "wide 12 columns\norders at 1,1 size 3x2 min 2x2\nnarrow 4 columns")
   tab.store(:local, "dashboard", "junk")
   expect labels(tab, "wide") == briefing[..1]
-  expect tab.texts(css("[data-kind=warning]")) == ["{stayed_warning} ×"]
+  expect tab.texts(notice(kind: "warning")) == ["{stayed_warning} ×"]
 }
 
 test "whatever the page opened with, later junk gets a warning that's true" {
@@ -114,7 +114,7 @@ test "whatever the page opened with, later junk gets a warning that's true" {
     tab.hide()
     tab.store(:local, "dashboard", "junk", is_heard: is_heard)
     tab.show()
-    expect tab.texts(css("[data-kind=warning]")) == ["{stayed_warning} ×"]
+    expect tab.texts(notice(kind: "warning")) == ["{stayed_warning} ×"]
 
     // The next change is kept, even if it goes back to the dashboard that a fresh page has.
     tab.click("Undo")
@@ -122,5 +122,5 @@ test "whatever the page opened with, later junk gets a warning that's true" {
   }
 
   tab.reload()
-  expect labels(tab, "narrow") == opened_with and tab.count(css("[data-kind=warning]")) == 0
+  expect labels(tab, "narrow") == opened_with and tab.count(notice(kind: "warning")) == 0
 }

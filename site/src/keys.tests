@@ -1,7 +1,7 @@
 import test_tabs { BrowserTab, css, open_tab, role, wait }
 import ./rules/catalog { Metric }
 import ./rules/presets { Preset }
-import ./steps { briefing, labels, open_mouse_tab, place_of, reopen_with, selected, tile_named }
+import ./steps { briefing, labels, notice, open_mouse_tab, place_of, reopen_with, selected, tile_named }
 
 with test_tabs
 
@@ -302,9 +302,9 @@ fn press_until_off(tab: BrowserTab, name: Str, key: Str) {
   expect tab.is_enabled(button)
   tab.focus(button)
   while tab.is_enabled(button) { tab.press(key) }
-  (shown, notices) = (tab.texts(css("main, #news")), tab.count(css("[data-kind]")))
+  (shown, notices) = (tab.texts(css("main, #news")), tab.count(notice()))
   for again in ["enter", "space"] { tab.press(again) }
-  expect tab.texts(css("main, #news")) == shown and tab.count(css("[data-kind]")) <= notices
+  expect tab.texts(css("main, #news")) == shown and tab.count(notice()) <= notices
   wait(100ms)
   expect tab.is_focused(button) and tab.name_of(css(":focus-visible")) == name
   for away_and_back in ["tab", "shift+tab"] { tab.press(away_and_back) }

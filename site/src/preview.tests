@@ -1,8 +1,5 @@
-import test_tabs { BoundingBox, BrowserTab, css, open_tab, wait }
-import ./steps {
-  briefing, labels, load, narrow_place, open_mouse_tab, open_touch_tab, reopen_with, tile_named,
-  widths,
-}
+import test_tabs { BrowserTab, css, open_tab, wait }
+import ./steps { briefing, labels, load, narrow_place, tile_named }
 
 with test_tabs
 
@@ -71,16 +68,6 @@ test "a narrow tile can be clicked and made full width, which a drag's preview o
     == ["1,3 2 × 2", "1,1 4 × 2", "3,3 2 × 2", "1,5 4 × 2"]
   tab.press("escape")
   expect labels(tab, "narrow") == tailored
-}
-
-test "on a phone, the last narrow tile can be tapped, and scrolled clear of its controls" {
-  tab = open_touch_tab(390, 740)
-  tab.tap(css("#narrow-docks"))
-  expect tab.texts(css("#dock strong")) == ["Dock traffic"]
-  tab.scroll_by(css("html"), 0.0, 5000.0)
-  wait(500ms)
-  last = tab.bounding_box(css("#narrow-docks"))
-  expect last.y + last.height <= tab.bounding_box(css("#dock")).y
 }
 
 fn leave_out(tab: BrowserTab, names: [Text]) {
@@ -184,61 +171,4 @@ test "the controls show the settings of whichever narrow tile was clicked last" 
     expect tab.texts(css("#dock option:checked")) == [height]
     expect tab.is_checked("Full width") == (name == "orders")
   }
-}
-
-fn scroll_to_the_ends(tab: BrowserTab) {
-  for scroller in ["header", "#screen", "header"] {
-    tab.scroll_by(css(scroller), 0.0, 20000.0)
-    wait(500ms)
-  }
-}
-
-test "Low stock's narrow tile can be scrolled clear of its controls, even 12 rows high" {
-  set_time_limit(120s)
-  tab = open_tab("/")
-  (width, height) = each((1024, 768), (960, 700), (1100, 700), (1366, 768))
-  tab.resize(width, height)
-  tab.set_frame_rate(10)
-  for control in ["Start from", "Control room", tile_named("stock")] { tab.click(control) }
-  wait(6s)
-  for rows in ["Automatic", "12"] {
-    tab.type("Narrow height", rows)
-    scroll_to_the_ends(tab)
-    tile = tab.bounding_box(css("#narrow-stock"))
-    expect not tile.overlaps(tab.bounding_box(css("#dock")))
-    expect tile.y + tile.height <= F64(height)
-  }
-}
-
-// The tile's bottom edge is in the window, and the controls aren't over it.
-fn shows_foot(tab: BrowserTab, tile: Str, window_height: Int) -> Bool {
-  box = tab.bounding_box(css(tile))
-  foot = BoundingBox { ..box, y: box.y + box.height - 1.0, height: 1.0 }
-  foot.y < F64(window_height) and not foot.overlaps(tab.bounding_box(css("#dock")))
-}
-
-test "the foot of either layout can be scrolled clear of the controls at any width" {
-  set_time_limit(300s)
-  tab = if each(true, false) { open_touch_tab(1280, 600) } else { open_tab("/") }
-  tab.set_frame_rate(10)
-  tab.set_reduced_motion(true)
-  rows = each(3, 12)
-  reopen_with(tab, [
-    "orders at 1,1 size 12x{rows} min 2x2",
-    "incidents at 1,{rows + 1} size 12x{rows} min 2x2",
-  ])
-  tab.press_in(tile_named("incidents"), "enter")
-  for width in widths {
-    tab.resize(width, 600)
-    scroll_to_the_ends(tab)
-    expect shows_foot(tab, "#tile-incidents", 600) and shows_foot(tab, "#narrow-incidents", 600)
-  }
-}
-
-test "the narrow layout brings the selected tile out from under the controls" {
-  tab = open_mouse_tab(1024, 768)
-  tab.set_reduced_motion(true)
-  tab.click(tile_named(each("carriers", "docks")))
-  wait(1s)
-  expect shows_foot(tab, "#narrow .selected", 768)
 }

@@ -13,11 +13,6 @@ pub const briefing: List<Text> = [
   "Dock traffic: column 9, row 7, 4 × 4",
 ]
 
-// Most of these are where the controls wrap, or on either side of a change in the page's layout.
-pub const widths: List<Int> = [
-  320, 340, 359, 360, 375, 390, 405, 420, 450, 600, 863, 864, 959, 960, 1100, 1199, 1200, 1366,
-]
-
 pub fn open_mouse_tab(width: Int, height: Int) -> BrowserTab {
   tab = open_tab("/")
   tab.resize(width, height)
@@ -66,6 +61,11 @@ pub fn labels(tab: BrowserTab, pane: Str) -> List<Text> {
 
 // The titles of what's marked in the wide layout, on the controls and in the narrow layout.
 pub fn selected(tab: BrowserTab) -> List<Text> { tab.texts(css(".tile.selected h3, #dock strong")) }
+
+// The notices that are showing, of any kind unless one is named.
+pub fn notice(kind: Str? = none) -> Text {
+  css(if kind is some(name) { ".toast[data-kind={name}]" } else { ".toast" })
+}
 
 pub fn place_of(tab: BrowserTab, name: Str) -> Text {
   tab.name_of(tile_named(name)).cut_text(": ").1 else ""

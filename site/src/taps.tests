@@ -1,7 +1,5 @@
 import test_tabs { BoundingBox, BrowserTab, css, open_tab, wait }
-import ./steps {
-  briefing, labels, middle, open_mouse_tab, open_touch_tab, reopen_with, selected, tile_named,
-}
+import ./steps { briefing, labels, middle, notice, open_mouse_tab, open_touch_tab, reopen_with, selected, tile_named }
 
 with test_tabs
 
@@ -65,7 +63,7 @@ fn expect_only_selects(tab: BrowserTab, y: F64, step: fn()) {
   expect labels(tab, "wide") == before and tab.is_disabled("Undo")
   expect selected(tab) == [title, title, title]
   expect tab.texts(css(".tile:focus-within h3")) == [title]
-  expect tab.count(css(".toast")) == 0 and tab.bounding_box(css("#wide .grid")).y == grid.y
+  expect tab.count(notice()) == 0 and tab.bounding_box(css("#wide .grid")).y == grid.y
 }
 
 test "a tap only selects its tile, whichever control appears under it, and for whatever reason" {

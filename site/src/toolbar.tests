@@ -1,5 +1,5 @@
 import test_tabs { css, open_tab, role, wait }
-import ./steps { briefing, labels, open_mouse_tab, selected, tile_named }
+import ./steps { briefing, labels, notice, open_mouse_tab, selected, tile_named }
 
 with test_tabs
 
@@ -54,7 +54,7 @@ test "starting from the same dashboard does nothing, and from another unselects 
   tab = open_mouse_tab(1400, 900)
   for control in [tile_named("backlog"), "Start from", "Morning briefing"] { tab.click(control) }
   expect selected(tab) == ["Backlog", "Backlog", "Backlog"]
-  expect tab.count(css(".toast")) == 0 and tab.is_disabled("Undo")
+  expect tab.count(notice()) == 0 and tab.is_disabled("Undo")
 
   for control in ["Start from", "At a glance"] { tab.click(control) }
   expect selected(tab).is_empty()
