@@ -1,5 +1,7 @@
 import test_tabs { BrowserTab, css, open_tab, wait }
-import ./steps { briefing, dashboard_text, labels, load, narrow_place, open_touch_tab, place_of, tile_named }
+import ./steps {
+  briefing, dashboard_text, labels, load, narrow_place_of, open_touch_tab, place_of, tile_named,
+}
 
 with test_tabs
 
@@ -137,14 +139,16 @@ test "a finger evens out a row from the narrow layout, which follows and is put 
   ]
   load(tab, dashboard_text(lines, narrow_columns: 8))
   shown = ["orders", "backlog"]
-  expect shown.map(name => narrow_place(tab, name)) == ["1,1 5 × 3", "6,1 3 × 3"]
+  uneven: List<Text> = ["column 1, row 1, 5 × 3", "column 6, row 1, 3 × 3"]
+  expect shown.map(name => narrow_place_of(tab, name)) == uneven
   for control in [css("#narrow-backlog"), "Even out row"] { tab.tap(control) }
   expect ["orders", "on_time", "backlog"].map(name => place_of(tab, name)) == [
     "column 1, row 1, 4 × 2",
     "column 5, row 1, 4 × 2, wide only",
     "column 9, row 1, 4 × 2, narrow height 3",
   ]
-  expect shown.map(name => narrow_place(tab, name)) == ["1,1 4 × 3", "5,1 4 × 3"]
+  expect shown.map(name => narrow_place_of(tab, name))
+    == ["column 1, row 1, 4 × 3", "column 5, row 1, 4 × 3"]
   tab.tap("Undo")
-  expect shown.map(name => narrow_place(tab, name)) == ["1,1 5 × 3", "6,1 3 × 3"]
+  expect shown.map(name => narrow_place_of(tab, name)) == uneven
 }

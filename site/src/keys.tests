@@ -1,7 +1,9 @@
 import test_tabs { BrowserTab, css, open_tab, role, wait }
 import ./rules/catalog { Metric }
 import ./rules/presets { Preset }
-import ./steps { briefing, labels, notice, open_mouse_tab, place_of, reopen_with, selected, tile_named }
+import ./steps {
+  briefing, labels, notice, open_mouse_tab, place_of, reopen_with, selected, tile_named,
+}
 
 with test_tabs
 

@@ -1,5 +1,5 @@
 import test_tabs { css, open_tab }
-import ./steps { briefing, labels, narrow_place, open_touch_tab, tile_named }
+import ./steps { briefing, labels, narrow_place_of, open_touch_tab, tile_named }
 
 with test_tabs
 
@@ -9,16 +9,16 @@ test "a locked tile's narrow height decides whether it shares its rows" {
   at_first = labels(tab, "narrow")
   tab.click(tile_named("incidents"))
   for (height, throughput, incidents) in [
-    ("6", "1,3 5 × 6", "6,3 3 × 6"),
-    ("7", "1,3 8 × 4", "1,7 8 × 7"),
-    ("3", "1,3 8 × 4", "1,7 8 × 3"),
+    ("6", "column 1, row 3, 5 × 6", "column 6, row 3, 3 × 6"),
+    ("7", "column 1, row 3, 8 × 4", "column 1, row 7, 8 × 7"),
+    ("3", "column 1, row 3, 8 × 4", "column 1, row 7, 8 × 3"),
   ] {
     tab.type("Narrow height", height)
-    expect narrow_place(tab, "throughput") == throughput
-    expect narrow_place(tab, "incidents") == incidents
+    expect narrow_place_of(tab, "throughput") == throughput
+    expect narrow_place_of(tab, "incidents") == incidents
   }
 
-  expect narrow_place(tab, "carriers") == "1,10 2 × 4" and tab.is_visible("Unlock")
+  expect narrow_place_of(tab, "carriers") == "column 1, row 10, 2 × 4" and tab.is_visible("Unlock")
   expect tab.texts(css("#dock option")).join(" ") == "Automatic 3 4 5 6 7 8 9 10 11 12"
   tab.type("Narrow height", "Automatic")
   expect labels(tab, "narrow") == at_first and labels(tab, "wide") == briefing
@@ -30,9 +30,10 @@ test "a narrow height outlasts a resize, rises with the minimum, and goes with i
   tab.click(tile_named("docks"))
   tab.type("Narrow height", "3")
   for _ in 0..2 { tab.click("Increase height") }
-  expect narrow_place(tab, "docks") == "1,21 4 × 3"
+  expect narrow_place_of(tab, "docks") == "column 1, row 21, 4 × 3"
   tab.click("Increase min height")
-  expect narrow_place(tab, "docks") == "1,21 4 × 4" and tab.value("Narrow height") == "4"
+  expect narrow_place_of(tab, "docks") == "column 1, row 21, 4 × 4"
+    and tab.value("Narrow height") == "4"
   tab.click("Undo")
   expect tab.texts(css("#dock output")) == ["4", "6", "3", "3"]
     and tab.value("Narrow height") == "3"
@@ -87,5 +88,5 @@ test "a finger can work the settings, which fit a phone" {
   }
 
   tab.tap("Wide only")
-  expect narrow_place(tab, "orders") == "1,1 4 × 5"
+  expect narrow_place_of(tab, "orders") == "column 1, row 1, 4 × 5"
 }

@@ -1,5 +1,8 @@
 import test_tabs { BrowserTab, css, open_tab, wait }
-import ./steps { briefing, dashboard_text, labels, load, open_mouse_tab, open_touch_tab, place_of, pull, reopen_with, tile_named }
+import ./steps {
+  briefing, dashboard_text, labels, load, open_mouse_tab, open_touch_tab, place_of, pull,
+  reopen_with, tile_named,
+}
 
 with test_tabs
 

@@ -1,5 +1,5 @@
 import test_tabs { BrowserTab, css, open_tab, wait }
-import ./steps { briefing, labels, load, narrow_place, tile_named }
+import ./steps { briefing, labels, load, narrow_place_of, tile_named }
 
 with test_tabs
 
@@ -58,14 +58,22 @@ test "a narrow tile can be clicked and made full width, which a drag's preview o
   tab = open_tab("/")
   for control in [css("#narrow-on_time"), "Full width"] { tab.click(control) }
   counters = ["orders", "on_time", "backlog", "pick_time"]
-  expect counters.map(name => narrow_place(tab, name))
-    == ["1,1 4 × 2", "1,3 4 × 2", "1,5 2 × 2", "3,5 2 × 2"]
+  expect counters.map(name => narrow_place_of(tab, name)) == [
+    "column 1, row 1, 4 × 2",
+    "column 1, row 3, 4 × 2",
+    "column 1, row 5, 2 × 2",
+    "column 3, row 5, 2 × 2",
+  ]
   tailored = labels(tab, "narrow")
 
   tab.focus(tile_named("orders"))
   for _ in 0..3 { tab.press("right") }
-  expect counters.map(name => narrow_place(tab, name))
-    == ["1,3 2 × 2", "1,1 4 × 2", "3,3 2 × 2", "1,5 4 × 2"]
+  expect counters.map(name => narrow_place_of(tab, name)) == [
+    "column 1, row 3, 2 × 2",
+    "column 1, row 1, 4 × 2",
+    "column 3, row 3, 2 × 2",
+    "column 1, row 5, 4 × 2",
+  ]
   tab.press("escape")
   expect labels(tab, "narrow") == tailored
 }
@@ -94,7 +102,7 @@ test "the pane gives its size and lists the wide-only tiles, and the rest keep t
   expect tab.texts(css("#narrow-size")) == ["9 of 15 tiles, 22 rows"]
   expect tab.texts(css("#left-out button"))
     == ["Storage", "Dock traffic", "Causes of delay", "Depots", "Daily orders", "Low stock"]
-  expect narrow_place(tab, "incidents") == "1,11 4 × 5"
+  expect narrow_place_of(tab, "incidents") == "column 1, row 11, 4 × 5"
   expect tab.texts(css("#narrow-incidents .order")) == ["8"]
 
   leave_out(tab, ["orders"])
@@ -115,7 +123,7 @@ test "a wide-only tile allows fewer columns, and bringing it back widens them in
   expect tab.texts(css("#narrow-size")) == ["9 of 15 tiles, 27 rows"]
   tab.click("Bring back Low stock")
   expect tab.is_visible("The narrow layout now has 4 columns, so that this tile fits.")
-  expect narrow_place(tab, "stock") == "1,23 4 × 4"
+  expect narrow_place_of(tab, "stock") == "column 1, row 23, 4 × 4"
 
   tab.click("Undo")
   expect tab.texts(css("#narrow [aria-pressed=true]")) == ["3"]

@@ -67,26 +67,30 @@ pub fn notice(kind: Str? = none) -> Text {
   css(if kind is some(name) { ".toast[data-kind={name}]" } else { ".toast" })
 }
 
-pub fn place_of(tab: BrowserTab, name: Str) -> Text {
-  tab.name_of(tile_named(name)).cut_text(": ").1 else ""
+// A wide tile's label after its title, as in "column 1, row 3, 4 × 2, locked".
+pub fn place_of(tab: BrowserTab, name: Str) -> Text { after_title(tab, tile_named(name)) }
+
+pub fn narrow_place_of(tab: BrowserTab, name: Str) -> Text {
+  after_title(tab, css("#narrow-{name}"))
 }
 
-// A narrow tile's place and size, as in "1,3 4 × 2".
-pub fn narrow_place(tab: BrowserTab, name: Str) -> Text {
-  place = tab.name_of(css("#narrow-{name}")).cut_text(": column ").1 else ""
-  place.replace(", row ", ",").replace(", ", " ")
-}
+fn after_title(tab: BrowserTab, tile: Str) -> Text { tab.name_of(tile).cut_text(": ").1 else "" }
+
+// A wide cell's shape in ems, from grid.css. Cells get wider than this only once their text has
+// reached its full size, which takes a larger window than any that the tests drag in.
+const cell_width = 5.3
+const cell_height = 4.1
 
 // Presses the middle of `target`, and moves the pointer by so many cells without letting go.
 pub fn pull(tab: BrowserTab, target: Str, across: F64, down: F64) {
   wait(400ms)
   tab.hover(target)
-  (box, grid) = (tab.bounding_box(target), tab.bounding_box(css("#wide .grid")))
+  (x, y) = middle(tab.bounding_box(target))
+  grid = tab.bounding_box(css("#wide .grid"))
   column = grid.width / 12.0
-  row = column * 4.1 / 5.3
-  (x, y) = (box.x + box.width / 2.0 - grid.x, box.y + box.height / 2.0 - grid.y)
+  row = column * cell_height / cell_width
   tab.pointer_down()
-  tab.point_at(css("#wide .grid"), x + across * column, y + down * row)
+  tab.point_at(css("#wide .grid"), x - grid.x + across * column, y - grid.y + down * row)
 }
 
 pub fn drag(tab: BrowserTab, target: Str, across: F64, down: F64) {

@@ -1,5 +1,8 @@
 import test_tabs { BoundingBox, BrowserTab, css, open_tab, wait }
-import ./steps { briefing, labels, middle, notice, open_mouse_tab, open_touch_tab, reopen_with, selected, tile_named }
+import ./steps {
+  briefing, labels, middle, notice, open_mouse_tab, open_touch_tab, reopen_with, selected,
+  tile_named,
+}
 
 with test_tabs
 

@@ -1,6 +1,6 @@
 import test_tabs { BrowserTab, css, open_tab }
 import ./rules/presets { Preset }
-import ./steps { briefing, labels, load, narrow_place, open_mouse_tab, tile_named }
+import ./steps { briefing, labels, load, narrow_place_of, open_mouse_tab, tile_named }
 
 with test_tabs
 
@@ -229,8 +229,8 @@ test "settings are loaded, saved and kept by the browser" {
 
   tab.reload()
   tab.click("Bring back Low stock")
-  expect ["orders", "on_time", "stock"].map(name => narrow_place(tab, name))
-    == ["1,1 2 × 3", "3,1 2 × 3", "1,4 4 × 5"]
+  expect ["orders", "on_time", "stock"].map(name => narrow_place_of(tab, name))
+    == ["column 1, row 1, 2 × 3", "column 3, row 1, 2 × 3", "column 1, row 4, 4 × 5"]
 }
 
 test "a wrong setting is refused at its line, and a wide-only tile's narrow line is redone" {

@@ -1,5 +1,5 @@
 import test_tabs { css, open_tab }
-import ./steps { narrow_place, place_of, tile_named }
+import ./steps { narrow_place_of, place_of, tile_named }
 
 with test_tabs
 
@@ -8,7 +8,7 @@ test "a wide tile is marked while it has settings, and its label names them" {
   expect tab.count(css(".mark")) == 0
   tab.click(tile_named("incidents"))
   tab.type("Narrow height", "5")
-  expect narrow_place(tab, "incidents") == "1,9 4 × 5"
+  expect narrow_place_of(tab, "incidents") == "column 1, row 9, 4 × 5"
   for (control, ending, mark) in [
     ("Full width", "full width, narrow height 5", ":not(.left-out)"),
     ("Wide only", "wide only, full width, narrow height 5", ".left-out"),
