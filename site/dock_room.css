@@ -7,7 +7,7 @@
 
   75rem and up   The panes are side by side. The dock keeps to the wide one, and notices go beside it.
   Under 75rem    The dock lies over both panes, and notices go above it.
-  Under 60rem    The narrow pane goes below the wide one, and scrolls with the page (app.css, preview.css).
+  Under 60rem    The narrow pane goes below the wide one, and scrolls with the page (app.css, narrow_pane.css).
   Under 54rem    The dock is laid out for a phone, and so is taller (dock.css, narrow_settings.css).
   Under 22.5rem  Its controls wrap by themselves, and it's taller again.
 */
@@ -17,7 +17,7 @@
   --usual-dock-room: 8.5rem;
 
   /* How far the dock stays from the window's right side. */
-  --dock-right: calc(var(--preview-width) + 2rem);
+  --dock-right: calc(var(--narrow-pane-width) + 2rem);
 
   /* The padding that lets the last tiles scroll clear. At first the grid's spare rows are enough. */
   --room-under-wide: 0px;

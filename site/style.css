@@ -11,7 +11,7 @@
   --lock: light-dark(#a35f00, #f2b457);
   --lock-soft: light-dark(#fdf1dc, #3a2f1d);
   --bar-height: 3.5rem;
-  --preview-width: clamp(20.5rem, 27vw, 28rem);
+  --narrow-pane-width: clamp(20.5rem, 27vw, 28rem);
 }
 
 html, body { background: var(--desk) }

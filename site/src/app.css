@@ -16,7 +16,7 @@ header {
 
 main {
   display: grid;
-  grid-template-columns: minmax(0, 1fr) var(--preview-width);
+  grid-template-columns: minmax(0, 1fr) var(--narrow-pane-width);
   align-items: start;
   gap: 1.5rem;
   max-width: 110rem;

@@ -4,7 +4,7 @@ import ./announce
 import ./board { Board }
 import ./dock { Dock }
 import ./keys
-import ./preview { Preview }
+import ./narrow_pane { NarrowPane }
 import ./session
 import ./taps  // Its task watches the whole page.
 import ./toolbar { Toolbar }
@@ -22,7 +22,7 @@ view Page() {
         <Board/>
         <Dock/>
       </div>
-      <Preview/>
+      <NarrowPane/>
     </main>
     <announce.News/>
     <keys.Help/>

@@ -1,6 +1,7 @@
 // The wide layout, where tiles are arranged.
 import widgets/menus
 import ./grid { Frame, Grid, Slot, slide_time }
+import ./look { hidden_on_phones }
 import ./pointer
 import ./rules/area { Area }
 import ./rules/tile { row_count, wide_columns }
@@ -13,7 +14,7 @@ const fewest_rows = 10
 const spare_rows = 2
 
 pub view Board() {
-  live tiles = session.shown.wide.tiles
+  live tiles = session.drawn.wide.tiles
   live used_rows = max(row_count(@tiles), row_count(session.editor.dashboard.wide.tiles))
 
   // Tab follows the elements. They wait for the end of a pointer's drag, since in some browsers an
@@ -50,7 +51,8 @@ pub view Board() {
         "Wide " <small>"{wide_columns} columns, {@tiles.size.with_noun("tile", "tiles")}"</small>
       </h2>
       <p id="hint">
-        "Drag a tile or pull its corner." <span class="wide-only">" Arrow keys work too."</span>
+        "Drag a tile or pull its corner."
+        <span class={hidden_on_phones}>" Arrow keys work too."</span>
       </p>
     </div>
     <Ruler/>

@@ -19,7 +19,7 @@ import ./wording
 // The tile whose controls are in the dock. The dock is closed if there's none.
 live subject: (Metric, Tile)? = if session.editor.hold is none
     and selection.selected is some(metric)
-    and session.shown.wide.tiles.get(metric) is some(tile) {
+    and session.drawn.wide.tiles.get(metric) is some(tile) {
   (metric, tile)
 } else {
   none
@@ -112,7 +112,7 @@ fn Measure.of(self, tile: Tile) -> Int {
 
 // The tile with this measure changed by `step`, or none if it can't be.
 fn Measure.stepped(self, tile: Tile, step: Int) -> Tile? {
-  wide = session.shown.wide
+  wide = session.drawn.wide
   changed = match self {
     :width | :height if tile.is_locked => return none
     :width => Tile { ..tile, area: grown_by(tile, step, 0, wide) }

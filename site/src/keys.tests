@@ -304,9 +304,9 @@ fn press_until_off(tab: BrowserTab, name: Str, key: Str) {
   expect tab.is_enabled(button)
   tab.focus(button)
   while tab.is_enabled(button) { tab.press(key) }
-  (shown, notices) = (tab.texts(css("main, #news")), tab.count(notice()))
+  (texts, notices) = (tab.texts(css("main, #news")), tab.count(notice()))
   for again in ["enter", "space"] { tab.press(again) }
-  expect tab.texts(css("main, #news")) == shown and tab.count(notice()) <= notices
+  expect tab.texts(css("main, #news")) == texts and tab.count(notice()) <= notices
   wait(100ms)
   expect tab.is_focused(button) and tab.name_of(css(":focus-visible")) == name
   for away_and_back in ["tab", "shift+tab"] { tab.press(away_and_back) }
@@ -370,14 +370,14 @@ test "a key changes only a tile that's marked or has a ring, after any two moves
   for second in Move.all {
     tab.click(tile_named("orders"))
     for move in [first, second] { move.make(tab) }
-    shown = Metric.all.filter(metric => {
+    marked = Metric.all.filter(metric => {
       tile = "#tile-{metric.name}"
       tab.is_visible(css("{tile}.selected, {tile}:focus-visible, {tile} > .ring"))
     })
 
     tab.press("l")
     changed = labels(tab, "wide").filter(label => not briefing.has(label))
-    expect changed.all(label => shown.any(metric => label.starts_with(metric.title)))
+    expect changed.all(label => marked.any(metric => label.starts_with(metric.title)))
     if not changed.is_empty() { tab.press("l") }
   }
 }

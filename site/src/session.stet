@@ -13,10 +13,10 @@ import ./selection
 
 pub var editor = Editor(kept_copy.dashboard())
 
-// During a drag, both layouts show what a drop would give.
-pub live shown = Dashboard(@editor.shown(), @editor.dashboard.narrow_columns)
-pub live narrow_tiles = @shown.narrow()
-pub live reading_order = @shown.wide.reading_order()
+// The dashboard as it's drawn. During a drag, that's what a drop would give.
+pub live drawn = Dashboard(@editor.drawn(), @editor.dashboard.narrow_columns)
+pub live narrow_tiles = @drawn.narrow()
+pub live reading_order = @drawn.wide.reading_order()
 
 // Takes another tab's dashboard. The history starts over, since Undo would otherwise erase that
 // tab's work.

@@ -5,6 +5,7 @@ import uploads
 import extra/code_view
 import widgets/dialog
 import widgets/toasts
+import ./look { hidden_on_phones }
 import ./rules/layout_text { Mistake, Reading }
 import ./session
 
@@ -106,7 +107,7 @@ pub view LoadDialog(on.close) {
         autofocus
       />
     </uploads.DropZone>
-    <small id="way-out" class="muted wide-only">
+    <small id="way-out" class="muted {hidden_on_phones}">
       <kbd>"Esc"</kbd>" and then "<kbd>"Tab"</kbd>" goes on to the buttons."
     </small>
     if @mistake is some(mistake) {

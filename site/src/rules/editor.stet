@@ -112,7 +112,7 @@ pub fn Editor.new(take dashboard: Dashboard) -> Editor {
 }
 
 // The wide layout to draw.
-pub fn Editor.shown(self) -> Layout {
+pub fn Editor.drawn(self) -> Layout {
   claim identical(result, @hold?.preview else @dashboard.wide)
 
   if @hold is some(hold) { hold.preview } else { @dashboard.wide }
@@ -128,16 +128,16 @@ pub fn Editor.grab(edit self, metric: Metric, grip: Grip) {
     @hold is some(hold)
       and hold.metric == metric
       and hold.grip == grip
-      and identical(hold.start, (old self).shown())
+      and identical(hold.start, (old self).drawn())
       and hold.target == hold.start.tiles[metric].area
   } else {
     identical(self, old self)
   }
 
   // Picking a tile up moves nothing.
-  claim identical(@shown(), (old self).shown())
+  claim identical(@drawn(), (old self).drawn())
 
-  start = @shown()
+  start = @drawn()
   if not start.can_move(metric) { return }
   @hold = Hold { metric, grip, start, target: start.tiles[metric].area, preview: start }
 }
@@ -148,7 +148,7 @@ pub fn Editor.drag(edit self, across: Pull, down: Pull) {
   claim terminates
   claim identical(@dashboard, old @dashboard) and identical(@history, old @history)
   claim goes_on(old @hold, @hold, @dashboard.wide)
-  claim if is_steered_back(old self, self) { identical(@shown(), @dashboard.wide) }
+  claim if is_steered_back(old self, self) { identical(@drawn(), @dashboard.wide) }
   claim if old @hold is some(was) and @hold is some(now) {
     follows_pull(now.target, was.grip, was.start.tiles[was.metric], across, down, was.start.tiles)
   }
@@ -163,7 +163,7 @@ pub fn Editor.nudge(edit self, across: Pull, down: Pull) {
   claim terminates
   claim identical(@dashboard, old @dashboard) and identical(@history, old @history)
   claim goes_on(old @hold, @hold, @dashboard.wide)
-  claim if is_steered_back(old self, self) { identical(@shown(), @dashboard.wide) }
+  claim if is_steered_back(old self, self) { identical(@drawn(), @dashboard.wide) }
   claim if old @hold is some(was) and @hold is some(now) {
     follows_pull(
       now.target,
@@ -196,22 +196,22 @@ pub fn Editor.drop(edit self) {
   claim never panics
   claim terminates
 
-  // What's kept is exactly what was shown.
-  claim @dashboard.wide == (old self).shown() and @hold is none
+  // What's kept is exactly what was drawn.
+  claim @dashboard.wide == (old self).drawn() and @hold is none
   claim @dashboard.narrow_columns == old @dashboard.narrow_columns
 
   // If every tile is where it was, there's no step to undo.
-  claim if (old self).shown() == old @dashboard.wide {
+  claim if (old self).drawn() == old @dashboard.wide {
     identical(self, Editor { ..old self, hold: none })
   }
 
-  @set(Dashboard(@shown(), @dashboard.narrow_columns))
+  @set(Dashboard(@drawn(), @dashboard.narrow_columns))
 }
 
 pub fn Editor.cancel(edit self) {
   claim never panics
   claim terminates
-  claim identical(@dashboard, old @dashboard) and identical(@shown(), @dashboard.wide)
+  claim identical(@dashboard, old @dashboard) and identical(@drawn(), @dashboard.wide)
   claim @hold is none and identical(@history, old @history)
 
   @hold = none
@@ -257,7 +257,7 @@ pub fn Editor.redo(edit self) {
 // No change loses the dashboard that it replaces, even Load or Start from.
 pub proof fn undo_takes_back(editor: Editor, dashboard: Dashboard) {
   claim if dashboard != editor.dashboard { set_and_undone(editor, dashboard) == editor.dashboard }
-  claim if editor.shown() != editor.dashboard.wide {
+  claim if editor.drawn() != editor.dashboard.wide {
     dropped_and_undone(editor) == editor.dashboard
   }
 }

@@ -38,7 +38,7 @@ test "tiles go back once the held one has passed, and a drag that ends where it 
   var editor = editor_of(["aaabbbccc"])
   editor.grab(named('a'), :body)
   for across in 1..=9 { editor.drag(across, 0) }
-  expect picture(editor.shown().tiles) == doubled(["...bbbcccaaa"])
+  expect picture(editor.drawn().tiles) == doubled(["...bbbcccaaa"])
   editor.drag(0, 0)
   editor.drop()
   expect not editor.can_undo()
@@ -53,7 +53,7 @@ test "canceling restores everything, after any moves and resizes" (pulls: List<(
   }
 
   editor.cancel()
-  expect picture(editor.shown().tiles) == doubled(rows) and not editor.can_undo()
+  expect picture(editor.drawn().tiles) == doubled(rows) and not editor.can_undo()
 }
 
 test "undo during a drag takes back only the drag" {
@@ -65,11 +65,11 @@ test "undo during a drag takes back only the drag" {
   }
 
   editor.undo()
-  expect picture(editor.shown().tiles) == doubled([".aa"])
+  expect picture(editor.drawn().tiles) == doubled([".aa"])
   editor.undo()
-  expect picture(editor.shown().tiles) == doubled(["aa"])
+  expect picture(editor.drawn().tiles) == doubled(["aa"])
   editor.redo()
-  expect picture(editor.shown().tiles) == doubled([".aa"])
+  expect picture(editor.drawn().tiles) == doubled([".aa"])
 }
 
 test "undo goes back through every change, however many there were" {
@@ -87,7 +87,7 @@ fn after_keys(dashboard: Dashboard, metric: Metric, keys: [(Grip, Int, Int)]) ->
     editor.nudge(across, down)
   }
 
-  editor.shown()
+  editor.drawn()
 }
 
 test "a tile that was pushed down a row on its way still puts the others back" {
@@ -120,7 +120,7 @@ fn steer(edit editor: Editor, metric: Metric, to: Area) {
   editor.grab(metric, :body)
   editor.nudge(-12, 0)
   editor.grab(metric, :bottom_right)
-  sized = editor.shown().tiles[metric].area
+  sized = editor.drawn().tiles[metric].area
   editor.nudge(to.width - sized.width, to.height - sized.height)
   editor.grab(metric, :body)
   editor.nudge(0, 1)
@@ -143,14 +143,14 @@ test "steering a tile back by any route puts every tile back" (
 
     steer(edit editor, metric, tile.area)
     if editor.hold?.target != tile.area { continue }
-    expect editor.shown() == dashboard.wide
+    expect editor.drawn() == dashboard.wide
 
     // The route leaves no trace on the next step either.
     var fresh = Editor(dashboard)
     fresh.grab(metric, :body)
     fresh.nudge(1, 1)
     editor.nudge(1, 1)
-    expect editor.shown() == fresh.shown()
+    expect editor.drawn() == fresh.drawn()
   }
 }
 
@@ -188,7 +188,7 @@ test "the editor agrees with a plain list of versions" (recipe: Recipe, steps: L
       }
       :nudge(across, down) => editor.nudge(across, down)
       :drop => {
-        versions.keep(Dashboard(editor.shown(), editor.dashboard.narrow_columns))
+        versions.keep(Dashboard(editor.drawn(), editor.dashboard.narrow_columns))
         editor.drop()
       }
       :cancel => editor.cancel()
@@ -210,6 +210,6 @@ test "the editor agrees with a plain list of versions" (recipe: Recipe, steps: L
     expect editor.dashboard == versions.all[versions.at]
     expect editor.can_undo() == (versions.at > 0)
     expect editor.can_redo() == (versions.at + 1 < versions.all.size)
-    expect_sound(editor.shown().tiles, 12)
+    expect_sound(editor.drawn().tiles, 12)
   }
 }

@@ -113,7 +113,7 @@ pub fn settle(wanted: Tiles) -> Tiles {
     }
 
     prove if none_overlap(wanted) and gaps_are_closed(wanted) { cannot_rise(tile.area, placed) }
-    placed[metric] = tile.in_row(rise(sink(tile.area, placed), placed).y)
+    placed[metric] = tile.with_top(rise(sink(tile.area, placed), placed).y)
   }
 
   proof is_short(placed)

@@ -15,7 +15,7 @@ pub fn propose(tiles: [Tile], columns: NarrowColumns) -> List<Proposal> {
   claim result.size == tiles.size and every it in result { is_modest(it) }
 
   var shelves = fill_shelves(tiles, columns)
-  even_out(edit shelves, columns)
+  balance_shelves(edit shelves, columns)
   var sizes = List<Proposal>()
   for i, shelf in shelves {
     invariant sizes.size == shelves[..i].sum(done => done.size)
@@ -78,7 +78,7 @@ fn fill_shelves(tiles: [Tile], columns: NarrowColumns) -> List<List<Tile>> {
 }
 
 // Four counters look better as two and two than as three and one.
-fn even_out(edit shelves: List<List<Tile>>, columns: NarrowColumns) {
+fn balance_shelves(edit shelves: List<List<Tile>>, columns: NarrowColumns) {
   proved require are_shelves(shelves, shelves.sum(shelf => shelf.size))
   proved require shelves.sum(shelf => shelf.size) <= most_tiles
   spec tile_count = (old shelves).sum(shelf => shelf.size)

@@ -152,6 +152,7 @@ pub spec fn are_read_in_turn(order: [catalog.Metric], tiles: Tiles) -> Bool {
   }
 }
 
+// Whether the narrow layout shows the tile.
 pub spec fn is_shown(wide: Tiles, metric: catalog.Metric) -> Bool {
   wide.get(metric) is some(tile) and not tile.settings.is_wide_only
 }

@@ -61,7 +61,7 @@ pub fn Tile.with_minimum(self, min_width: Minimum, min_height: Minimum) -> Tile 
   Tile { ..self, min_width, min_height, settings: Settings { ..@settings, narrow_height } }
 }
 
-pub fn Tile.in_row(self, y: Size) -> Tile { Tile { ..self, area: Area { ..@area, y } } }
+pub fn Tile.with_top(self, y: Size) -> Tile { Tile { ..self, area: Area { ..@area, y } } }
 
 // Tiles are read by their top left corners, from the top down and then from left to right.
 pub fn reading_order(tiles: Tiles) -> List<Metric> {

@@ -1,4 +1,4 @@
-// The narrow layout, which follows the wide one.
+// The pane that has the narrow layout, which follows the wide one.
 import browser
 import icons { Icon }
 import page
@@ -14,8 +14,8 @@ import ./session
 import ./tile_ids
 import ./wording
 
-pub view Preview() {
-  live tile_count = session.shown.wide.tiles.size
+pub view NarrowPane() {
+  live tile_count = session.drawn.wide.tiles.size
   live rows = row_count(session.narrow_tiles)
 
   task follow_selected_tile {
@@ -46,7 +46,7 @@ pub view Preview() {
         } else if session.narrow_tiles.is_empty() {
           <p class="nothing">"Every tile is left out. Bring one back from the list above."</p>
         }
-        <Grid columns={session.shown.narrow_columns} rows={@rows}>
+        <Grid columns={session.drawn.narrow_columns} rows={@rows}>
           for metric in session.reading_order {
             tile = session.narrow_tiles.get(metric) else continue
             <Slot
@@ -69,7 +69,7 @@ pub view Preview() {
   </section>
 }
 
-// This scrolls only the preview's own box. Scrolling the page too would disturb a drag.
+// This scrolls only the pane's own screen. Scrolling the page too would disturb a drag.
 fn reveal_on_screen(metric: Metric) {
   tile = page.rect("#{tile_ids.narrow(metric)}") else return
   screen = document.get_element_by_id("screen") else return
@@ -81,9 +81,9 @@ fn reveal_on_screen(metric: Metric) {
 view LeftOut() {
   live metrics = session.reading_order.filter(metric => not session.narrow_tiles.has(metric))
 
-  // The button goes, so the focus passes to its neighbor, or else to the preview.
+  // The button goes, so the focus passes to its neighbor, or else to the screen.
   fn bring_back(metric: Metric, position: Int) {
-    settings = session.shown.wide.tiles[metric].settings
+    settings = session.drawn.wide.tiles[metric].settings
     session.tailor(metric, Settings { ..settings, is_wide_only: false })
     neighbor = @metrics.get(min(position, @metrics.size - 1)) else return Window.focus("screen")
     Window.focus("bring-back-{neighbor.name}")
@@ -111,8 +111,8 @@ view LeftOut() {
 view ColumnChoice(columns: NarrowColumns) {
   <Button
     aria-label="{columns} columns"
-    aria-pressed={columns == session.shown.narrow_columns}
-    is_off={not session.shown.too_wide_for(columns).is_empty()}
+    aria-pressed={columns == session.drawn.narrow_columns}
+    is_off={not session.drawn.too_wide_for(columns).is_empty()}
     on.press={session.set_narrow_columns(columns)}
   >
     {columns}
@@ -122,7 +122,7 @@ view ColumnChoice(columns: NarrowColumns) {
 // Says why the smallest choices are off, if any are.
 fn note() -> Text {
   for columns in reverse fewest_columns..most_columns {
-    too_wide = session.shown.too_wide_for(columns)
+    too_wide = session.drawn.too_wide_for(columns)
     match too_wide {
       [] => continue
       [only] => return "“{only.title}” needs {columns + 1} columns."
