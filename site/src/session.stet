@@ -3,11 +3,12 @@ import widgets/toasts
 import ./announce
 import ./kept_copy
 import ./rules/area { Area }
+import ./rules/bounds { lockable_rows }
 import ./rules/catalog { Metric }
 import ./rules/dashboard { Dashboard, NarrowColumns }
 import ./rules/editor { Editor }
 import ./rules/grip { Grip, Pull }
-import ./rules/layout { Layout, lockable_rows }
+import ./rules/layout { Layout }
 import ./rules/tile { Minimum, Settings }
 import ./selection
 

@@ -2,12 +2,15 @@
 // the numbers that Load accepts.
 import ./catalog { Metric }
 import ./promises { are_within_limits, end_by, gaps_are_closed, is_just_above }
-import ./tile { Tiles }
+import ./tile { Tiles, max_height }
 
 pub const most_tiles = Metric.all.size
 
-// Every tile at 12 rows high, in a stack that hangs from a lock in row 500.
-pub const most_rows = 499 + most_tiles * 12
+// Tiles can leapfrog down the page by way of locks, so something has to limit its length.
+pub const lockable_rows = 500
+
+// Every tile at its tallest, in a stack that starts with a lock in the last row that can have one.
+pub const most_rows = lockable_rows - 1 + most_tiles * max_height
 
 // Tiles stay above this row even before they settle, whether they were pushed or loaded there.
 pub const farthest_row = 20_000

@@ -1,6 +1,6 @@
 // The wide layout, which is the one that people arrange.
 import ./area { Area }
-import ./bounds { farthest_row, has_few_tiles, is_short, most_rows, most_tiles }
+import ./bounds { farthest_row, has_few_tiles, is_short, lockable_rows, most_rows, most_tiles }
 import ./catalog { Metric }
 import ./gravity { is_free, settle, sink }
 import ./promises {
@@ -12,9 +12,6 @@ import ./promises {
 import ./push
 import ./row
 import ./tile { Minimum, Settings, Tile, Tiles, max_height, reading_order, wide_columns, without }
-
-// Tiles can leapfrog down the page by way of locks, so something has to limit its length.
-pub const lockable_rows = 500
 
 // Other files can't write `tiles`, so every layout that the page shows keeps these rules.
 pub type Layout { pub readonly tiles: Tiles }
@@ -320,9 +317,6 @@ pub fn Layout.tailor(edit self, metric: Metric, settings: Settings) {
       @tiles.get(other) == tile
     }
   }
-
-  // Improving the narrow layout never spoils the wide one.
-  claim every other, tile in old @tiles { @tiles.get(other)?.area == tile.area }
 
   tile = @tiles.get(metric) else return
   if settings.narrow_height is some(height) and height < tile.min_height { return }

@@ -5,10 +5,10 @@
 //     narrow 4 columns
 //       orders      at 1,1    size 4x2
 import ./area { Area }
-import ./bounds { farthest_row }
+import ./bounds { farthest_row, lockable_rows }
 import ./catalog { Metric }
 import ./dashboard { Dashboard, NarrowColumns, fewest_columns, most_columns, narrows_alike }
-import ./layout { Layout, lockable_rows }
+import ./layout { Layout }
 import ./line { ending_words, pair, wide_words }
 import ./listing { Listing }
 import ./promises {

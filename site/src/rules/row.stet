@@ -44,7 +44,7 @@ pub fn evened(layout: Layout, metric: Metric) -> Tiles {
     invariant rooms.size == i
     invariant every done in 0..i { is_room_for(rooms[done], tiles[row[done]].area, tiles) }
 
-    rooms.push(room_around(tiles[member].area, tiles, stops_at_locks: true))
+    rooms.push(room_to_widen(layout, member))
   }
 
   narrowest = row.map(member => Area { ..tiles[member].area, width: tiles[member].min_width })
@@ -93,13 +93,7 @@ fn unlocked_in_row(layout: Layout, metric: Metric) -> List<Metric> {
 
   tiles = layout.tiles
   chosen = tiles[metric].area
-  ends = room_around(chosen, tiles, stops_at_locks: false)
-  prove every _, tile in tiles {
-    if tile.area.y == chosen.y {
-      is_in_row(tile.area, chosen, tiles) == (ends.left <= tile.area.x < ends.right)
-    }
-  }
-
+  ends = row_ends(layout, metric)
   row = layout.reading_order().filter(other => {
     tile = tiles[other]
     tile.area.y == chosen.y and ends.left <= tile.area.x < ends.right and not tile.is_locked
@@ -111,34 +105,53 @@ fn unlocked_in_row(layout: Layout, metric: Metric) -> List<Metric> {
   row
 }
 
-// How far an area could go each way before it met a side, or a tile that reaches down from higher
-// up, or a locked one if those count.
-fn room_around(area: Area, tiles: Tiles, stops_at_locks: Bool = true) -> Room {
+// A row runs to the grid's sides, or to a tile that reaches down into it. A lock doesn't end it.
+fn row_ends(layout: Layout, metric: Metric) -> Room {
+  proved require layout.tiles.has(metric)
+  claim every _, tile in layout.tiles {
+    if tile.area.y == layout.tiles[metric].area.y {
+      is_in_row(tile.area, layout.tiles[metric].area, layout.tiles)
+        == (result.left <= tile.area.x < result.right)
+    }
+  }
+
+  area = layout.tiles[metric].area
+  room_between(area, layout.tiles.filter((_, tile) => reaches_down_to(area, tile)))
+}
+
+// A tile stays within its row's ends, and on its own side of any lock that it's tall enough to hit.
+fn room_to_widen(layout: Layout, metric: Metric) -> Room {
+  proved require layout.can_move(metric)
+  claim is_room_for(result, layout.tiles[metric].area, layout.tiles)
+
+  area = layout.tiles[metric].area
+  obstacles = layout.tiles.filter(
+    (_, tile) => reaches_down_to(area, tile) or (tile.is_locked and tile.area.shares_rows(area))
+  )
+  room_between(area, obstacles)
+}
+
+fn reaches_down_to(area: Area, tile: Tile) -> Bool {
+  tile.area.y < area.y and tile.area.shares_rows(area)
+}
+
+// How far an area could go each way before it met a side, or one of the obstacles beside it.
+fn room_between(area: Area, obstacles: Tiles) -> Room {
   proved require area.x + area.width <= 12
-  proved require every _, tile in tiles {
-    if is_obstacle(tile, area, stops_at_locks) { are_apart(tile.area, area) }
+  proved require every _, tile in obstacles {
+    tile.area.shares_rows(area) and are_apart(tile.area, area)
   }
 
   claim never panics
   claim terminates
   claim result.left <= area.x and area.x + area.width <= result.right <= 12
-  claim every _, tile in tiles {
-    if is_obstacle(tile, area, stops_at_locks) {
-      stays_clear(result.left, result.right, area, tile.area)
-    }
-  }
-
-  claim result.left == 0 or any _, tile in tiles {
-    is_obstacle(tile, area, stops_at_locks) and tile.area.x + tile.area.width == result.left
-  }
-
-  claim result.right == 12 or any _, tile in tiles {
-    is_obstacle(tile, area, stops_at_locks) and tile.area.x == result.right
-  }
+  claim every _, tile in obstacles { stays_clear(result.left, result.right, area, tile.area) }
+  claim result.left == 0
+    or any _, tile in obstacles { tile.area.x + tile.area.width == result.left }
+  claim result.right == 12 or any _, tile in obstacles { tile.area.x == result.right }
 
   var room = Room { left: 0, right: wide_columns }
-  for _, tile in tiles {
-    if not is_obstacle(tile, area, stops_at_locks) { continue }
+  for _, tile in obstacles {
     if tile.area.x < area.x {
       room.left = max(room.left, tile.area.right())
     } else {
@@ -147,10 +160,6 @@ fn room_around(area: Area, tiles: Tiles, stops_at_locks: Bool = true) -> Room {
   }
 
   room
-}
-
-fn is_obstacle(tile: Tile, area: Area, stops_at_locks: Bool) -> Bool {
-  tile.area.shares_rows(area) and (tile.area.y < area.y or (stops_at_locks and tile.is_locked))
 }
 
 // Deals out columns one at a time, each to the narrowest area that has room for it, and of those to
