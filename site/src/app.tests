@@ -1,7 +1,44 @@
 import test_tabs { css, open_tab }
-import ./steps { open_mouse_tab, open_touch_tab, place_of, tile_named }
+import ./steps { labels, load, open_mouse_tab, open_touch_tab, place_of, tile_named }
 
 with test_tabs
+
+const example_text = """
+  # A place is column,row. A size is columns x rows.
+  wide 12 columns
+    on_time     at 1,1    size 3x2    min 2x2
+    orders      at 4,1    size 3x2    min 2x2
+    incidents   at 7,1    size 6x4    min 3x3  locked
+
+  # Loading keeps this number of columns, and works out the places again.
+  narrow 6 columns
+    on_time     at 1,1    size 3x2
+    orders      at 4,1    size 3x2
+    incidents   at 1,3    size 6x4
+  """
+
+test "the example in README.md runs as shown" {
+  set_time_limit(120s)
+  tab = open_mouse_tab(1400, 900)
+  for control in ["Start from", "Blank grid"] { tab.click(control) }
+  for title in ["Orders today", "On time", "Open incidents"] {
+    for control in ["Add tile", "Add {title}"] { tab.click(control) }
+  }
+
+  steps.drag(tab, tile_named("orders"), 3.0, 0.0)
+  steps.drag(tab, css("#tile-incidents [data-grip=right]"), 1.0, 0.0)
+  for control in [tile_named("incidents"), "Lock", "6 columns"] { tab.click(control) }
+  (wide, narrow) = (labels(tab, "wide"), labels(tab, "narrow"))
+
+  for control in ["Save", "Download", "Close"] { tab.click(control) }
+  file = tab.downloads()[0]
+  expect file.name == "dashboard.txt" and file.text() == "{example_text}\n"
+
+  for control in ["Start from", "Blank grid"] { tab.click(control) }
+  load(tab, example_text)
+  expect tab.is_visible("Loaded 3 tiles.")
+  expect labels(tab, "wide") == wide and labels(tab, "narrow") == narrow
+}
 
 test "the page fits a phone, where a tapped tile can be resized by its corner" {
   tab = open_touch_tab(360, 740)
